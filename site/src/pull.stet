@@ -1,0 +1,36 @@
+// Where the hypnotist holds the watch, and how he lets it go.
+//
+// Places are measured from where the watch hangs at rest: x runs to the right, y runs to the back
+// of the stage, and z runs up.
+import math { tau }
+import vectors { Vec2, Vec3, vec2, vec3 }
+import ./tuning { Tuning }
+
+// In millimeters. Less than zero lifts the watch.
+pub type Down = Int where -60 <= it <= 120
+
+// In millimeters.
+pub type Aside = Int where 0 <= it <= 150
+
+// In degrees, counterclockwise from the right of the stage as seen from above.
+pub type Bearing = Int where 0 <= it < 360
+
+// A sideways flick of the wrist, as a percentage of the speed that would send the watch round in a
+// circle. Without one, the swing could never leave the line along which it was pulled.
+pub type Twist = Int where -100 <= it <= 100
+
+pub data Pull { down: Down, aside: Aside, bearing: Bearing, twist: Twist }
+
+pub fn direction(degrees: Int) -> Vec2<F64> {
+  radians = F64(degrees).to_radians()
+  vec2(radians.cos(), radians.sin())
+}
+
+pub fn Pull.position(self) -> Vec3<F64> {
+  Vec3.of(direction(@bearing) * F64(@aside), -F64(@down)) / 1000.0
+}
+
+pub fn Pull.velocity(self, tuning: Tuning) -> Vec3<F64> {
+  circling = @position().xy().perpendicular() * (tau / tuning.swing_seconds())
+  Vec3.of(circling * (F64(@twist) / 100.0), 0.0)
+}

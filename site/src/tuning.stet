@@ -1,0 +1,33 @@
+// The watch's weight and its chain, which decide how fast it bounces and how fast it swings.
+import math { tau }
+
+// In meters a second, each second. The physics is in meters, kilograms and seconds throughout.
+pub const gravity = 9.81
+
+pub type Grams = Int where 50 <= it <= 120
+pub type ChainMillimeters = Int where 240 <= it <= 360
+
+// How many grams it takes to stretch the chain by ten centimeters.
+pub type Stiffness = Int where 50 <= it <= 150
+
+pub data Tuning { weight: Grams, length: ChainMillimeters, stiffness: Stiffness }
+
+pub fn Tuning.mass(self) -> F64 { F64(@weight) / 1000.0 }
+
+// In newtons for each meter of stretch.
+pub fn Tuning.spring_rate(self) -> F64 { F64(@stiffness) / 100.0 * gravity }
+
+// The chain's length with nothing on it.
+pub fn Tuning.slack_length(self) -> F64 { F64(@length) / 1000.0 }
+
+// How far the watch's own weight stretches the chain.
+pub fn Tuning.sag(self) -> F64 { @mass() * gravity / @spring_rate() }
+
+pub fn Tuning.hanging_length(self) -> F64 { @slack_length() + @sag() }
+
+pub fn Tuning.bounce_seconds(self) -> F64 { tau * (@sag() / gravity).sqrt() }
+
+// A swing is the whole trip, there and back.
+pub fn Tuning.swing_seconds(self) -> F64 { tau * (@hanging_length() / gravity).sqrt() }
+
+pub fn Tuning.bounces_per_swing(self) -> F64 { @swing_seconds() / @bounce_seconds() }

@@ -1,0 +1,10 @@
+test "it bounces twice a swing when the weight stretches the chain by a third" {
+  tuning = Tuning { weight: 80, length: 300, stiffness: 80 }
+  expect tuning.sag().is_near(0.1, 1e-12)
+  expect tuning.swing_seconds().is_near(1.2687, 1e-4)
+  expect tuning.bounces_per_swing().is_near(2.0, 1e-12)
+}
+
+test "a light watch on a long, stiff chain bounces three times a swing" {
+  expect Tuning { weight: 60, length: 320, stiffness: 150 }.bounces_per_swing().is_near(3.0, 1e-12)
+}

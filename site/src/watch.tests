@@ -1,0 +1,103 @@
+import vectors { vec3 }
+import ./pull { Pull }
+import ./tuning { Tuning }
+
+const in_tune = Tuning { weight: 80, length: 300, stiffness: 80 }
+const too_stiff = Tuning { weight: 80, length: 300, stiffness: 130 }
+const mostly_down = Pull { down: 80, aside: 15, bearing: 0, twist: 30 }
+
+// The watch at every tick.
+fn flight(tuning: Tuning, pull: Pull, seconds: Int) -> List<Watch> {
+  var watch = Watch(tuning, pull), moments = List<Watch>()
+  for _ in 0..seconds * ticks_per_second {
+    moments.push(watch)
+    watch.tick()
+  }
+
+  moments
+}
+
+fn sway_share(watch: Watch) -> F64 { watch.sway_energy() / watch.energy() }
+
+// How many times a value climbs through zero.
+fn cycles(values: [F64]) -> Int {
+  var count = 0
+  for i in 1..values.size {
+    if values[i - 1] < 0.0 <= values[i] { count += 1 }
+  }
+
+  count
+}
+
+// The same watch by Newton's laws and very small steps, sharing no code with the real one.
+fn plainly_after(tuning: Tuning, pull: Pull, seconds: Int) -> vectors.Vec3<F64> {
+  (mass, rate) = (F64(tuning.weight) / 1000.0, F64(tuning.stiffness) * 0.0981)
+  slack = F64(tuning.length) / 1000.0
+  hand = vec3(0.0, 0.0, slack + mass * 9.81 / rate)
+  var position = pull.position(), velocity = pull.velocity(tuning)
+  for _ in 0..seconds * 20_000 {
+    up_chain = hand - position
+    force = up_chain * (rate * max(1.0 - slack / up_chain.length(), 0.0))
+    velocity += (force / mass - vec3(0.0, 0.0, 9.81) - velocity * 0.008) / 20_000.0
+    position += velocity / 20_000.0
+  }
+
+  position
+}
+
+test "a pull straight down stores the energy of a spring, and all of it is bounce" {
+  watch = Watch(in_tune, Pull { down: 50, aside: 0, bearing: 0, twist: 0 })
+  expect watch.energy().is_near(7.848 * 0.05 * 0.05 / 2.0, 1e-12)
+  expect watch.sway_energy().is_near(0.0, 1e-12)
+}
+
+test "the watch follows Newton's laws, slack chain and all" (tuning: Tuning, pull: Pull) {
+  var watch = Watch(tuning, pull)
+  for _ in 0..ticks_per_second { watch.tick() }
+  expect (watch.position - plainly_after(tuning, pull, 1)).length() < 0.005
+}
+
+// The smallest pull, of one millimeter, has several times the energy that this lets off.
+test "a moving watch loses energy without the check in tick" (tuning: Tuning, pull: Pull) {
+  for watch in flight(tuning, pull, 3) {
+    if watch.energy() > 1e-7 { expect watch.stepped().energy() < watch.energy() }
+  }
+}
+
+// A plain bounce comes to a dead stop twice a cycle, which is where rounding could freeze it.
+test "a plain bounce never sticks" {
+  down = each(1, 37, 80, 120)
+  moments = flight(in_tune, Pull { down, aside: 0, bearing: 0, twist: 0 }, 120)
+  for i in 1..moments.size { expect moments[i].energy() < moments[i - 1].energy() }
+}
+
+test "neither sway nor bounce is ever less than nothing" (tuning: Tuning, pull: Pull) {
+  for watch in flight(tuning, pull, 2) {
+    expect -1e-12 <= watch.sway_energy() <= watch.energy() + 1e-12
+  }
+}
+
+test "a small motion keeps the time that its tuning gives" {
+  moments = flight(too_stiff, Pull { down: 5, aside: 5, bearing: 0, twist: 0 }, 45)
+
+  // A bounce takes 0.498 seconds, and a swing 1.206.
+  expect cycles(moments.map(watch => watch.position.z)) == 91
+  expect cycles(moments.map(watch => watch.position.x)) == 37
+}
+
+test "in tune, the bounce turns into a swing and comes back" {
+  shares = flight(in_tune, mostly_down, 12).map(sway_share)
+  swinging = shares.find_where(share => share > 0.95) else panic("it never swung")
+  expect shares[0] < 0.05 and shares[swinging..].any(share => share < 0.05)
+}
+
+test "out of tune, most of the bounce stays a bounce" {
+  too_soft = Tuning { ..in_tune, stiffness: 50 }
+  expect flight(too_soft, mostly_down, 30).all(watch => sway_share(watch) < 0.1)
+  expect flight(too_stiff, mostly_down, 30).all(watch => sway_share(watch) < 0.25)
+}
+
+test "a watch that hangs still stays still" (tuning: Tuning) {
+  still = Pull { down: 0, aside: 0, bearing: 0, twist: 0 }
+  expect flight(tuning, still, 1).all(watch => watch.position.length() < 1e-9)
+}
