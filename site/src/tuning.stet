@@ -18,12 +18,12 @@ pub fn Tuning.mass(self) -> F64 { F64(@weight) / 1000.0 }
 pub fn Tuning.spring_rate(self) -> F64 { F64(@stiffness) / 100.0 * gravity }
 
 // The chain's length with nothing on it.
-pub fn Tuning.slack_length(self) -> F64 { F64(@length) / 1000.0 }
+pub fn Tuning.bare_length(self) -> F64 { F64(@length) / 1000.0 }
 
 // How far the watch's own weight stretches the chain.
 pub fn Tuning.sag(self) -> F64 { @mass() * gravity / @spring_rate() }
 
-pub fn Tuning.hanging_length(self) -> F64 { @slack_length() + @sag() }
+pub fn Tuning.hanging_length(self) -> F64 { @bare_length() + @sag() }
 
 pub fn Tuning.bounce_seconds(self) -> F64 { tau * (@sag() / gravity).sqrt() }
 

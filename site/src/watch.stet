@@ -54,9 +54,9 @@ fn Watch.chain_to(self, place: Vec3<F64>) -> Vec3<F64> {
   place - vec3(0.0, 0.0, @tuning.hanging_length())
 }
 
-// A chain can't push, so one that has gone slack has no stretch.
+// The links are sprung both ways, so the stretch is less than zero when they're squeezed together.
 fn Watch.stretch_at(self, place: Vec3<F64>) -> F64 {
-  max(@chain_to(place).length() - @tuning.slack_length(), 0.0)
+  @chain_to(place).length() - @tuning.bare_length()
 }
 
 // The air acts at both ends of the step. A watch that turns round is at a standstill at only one of
@@ -84,16 +84,6 @@ fn Watch.coasted(self) -> Watch {
 // The chain's average pull while the watch moves from where it is to `end`.
 fn Watch.chain_force(self, end: Vec3<F64>) -> Vec3<F64> {
   (before, after) = (@chain_to(@position), @chain_to(end))
-  (stretch_before, stretch_after) = (@stretch_at(@position), @stretch_at(end))
-  if stretch_before == 0.0 and stretch_after == 0.0 { return Vec3.zero() }
-
-  // On a step in which the chain snaps taut or falls slack, it pulls for only part of the way.
-  taut_share = if stretch_before > 0.0 and stretch_after > 0.0 {
-    1.0
-  } else {
-    (stretch_after - stretch_before) / (after.length() - before.length())
-  }
-
-  tension = @tuning.spring_rate() * (stretch_before + stretch_after) / 2.0 * taut_share
+  tension = @tuning.spring_rate() * (@stretch_at(@position) + @stretch_at(end)) / 2.0
   (before + after) * (-tension / (before.length() + after.length()))
 }

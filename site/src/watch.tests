@@ -32,12 +32,12 @@ fn cycles(values: [F64]) -> Int {
 // The same watch by Newton's laws and very small steps, sharing no code with the real one.
 fn plainly_after(tuning: Tuning, pull: Pull, seconds: Int) -> vectors.Vec3<F64> {
   (mass, rate) = (F64(tuning.weight) / 1000.0, F64(tuning.stiffness) * 0.0981)
-  slack = F64(tuning.length) / 1000.0
-  hand = vec3(0.0, 0.0, slack + mass * 9.81 / rate)
+  bare = F64(tuning.length) / 1000.0
+  hand = vec3(0.0, 0.0, bare + mass * 9.81 / rate)
   var position = pull.position(), velocity = pull.velocity(tuning)
   for _ in 0..seconds * 20_000 {
     up_chain = hand - position
-    force = up_chain * (rate * max(1.0 - slack / up_chain.length(), 0.0))
+    force = up_chain * (rate * (1.0 - bare / up_chain.length()))
     velocity += (force / mass - vec3(0.0, 0.0, 9.81) - velocity * 0.008) / 20_000.0
     position += velocity / 20_000.0
   }
@@ -51,7 +51,7 @@ test "a pull straight down stores the energy of a spring, and all of it is bounc
   expect watch.sway_energy().is_near(0.0, 1e-12)
 }
 
-test "the watch follows Newton's laws, slack chain and all" (tuning: Tuning, pull: Pull) {
+test "the watch follows Newton's laws" (tuning: Tuning, pull: Pull) {
   var watch = Watch(tuning, pull)
   for _ in 0..ticks_per_second { watch.tick() }
   expect (watch.position - plainly_after(tuning, pull, 1)).length() < 0.005
@@ -92,9 +92,8 @@ test "in tune, the bounce turns into a swing and comes back" {
 }
 
 test "out of tune, most of the bounce stays a bounce" {
-  too_soft = Tuning { ..in_tune, stiffness: 50 }
-  expect flight(too_soft, mostly_down, 30).all(watch => sway_share(watch) < 0.1)
-  expect flight(too_stiff, mostly_down, 30).all(watch => sway_share(watch) < 0.25)
+  tuning = Tuning { ..in_tune, stiffness: each(50, 130, 150) }
+  expect flight(tuning, mostly_down, 30).all(watch => sway_share(watch) < 0.1)
 }
 
 test "a watch that hangs still stays still" (tuning: Tuning) {
