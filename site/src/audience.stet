@@ -5,7 +5,7 @@ import ./pull { Bearing }
 pub const swings_to_sleep = 5
 
 // A swing runs across someone's view if it's within this many degrees of square to their gaze.
-pub const leeway = 15
+pub const leeway = 20
 
 // How many swings have crossed someone's view while they were awake.
 pub type Drowsiness = Int where 0 <= it <= swings_to_sleep
@@ -58,8 +58,8 @@ pub fn Audience.see(edit self, swing: Swing) {
 }
 
 pub fn runs_across(heading: Heading, seat: Bearing) -> Bool {
-  // The angle between the swing and the line from the seat to the middle is 75 to 105 degrees.
-  claim result == (75 <= (heading - seat).floor_mod(180) <= 105)
+  // The angle between the swing and the line from the seat to the middle is 70 to 110 degrees.
+  claim result == (70 <= (heading - seat).floor_mod(180) <= 110)
 
   turn((seat + 90) % 180, heading).abs() <= leeway
 }

@@ -8,9 +8,9 @@ test "a swing from left to right tells on the front and the back, and not on the
   expect drowsiness_after([0, 90, 180, 270], [0, 0]) == [0, 2, 0, 2]
 }
 
-test "the leeway is fifteen degrees each way, even round the end of the scale" {
-  expect drowsiness_after([90], [each(15, 165)]) == [1]
-  expect drowsiness_after([90], [each(16, 164)]) == [0]
+test "the leeway is twenty degrees each way, even round the end of the scale" {
+  expect drowsiness_after([90], [each(20, 160)]) == [1]
+  expect drowsiness_after([90], [each(21, 159)]) == [0]
 }
 
 test "the fifth swing puts a volunteer to sleep, however many others come between" {
