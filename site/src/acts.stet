@@ -1,0 +1,39 @@
+// The evening's bill: who is on stage for each act, and what the hypnotist starts with.
+import ./pull { Bearing, Pull }
+import ./tuning { Tuning }
+
+pub table Act | number: Str | title: Str        | seat_count: Int | seconds: Int {
+  overture    | ""          | "Overture"        | 10              | 90
+  wrong_chain | "I"         | "The Wrong Chain" | 6               | 90
+  heirloom    | "II"        | "The Heirloom"    | 10              | 90
+  critic      | "III"       | "The Critic"      | 7               | 100
+  full_house  | "IV"        | "Full House"      | 14              | 60
+}
+
+// The seats are evenly spaced, starting at the back of the stage.
+pub fn Act.seats(self) -> List<Bearing> {
+  List.filled_by(@seat_count, i => Bearing((90 + 360 * i / @seat_count) % 360))
+}
+
+// The critic has to be left awake.
+pub fn Act.is_critic(self, seat: Bearing) -> Bool { self == :critic and seat == 90 }
+
+pub fn Act.has_fixed_weight(self) -> Bool { self == :heirloom }
+
+pub fn Act.next(self) -> Act? { Act.all.get(Int(self) + 1) }
+
+pub table Act.first_tuning(self) -> Tuning {
+  :overture    => Tuning { weight: 80, length: 300, stiffness: 80 }
+  :wrong_chain => Tuning { weight: 60, length: 320, stiffness: 140 }
+  :heirloom    => Tuning { weight: 115, length: 260, stiffness: 65 }
+  :critic      => Tuning { weight: 70, length: 340, stiffness: 125 }
+  :full_house  => Tuning { weight: 105, length: 350, stiffness: 55 }
+}
+
+pub table Act.first_pull(self) -> Pull {
+  :overture    => Pull { down: 95, aside: 30, bearing: 18, twist: 27 }
+  :wrong_chain => Pull { down: 65, aside: 50, bearing: 30, twist: 53 }
+  :heirloom    => Pull { down: 80, aside: 30, bearing: 18, twist: 0 }
+  :critic      => Pull { down: 80, aside: 30, bearing: 20, twist: 30 }
+  :full_house  => Pull { down: 60, aside: 15, bearing: 0, twist: 10 }
+}

@@ -1,0 +1,80 @@
+// One try at an act, from the moment that the watch is let go until the house gives its verdict.
+import vectors { Vec2 }
+import ./acts { Act }
+import ./audience { Audience }
+import ./gauge { Gauge }
+import ./pull { Pull }
+import ./tuning { Tuning }
+import ./watch { Watch, ticks_per_second }
+
+const ticks_per_mark = 5
+pub const marks_per_second = ticks_per_second / ticks_per_mark
+
+pub type Verdict = ovation | critic_asleep | out_of_time
+
+// What the watch was doing at one moment. `place` is on the floor beneath it.
+pub data Mark { place: Vec2<F64>, energy: F64, sway_energy: F64 }
+
+pub type Performance {
+  pub readonly act: Act,
+  pub readonly watch: Watch,
+  pub readonly audience: Audience,
+  pub readonly first_energy: F64,
+  pub readonly trail: List<Mark>,
+  gauge: Gauge,
+  ticks: Int = 0,
+}
+  claim not (@watch.energy() > @first_energy)
+
+pub fn Performance.new(act: Act, tuning: Tuning, pull: Pull) -> Performance {
+  claim result.audience.swings.is_empty()
+
+  watch = Watch(tuning, pull)
+  Performance {
+    act,
+    watch,
+    audience: Audience(act.seats()),
+    first_energy: watch.energy(),
+    trail: [mark_of(watch)],
+    gauge: Gauge(),
+  }
+}
+
+fn mark_of(watch: Watch) -> Mark {
+  Mark { place: watch.position.xy(), energy: watch.energy(), sway_energy: watch.sway_energy() }
+}
+
+pub fn Performance.seconds(self) -> F64 { F64(@ticks) / F64(ticks_per_second) }
+
+// This is none while the act is still going.
+pub fn Performance.verdict(self) -> Verdict? {
+  claim (result == some(:ovation)) == every volunteer in @audience.volunteers {
+    volunteer.is_asleep() != @act.is_critic(volunteer.seat)
+  }
+
+  volunteers = @audience.volunteers
+  if volunteers.any(one => one.is_asleep() and @act.is_critic(one.seat)) { return :critic_asleep }
+  if volunteers.all(one => one.is_asleep() or @act.is_critic(one.seat)) { return :ovation }
+  if @ticks >= @act.seconds * ticks_per_second { :out_of_time } else { none }
+}
+
+// Time passes in whole ticks, so the same pull plays out in the same way at any frame rate.
+pub fn Performance.advance(edit self, ticks: Int) {
+  claim not (@watch.energy() > old @watch.energy())
+  claim @first_energy.bits() == old @first_energy.bits()
+
+  for _ in 0..ticks { @tick() }
+}
+
+fn Performance.tick(edit self) {
+  // The audience is shown a swing only when the gauge has just measured it, and just once.
+  claim before Audience.see(_, swing) { last Gauge.follow returned some(swing) }
+  claim Audience.see.calls.size <= 1
+  claim if (old self).verdict() is not none { identical(self, old self) }
+
+  if @verdict() is not none { return }
+  @watch.tick()
+  @ticks += 1
+  if @gauge.follow(@watch.position.xy()) is some(swing) { @audience.see(swing) }
+  if @ticks % ticks_per_mark == 0 { @trail.push(mark_of(@watch)) }
+}

@@ -1,0 +1,73 @@
+import ./tuning { ChainMillimeters, Grams }
+
+const in_tune = Tuning { weight: 80, length: 300, stiffness: 80 }
+
+fn played(act: Act, tuning: Tuning, pull: Pull) -> Performance {
+  var performance = Performance(act, tuning, pull)
+  performance.advance(act.seconds * ticks_per_second)
+  performance
+}
+
+fn drowsiness(performance: Performance) -> List<Int> {
+  performance.audience.volunteers.map(volunteer => Int(volunteer.drowsiness))
+}
+
+test "the overture succeeds as it's set, and no other act does" {
+  act = each(Act.all)
+  verdict = played(act, act.first_tuning(), act.first_pull()).verdict()
+  expect verdict == some(if act == :overture { Verdict.ovation } else { :out_of_time })
+}
+
+test "the first act asks for nothing but the tuning" {
+  (weight, length, stiffness) = each((60, 300, 60), (90, 360, 75), (80, 240, 100), (120, 240, 150))
+  tuning = Tuning { weight: Grams(weight), length: ChainMillimeters(length), stiffness }
+  expect played(:wrong_chain, tuning, Act.wrong_chain.first_pull()).verdict() == some(:ovation)
+}
+
+test "the heirloom needs a twist, or its swing never leaves one line" {
+  tuning = Tuning { weight: 115, length: 300, stiffness: 115 }
+  pull = Act.heirloom.first_pull()
+  expect drowsiness(played(:heirloom, tuning, pull)) == [5, 5, 0, 0, 0, 5, 5, 0, 0, 0]
+  expect played(:heirloom, tuning, Pull { ..pull, twist: 27 }).verdict() == some(:ovation)
+}
+
+test "the critic can be left awake, and the act ends if he isn't" {
+  pull = Pull { down: 80, aside: 30, bearing: 165, twist: 24 }
+  spared = played(:critic, in_tune, pull)
+  expect spared.verdict() == some(:ovation) and drowsiness(spared) == [3, 5, 5, 5, 5, 5, 5]
+  expect played(:critic, in_tune, Pull { ..pull, twist: 20 }).verdict() == some(:critic_asleep)
+}
+
+test "a short chain is quick enough for the full house" {
+  tuning = Tuning { weight: 80, length: 240, stiffness: 100 }
+  pull = Pull { down: 90, aside: 50, bearing: 0, twist: 60 }
+  expect played(:full_house, tuning, pull).verdict() == some(:ovation)
+}
+
+test "in tune, the swing steps round the room by even turns" {
+  swings = played(:overture, in_tune, Act.overture.first_pull()).audience.swings
+  for i in 0..15 {
+    expect gauge.turn(swings[i].heading, (180 - i / 3 * 36) % 180).abs() <= 1
+  }
+}
+
+test "a bounce straight down makes nobody drowsy" (tuning: Tuning, down: pull.Down) {
+  var performance = Performance(:overture, tuning, Pull { down, aside: 0, bearing: 0, twist: 50 })
+  performance.advance(20 * ticks_per_second)
+  expect performance.audience.swings.is_empty()
+}
+
+test "it plays out in the same way however the time is cut up" (pull: Pull, frames: List<u8>) {
+  var in_pieces = Performance(:overture, in_tune, pull), whole = copy in_pieces
+  for ticks in frames { in_pieces.advance(ticks) }
+  whole.advance(frames.sum(ticks => Int(ticks)))
+  expect in_pieces == whole
+}
+
+test "the energy on the trail never rises" (tuning: Tuning, pull: Pull) {
+  var performance = Performance(:overture, tuning, pull)
+  performance.advance(10 * ticks_per_second)
+  trail = performance.trail
+  expect trail.size == 481
+  for i in 1..trail.size { expect trail[i].energy <= trail[i - 1].energy }
+}
