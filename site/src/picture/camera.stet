@@ -1,0 +1,33 @@
+// The view from the balcony, which turns places on the stage into points on the canvas.
+import vectors { Vec2, Vec3, vec2, vec3 }
+
+// The hypnotist raises or lowers his hand so that the watch always rests this far above the boards.
+pub const floor_z = -0.24
+
+// The camera looks down by 30 degrees, from this many meters away.
+const distance = 2.4
+const tilt_sine = 0.5
+const tilt_cosine = 0.866
+
+// How many meters of the stage have to fit across the canvas, and down it.
+const scene_width = 0.9
+const scene_height = 1.02
+
+// The size of the canvas, in the page's pixels.
+pub data Camera { width: F64, height: F64 }
+
+pub fn on_floor(place: Vec2<F64>) -> Vec3<F64> { Vec3.of(place, floor_z) }
+
+fn Camera.zoom(self) -> F64 { min(@width / scene_width, @height / scene_height) }
+
+fn Camera.middle(self) -> Vec2<F64> { vec2(@width / 2.0, @height / 2.0 + 0.02 * @zoom()) }
+
+// Pixels to the meter, for something at that place.
+pub fn Camera.scale_at(self, place: Vec3<F64>) -> F64 {
+  @zoom() * distance / (distance + place.y * tilt_cosine - place.z * tilt_sine)
+}
+
+pub fn Camera.project(self, place: Vec3<F64>) -> Vec2<F64> {
+  up = place.y * tilt_sine + place.z * tilt_cosine
+  @middle() + vec2(place.x, -up) * @scale_at(place)
+}

@@ -1,0 +1,69 @@
+// What's happening on stage, and the ways to change it.
+import vectors { Vec3 }
+import ./picture/scene { Scene }
+import ./rules/acts { Act }
+import ./rules/performance { Performance }
+import ./rules/watch { ticks_per_second }
+
+// A hidden tab gets no frames, so a longer gap than this counts as this long.
+const longest_frame_seconds = 0.25
+
+// How quickly the picture catches up with a change that the rules make at once.
+const easing_seconds = 0.08
+
+pub var act = Act.overture
+pub var tuning = Act.overture.first_tuning()
+pub var pull = Act.overture.first_pull()
+
+// While the watch is held, this is the performance that would follow, at its first moment.
+pub var performance = Performance(@act, @tuning, @pull)
+
+// The overture starts by itself, unless the visitor has asked for less motion.
+pub var is_held = Window.matches_media("(prefers-reduced-motion: reduce)")
+
+pub live verdict = @performance.verdict()
+pub live is_swinging = not @is_held and @verdict is none
+
+var shown_watch = @pull.position()
+var spare_ticks = 0.0
+
+// The scene is lent and not returned, which saves copying the trail at every frame.
+pub fn lend_scene(paint: fn(Scene)) {
+  paint(Scene { performance: @performance, watch: @shown_watch })
+}
+
+// Takes the watch back to where it was pulled to, which wakes everyone.
+pub fn hold() {
+  @is_held = true
+  @performance = Performance(@act, @tuning, @pull)
+}
+
+pub fn let_go() {
+  hold()
+  @is_held = false
+}
+
+task keep_time {
+  var last_frame = await Window.next_frame()
+  loop {
+    now = await Window.next_frame()
+    seconds = ((now - last_frame) / 1000.0).clamp(0.0, longest_frame_seconds)
+    last_frame = now
+    if @is_swinging { play(seconds) }
+    ease(seconds)
+  }
+}
+
+fn play(seconds: F64) {
+  @spare_ticks += seconds * F64(ticks_per_second)
+  ticks = @spare_ticks.floor()
+  @spare_ticks -= ticks
+  @performance.advance(ticks.to_int_clamped())
+}
+
+// Once the verdict is in, the hypnotist stills the watch.
+fn ease(seconds: F64) {
+  share = 1.0 - (-seconds / easing_seconds).exp()
+  place = if @verdict is none { @performance.watch.position } else { Vec3.zero() }
+  @shown_watch = if @is_swinging { place } else { @shown_watch.mix(place, share) }
+}
