@@ -1,4 +1,4 @@
-import test_tabs { open_blank_tab, open_tab }
+import test_tabs { css, open_blank_tab, open_tab, wait }
 
 with test_tabs
 
@@ -14,4 +14,12 @@ test "it waits for someone who has asked for less motion" {
   tab.set_reduced_motion(true)
   tab.visit("/")
   expect tab.is_visible("Let go")
+}
+
+test "the first arm of the star tells on the two who sit square to it" {
+  tab = open_tab("/")
+  tab.set_frame_rate(4)
+  wait(7s)
+  drowsy = tab.texts(css("[aria-label=Volunteers] li")).filter(text => not text.contains("0 of"))
+  expect drowsy == ["Cleo: 3 of 5", "Hiro: 3 of 5"]
 }

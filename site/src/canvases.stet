@@ -2,7 +2,9 @@
 import browser
 import ./picture/brush { fresh_pen }
 import ./picture/camera { Camera }
+import ./picture/cast
 import ./picture/stage
+import ./rules/audience { Volunteer, swings_to_sleep }
 import ./theatre
 
 fn paint_stage(canvas: HTMLCanvasElement) {
@@ -23,4 +25,13 @@ pub view Stage() {
     aria-label="The stage, where a watch hangs on a stretchy chain inside a ring of volunteers"
     on.mount={await paint_stage(element)}
   ></canvas>
+  <ul class="sr-only" aria-label="Volunteers">
+    for index, volunteer in theatre.performance.audience.volunteers key index {
+      <li>"{cast.person(theatre.act, index).title}: {condition(volunteer)}"</li>
+    }
+  </ul>
+}
+
+fn condition(volunteer: Volunteer) -> Text {
+  if volunteer.is_asleep() { "asleep" } else { "{volunteer.drowsiness} of {swings_to_sleep}" }
 }

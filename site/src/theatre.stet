@@ -2,6 +2,7 @@
 import vectors { Vec3 }
 import ./picture/scene { Scene }
 import ./rules/acts { Act }
+import ./rules/audience { swings_to_sleep }
 import ./rules/performance { Performance }
 import ./rules/watch { ticks_per_second }
 
@@ -25,11 +26,13 @@ pub live verdict = @performance.verdict()
 pub live is_swinging = not @is_held and @verdict is none
 
 var shown_watch = @pull.position()
+var droops = List.filled(@act.seat_count, 0.0)
+var clock = 0.0
 var spare_ticks = 0.0
 
 // The scene is lent and not returned, which saves copying the trail at every frame.
 pub fn lend_scene(paint: fn(Scene)) {
-  paint(Scene { performance: @performance, watch: @shown_watch })
+  paint(Scene { performance: @performance, watch: @shown_watch, droops: @droops, clock: @clock })
 }
 
 // Takes the watch back to where it was pulled to, which wakes everyone.
@@ -66,4 +69,8 @@ fn ease(seconds: F64) {
   share = 1.0 - (-seconds / easing_seconds).exp()
   place = if @verdict is none { @performance.watch.position } else { Vec3.zero() }
   @shown_watch = if @is_swinging { place } else { @shown_watch.mix(place, share) }
+  @clock += seconds
+  for index, volunteer in @performance.audience.volunteers {
+    @droops[index] += (F64(volunteer.drowsiness) / F64(swings_to_sleep) - @droops[index]) * share
+  }
 }

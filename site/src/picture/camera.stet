@@ -10,7 +10,7 @@ const tilt_sine = 0.5
 const tilt_cosine = 0.866
 
 // How many meters of the stage have to fit across the canvas, and down it.
-const scene_width = 0.9
+const scene_width = 0.95
 const scene_height = 1.02
 
 // The size of the canvas, in the page's pixels.

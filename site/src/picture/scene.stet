@@ -7,4 +7,10 @@ pub data Scene {
 
   // Where the watch is drawn, which is where it really is unless the hypnotist has hold of it.
   watch: Vec3<F64>,
+
+  // How heavy each volunteer's eyelids are, from 0 to 1. It trails their drowsiness by a moment.
+  droops: [F64],
+
+  // In seconds. It runs on after the verdict, so that the sleepers keep breathing.
+  clock: F64,
 }

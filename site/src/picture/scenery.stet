@@ -3,16 +3,17 @@ import browser
 import math { pi }
 import vectors { Vec2, Vec3, vec2 }
 import ../rules/pull { direction }
-import ./brush { Pen, disc, glow, gold, line, shape, stroke, trace_path }
+import ./brush { Pen, disc, glow, gold, line, placed, shape, stroke, trace_path }
 import ./camera { Camera, on_floor }
 
 const back_of_stage = 0.62
-const rug_radius = 0.29
+const rug_radius = 0.31
 
 pub fn draw(pen: Pen, camera: Camera) {
   hem = camera.project(on_floor(vec2(0.0, back_of_stage))).y
   draw_boards(pen, camera, hem)
   draw_curtain(pen, camera, hem)
+  draw_pool_of_light(pen, camera)
   draw_rug(pen, camera)
   draw_spotlight(pen, camera)
 }
@@ -51,6 +52,14 @@ fn draw_curtain(pen: Pen, camera: Camera, hem: F64) {
     left += width
     fold += 1.0
   }
+}
+
+fn draw_pool_of_light(pen: Pen, camera: Camera) {
+  middle = on_floor(vec2(0.0, -0.03))
+  placed(pen, camera.project(middle), camera.scale_at(middle), () => {
+    pen.scale(1, 0.62)
+    glow(pen, "rgb(255 185 110 / 0.6)", "rgb(255 185 110 / 0)", 0.0, 0.0, 0.72)
+  })
 }
 
 fn floor_circle(camera: Camera, radius: F64) -> List<Vec2<F64>> {

@@ -6,12 +6,19 @@ import ./camera { Camera, on_floor }
 import ./pocket_watch
 import ./scene { Scene }
 import ./scenery
+import ./sitter
 import ./trail
 
 pub fn draw(pen: Pen, camera: Camera, scene: Scene) {
   scenery.draw(pen, camera)
   trail.draw(pen, scene.performance.trail, place => camera.project(on_floor(place)))
   draw_pen_point(pen, camera, scene)
+  from_the_back = List
+    .filled_by(scene.droops.size, index => index)
+    .sorted_by(index => -sitter.seat_place(scene, index).y)
+  for index in from_the_back { sitter.draw(pen, camera, scene, index) }
+
+  // The watch hangs higher than anyone's head, so from the balcony nobody can hide it.
   draw_apparatus(pen, camera, scene)
 }
 

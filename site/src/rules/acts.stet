@@ -10,13 +10,14 @@ pub table Act | number: Str | title: Str        | seat_count: Int | seconds: Int
   full_house  | "IV"        | "Full House"      | 14              | 60
 }
 
-// The seats are evenly spaced, starting at the back of the stage.
+// The seats are evenly spaced, starting at the right of the stage. That leaves a gap behind the
+// watch and one in front of the star.
 pub fn Act.seats(self) -> List<Bearing> {
-  List.filled_by(@seat_count, i => Bearing((90 + 360 * i / @seat_count) % 360))
+  List.filled_by(@seat_count, i => Bearing(360 * i / @seat_count))
 }
 
 // The critic has to be left awake.
-pub fn Act.is_critic(self, seat: Bearing) -> Bool { self == :critic and seat == 90 }
+pub fn Act.is_critic(self, seat: Bearing) -> Bool { self == :critic and seat == 0 }
 
 pub fn Act.has_fixed_weight(self) -> Bool { self == :heirloom }
 
@@ -31,9 +32,9 @@ pub table Act.first_tuning(self) -> Tuning {
 }
 
 pub table Act.first_pull(self) -> Pull {
-  :overture    => Pull { down: 95, aside: 30, bearing: 18, twist: 27 }
-  :wrong_chain => Pull { down: 65, aside: 50, bearing: 30, twist: 53 }
-  :heirloom    => Pull { down: 80, aside: 30, bearing: 18, twist: 0 }
-  :critic      => Pull { down: 80, aside: 30, bearing: 20, twist: 30 }
+  :overture    => Pull { down: 95, aside: 30, bearing: 0, twist: 27 }
+  :wrong_chain => Pull { down: 65, aside: 50, bearing: 0, twist: 53 }
+  :heirloom    => Pull { down: 80, aside: 30, bearing: 0, twist: 0 }
+  :critic      => Pull { down: 80, aside: 30, bearing: 290, twist: 30 }
   :full_house  => Pull { down: 60, aside: 15, bearing: 0, twist: 10 }
 }

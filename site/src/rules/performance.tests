@@ -27,12 +27,12 @@ test "the first act asks for nothing but the tuning" {
 test "the heirloom needs a twist, or its swing never leaves one line" {
   tuning = Tuning { weight: 115, length: 300, stiffness: 115 }
   pull = Act.heirloom.first_pull()
-  expect drowsiness(played(:heirloom, tuning, pull)) == [5, 5, 0, 0, 0, 5, 5, 0, 0, 0]
+  expect drowsiness(played(:heirloom, tuning, pull)) == [0, 0, 5, 5, 0, 0, 0, 5, 5, 0]
   expect played(:heirloom, tuning, Pull { ..pull, twist: 27 }).verdict() == some(:ovation)
 }
 
 test "the critic can be left awake, and the act ends if he isn't" {
-  pull = Pull { down: 80, aside: 30, bearing: 165, twist: 24 }
+  pull = Pull { down: 80, aside: 30, bearing: 75, twist: 24 }
   spared = played(:critic, in_tune, pull)
   expect spared.verdict() == some(:ovation) and drowsiness(spared) == [3, 5, 5, 5, 5, 5, 5]
   expect played(:critic, in_tune, Pull { ..pull, twist: 20 }).verdict() == some(:critic_asleep)
@@ -40,14 +40,14 @@ test "the critic can be left awake, and the act ends if he isn't" {
 
 test "a short chain is quick enough for the full house" {
   tuning = Tuning { weight: 80, length: 240, stiffness: 100 }
-  pull = Pull { down: 90, aside: 50, bearing: 0, twist: 60 }
+  pull = Pull { down: 90, aside: 50, bearing: 90, twist: 60 }
   expect played(:full_house, tuning, pull).verdict() == some(:ovation)
 }
 
 test "in tune, the swing steps round the room by even turns" {
   swings = played(:overture, in_tune, Act.overture.first_pull()).audience.swings
   for i in 0..15 {
-    expect gauge.turn(swings[i].heading, (180 - i / 3 * 36) % 180).abs() <= 1
+    expect gauge.turn(swings[i].heading, 162 - i / 3 * 36).abs() <= 1
   }
 }
 
