@@ -16,7 +16,9 @@ body { background: var(--night) }
 
 .theatre {
   display: grid;
-  grid-template: "marquee" auto "stage" minmax(0, 1fr);
+  grid-template:
+    "marquee marquee" auto
+    "props   stage" minmax(0, 1fr) / 20rem minmax(0, 1fr);
   height: 100dvh;
   color: var(--ivory);
   background: var(--night);
@@ -44,3 +46,14 @@ h1 small { font-size: 0.75em; font-style: italic; font-weight: 400; color: var(-
 
 .footlights button { pointer-events: auto }
 .cue { min-width: 9.5rem; background: var(--gold); color: #231420; font-weight: 700 }
+
+.props {
+  grid-area: props;
+  display: flex;
+  flex-direction: column;
+  gap: 1rem;
+  padding: 1rem 1.1rem;
+  overflow-y: auto;
+}
+
+h2, legend { margin: 0 0 0.4rem; padding: 0; font: 600 1.1rem var(--font-heading); color: var(--gold) }

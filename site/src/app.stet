@@ -1,5 +1,6 @@
 // The page's layout.
 import ./canvases
+import ./controls
 import ./theatre
 
 view Page() {
@@ -10,6 +11,10 @@ view Page() {
     <section class="stage" aria-label="Stage">
       <canvases.Stage/>
       <div class="footlights"><Cue/></div>
+    </section>
+    <section class="props" aria-label="Controls">
+      <controls.TuningControls/>
+      <controls.PullControls/>
     </section>
   </main>
 }

@@ -1,9 +1,10 @@
-import test_tabs { css, open_blank_tab, open_tab, wait }
+import test_tabs { open_blank_tab, wait }
+import ./helpers { drowsy, open_theatre }
 
 with test_tabs
 
 test "the overture starts by itself, and the watch can be caught and let go again" {
-  tab = open_tab("/")
+  tab = open_theatre()
   tab.click("Catch the watch")
   tab.click("Let go")
   expect tab.is_visible("Catch the watch")
@@ -17,9 +18,7 @@ test "it waits for someone who has asked for less motion" {
 }
 
 test "the first arm of the star tells on the two who sit square to it" {
-  tab = open_tab("/")
-  tab.set_frame_rate(4)
+  tab = open_theatre()
   wait(7s)
-  drowsy = tab.texts(css("[aria-label=Volunteers] li")).filter(text => not text.contains("0 of"))
-  expect drowsy == ["Cleo: 3 of 5", "Hiro: 3 of 5"]
+  expect drowsy(tab) == ["Cleo: 3 of 5", "Hiro: 3 of 5"]
 }

@@ -4,6 +4,8 @@ import ./picture/scene { Scene }
 import ./rules/acts { Act }
 import ./rules/audience { swings_to_sleep }
 import ./rules/performance { Performance }
+import ./rules/pull { Pull }
+import ./rules/tuning { Tuning }
 import ./rules/watch { ticks_per_second }
 
 // A hidden tab gets no frames, so a longer gap than this counts as this long.
@@ -44,6 +46,16 @@ pub fn hold() {
 pub fn let_go() {
   hold()
   @is_held = false
+}
+
+pub fn tune(wanted: Tuning) {
+  @tuning = wanted
+  hold()
+}
+
+pub fn set_pull(wanted: Pull) {
+  @pull = wanted
+  hold()
 }
 
 task keep_time {

@@ -31,3 +31,12 @@ pub fn Tuning.bounce_seconds(self) -> F64 { tau * (@sag() / gravity).sqrt() }
 pub fn Tuning.swing_seconds(self) -> F64 { tau * (@hanging_length() / gravity).sqrt() }
 
 pub fn Tuning.bounces_per_swing(self) -> F64 { @swing_seconds() / @bounce_seconds() }
+
+// How the bounce compares with the one that fits twice into a swing.
+pub type Pitch = too_slow | in_tune | too_quick
+
+// This goes by hundredths, as the meter does, so that the two never disagree.
+pub fn Tuning.pitch(self) -> Pitch {
+  hundredths = (@bounces_per_swing() * 100.0).round()
+  if hundredths < 198.0 { :too_slow } else if hundredths > 202.0 { :too_quick } else { :in_tune }
+}

@@ -8,3 +8,11 @@ test "it bounces twice a swing when the weight stretches the chain by a third" {
 test "a light watch on a long, stiff chain bounces three times a swing" {
   expect Tuning { weight: 60, length: 320, stiffness: 150 }.bounces_per_swing().is_near(3.0, 1e-12)
 }
+
+test "from 1.98 to 2.02 is in tune" {
+  pitches = [290, 292, 308, 312].map(length => {
+    Tuning { weight: 80, length: ChainMillimeters(length), stiffness: 80 }.pitch()
+  })
+
+  expect pitches == [:too_slow, :in_tune, :in_tune, :too_quick]
+}

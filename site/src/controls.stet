@@ -1,0 +1,124 @@
+// The sliders for the watch and the pull, and the meter that shows the tuning.
+import ./rules/pull { Aside, Bearing, Down, Pull, Twist }
+import ./rules/tuning { ChainMillimeters, Grams, Stiffness, Tuning }
+import ./theatre
+import ./wording { centimeters }
+
+// The ends of the meter, in bounces for each swing.
+const meter_low = 1.0
+const meter_high = 3.0
+
+pub view TuningControls() {
+  live tuning = theatre.tuning
+
+  <fieldset>
+    <legend>"The watch and chain"</legend>
+    <Meter/>
+    <Slider
+      label="Weight"
+      shown="{@tuning.weight} g"
+      setting={@tuning.weight}
+      low={50}
+      high={120}
+      is_fixed={theatre.act.has_fixed_weight()}
+      on.slide={theatre.tune(Tuning { ..@tuning, weight: Grams(value) })}
+    />
+    <Slider
+      label="Chain length"
+      shown={centimeters(@tuning.length)}
+      setting={@tuning.length}
+      low={240}
+      high={360}
+      on.slide={theatre.tune(Tuning { ..@tuning, length: ChainMillimeters(value) })}
+    />
+    <Slider
+      label="Stiffness"
+      shown="{@tuning.spring_rate().to_fixed(1)} N/m"
+      setting={@tuning.stiffness}
+      low={50}
+      high={150}
+      on.slide={theatre.tune(Tuning { ..@tuning, stiffness: Stiffness(value) })}
+    />
+  </fieldset>
+}
+
+pub view PullControls() {
+  live pull = theatre.pull
+
+  <fieldset>
+    <legend>"The pull"</legend>
+    <Slider
+      label="Down"
+      shown={centimeters(@pull.down)}
+      setting={@pull.down}
+      low={-60}
+      high={120}
+      on.slide={theatre.set_pull(Pull { ..@pull, down: Down(value) })}
+    />
+    <Slider
+      label="Aside"
+      shown={centimeters(@pull.aside)}
+      setting={@pull.aside}
+      low={0}
+      high={150}
+      on.slide={theatre.set_pull(Pull { ..@pull, aside: Aside(value) })}
+    />
+    <Slider
+      label="Direction"
+      shown="{@pull.bearing}°"
+      setting={@pull.bearing}
+      low={0}
+      high={359}
+      on.slide={theatre.set_pull(Pull { ..@pull, bearing: Bearing(value) })}
+    />
+    <Slider
+      label="Twist"
+      shown="{@pull.twist}%"
+      setting={@pull.twist}
+      low={-100}
+      high={100}
+      on.slide={theatre.set_pull(Pull { ..@pull, twist: Twist(value) })}
+    />
+  </fieldset>
+}
+
+view Slider(
+  label: Str,
+  shown: Str,
+  setting: Int,
+  low: Int,
+  high: Int,
+  is_fixed: Bool = false,
+  on.slide: Int,
+) {
+  <label class="slider">
+    <span>{label}</span>
+    <input
+      type="range"
+      aria-label={label}
+      aria-valuetext={shown}
+      min={low}
+      max={high}
+      value={setting}
+      disabled={is_fixed}
+      on.input={on.slide(value)}
+    />
+    <span class="shown">{shown}</span>
+  </label>
+}
+
+view Meter() {
+  live bounces = theatre.tuning.bounces_per_swing()
+  live needle = ((@bounces - meter_low) / (meter_high - meter_low)).clamp(0.0, 1.0)
+
+  <div class="meter" class.in-tune={theatre.tuning.pitch() == :in_tune}>
+    <p><b>{@bounces.to_fixed(2)}</b>" bounces a swing"</p>
+    <div class="scale" aria-hidden="true">
+      <span>"1"</span>
+      <span>"2"</span>
+      <span>"3"</span>
+      <i style.left="{(@needle * 100.0).round_to(1)}%"></i>
+    </div>
+    <small>{wording.tuning_advice(theatre.tuning.pitch(), theatre.act)}</small>
+  </div>
+}

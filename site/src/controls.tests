@@ -1,0 +1,50 @@
+import test_tabs { css, wait }
+import ./helpers { drowsy, figures, open_theatre }
+
+with test_tabs
+
+test "each slider sets its own figure, from one end to the other" {
+  tab = open_theatre()
+  labels = ["Weight", "Chain length", "Stiffness", "Down", "Aside", "Direction", "Twist"]
+  for label in labels { tab.press_in(label, "home") }
+  expect figures(tab) == ["50 g", "24.0 cm", "4.9 N/m", "-6.0 cm", "0.0 cm", "0°", "-100%"]
+  for label in labels { tab.press_in(label, "end") }
+  expect figures(tab) == ["120 g", "36.0 cm", "14.7 N/m", "12.0 cm", "15.0 cm", "359°", "100%"]
+}
+
+test "the meter gives the bounces for each swing, and says which way to go" {
+  tab = open_theatre()
+  expect tab.is_visible("2.00 bounces a swing") and tab.has_text(css(".meter"), "In tune.")
+
+  // These come to the square roots of 1 + 300 / 62.5 and of 1 + 300 / 150.
+  tab.type("Weight", "50")
+  expect tab.is_visible("2.41 bounces a swing") and tab.has_text(css(".meter"), "Too quick.")
+  expect tab.attribute(css(".scale i"), "style") == "left: 70.4%;"
+  tab.type("Weight", "120")
+  expect tab.is_visible("1.73 bounces a swing") and tab.has_text(css(".meter"), "Too slow.")
+}
+
+test "a change in the middle of an act takes the watch back, and wakes everyone" {
+  tab = open_theatre()
+  wait(7s)
+  expect drowsy(tab).size == 2
+  tab.type(each("Stiffness", "Twist"), "81")
+  wait(7s)
+  expect drowsy(tab).is_empty() and tab.is_visible("Let go")
+}
+
+test "the direction of the pull decides who is first to tire" {
+  tab = open_theatre()
+  tab.type("Direction", "108")
+  tab.click("Let go")
+  wait(7s)
+  expect drowsy(tab) == ["Ada: 3 of 5", "Femi: 3 of 5"]
+}
+
+test "out of tune, the same pull tires nobody" {
+  tab = open_theatre()
+  tab.type("Stiffness", "150")
+  tab.click("Let go")
+  wait(12s)
+  expect drowsy(tab).is_empty()
+}
