@@ -36,6 +36,9 @@ h1 small { font-size: 0.75em; font-style: italic; font-weight: 400; color: var(-
 .stage { grid-area: stage; position: relative; min-width: 0 }
 .stage canvas { position: absolute; inset: 0; width: 100%; height: 100% }
 
+canvas.can-grab { cursor: grab }
+canvas.dragging { cursor: grabbing }
+
 .footlights {
   position: absolute;
   inset: auto 0.9rem 0.9rem;

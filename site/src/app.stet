@@ -1,10 +1,11 @@
 // The page's layout.
 import ./canvases
 import ./controls
+import ./dragging
 import ./theatre
 
 view Page() {
-  <main class="theatre dark">
+  <main class="theatre dark" on.keydown.escape={dragging.cancel()}>
     <header class="marquee">
       <h1><small>"The Hypnotist's"</small>" Stretchy Chain"</h1>
     </header>

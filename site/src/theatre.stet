@@ -27,7 +27,7 @@ pub var is_held = Window.matches_media("(prefers-reduced-motion: reduce)")
 pub live verdict = @performance.verdict()
 pub live is_swinging = not @is_held and @verdict is none
 
-var shown_watch = @pull.position()
+pub var shown_watch = @pull.position()
 var droops = List.filled(@act.seat_count, 0.0)
 var clock = 0.0
 var spare_ticks = 0.0

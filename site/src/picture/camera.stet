@@ -31,3 +31,27 @@ pub fn Camera.project(self, place: Vec3<F64>) -> Vec2<F64> {
   up = place.y * tilt_sine + place.z * tilt_cosine
   @middle() + vec2(place.x, -up) * @scale_at(place)
 }
+
+// The place under a point, among those that are `y` meters toward the back of the stage.
+fn Camera.place_under(self, point: Vec2<F64>, y: F64) -> Vec3<F64> {
+  // A pointer that's far off the canvas could otherwise aim behind the camera.
+  ray = ((point - @middle()) / (@zoom() * distance)).map(slope => slope.clamp(-1.0, 1.0))
+  z = (-ray.y * (distance + y * tilt_cosine) - y * tilt_sine) / (tilt_cosine - ray.y * tilt_sine)
+  vec3(ray.x * (distance + y * tilt_cosine - z * tilt_sine), y, z)
+}
+
+// A view in which the watch can be dragged.
+pub type Lens = balcony(Camera)
+
+pub fn Lens.project(self, place: Vec3<F64>) -> Vec2<F64> {
+  match self {
+    :balcony(camera) => camera.project(place)
+  }
+}
+
+// A point says nothing of how far away a place is, so that's taken from `former`.
+pub fn Lens.place_under(self, point: Vec2<F64>, former: Vec3<F64>) -> Vec3<F64> {
+  match self {
+    :balcony(camera) => camera.place_under(point, former.y)
+  }
+}

@@ -34,3 +34,15 @@ pub fn Pull.velocity(self, tuning: Tuning) -> Vec3<F64> {
   circling = @position().xy().perpendicular() * (tau / tuning.swing_seconds())
   Vec3.of(circling * (F64(@twist) / 100.0), 0.0)
 }
+
+// The nearest pull to that place that the hypnotist can manage.
+pub fn Pull.moved_to(self, place: Vec3<F64>) -> Pull {
+  aside = (place.xy().length() * 1000.0).round().to_int_clamped(0, 150)
+  degrees = place.y.atan2(place.x).to_degrees().round().to_int_clamped(-180, 180)
+  Pull {
+    down: (-place.z * 1000.0).round().to_int_clamped(-60, 120),
+    aside,
+    bearing: if aside == 0 { @bearing } else { degrees.floor_mod(360) },
+    twist: @twist,
+  }
+}

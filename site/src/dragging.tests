@@ -1,0 +1,92 @@
+import test_tabs { BrowserTab, css, open_blank_tab, wait }
+import vectors { vec3 }
+import ./helpers { drowsy, figures, open_theatre }
+import ./picture/camera { Camera }
+
+with test_tabs
+
+// The overture's pull is 9.5 cm down and 3 cm to the right.
+const first_figures: List<Text> = ["9.5 cm", "3.0 cm", "0°", "27%"]
+
+fn pull_figures(tab: BrowserTab) -> List<Text> { figures(tab)[3..] }
+
+// The point on the stage's canvas of a place that's this many centimeters right and down.
+fn point_for(tab: BrowserTab, right: F64, down: F64) -> Vec2<F64> {
+  box = tab.bounding_box(css("#stage"))
+  Camera { width: box.width, height: box.height }.project(vec3(right, 0.0, -down) / 100.0)
+}
+
+fn point(tab: BrowserTab, right: F64, down: F64) {
+  at = point_for(tab, right, down)
+  tab.point_at(css("#stage"), at.x, at.y)
+}
+
+fn open_held() -> BrowserTab {
+  tab = open_theatre()
+  tab.click("Catch the watch")
+  wait(1s)
+  tab
+}
+
+fn begin_drag(tab: BrowserTab) {
+  point(tab, 3.0, 9.5)
+  tab.pointer_down()
+  point(tab, -6.0, 4.0)
+}
+
+test "the watch is pulled to where it's dragged, and let go with the button" {
+  tab = open_held()
+  begin_drag(tab)
+  expect pull_figures(tab) == ["4.0 cm", "6.0 cm", "180°", "27%"] and tab.is_visible("Let go")
+  tab.pointer_up()
+  expect tab.is_visible("Catch the watch")
+  point(tab, 0.0, 0.0)
+  expect pull_figures(tab) == ["4.0 cm", "6.0 cm", "180°", "27%"]
+}
+
+test "a tap lets go of a held watch and catches a moving one, and leaves the pull alone" {
+  tab = open_held()
+  point(tab, 4.0, 8.0)
+  tab.pointer_down()
+  tab.pointer_up()
+  expect tab.is_visible("Catch the watch")
+  tab.pointer_down()
+  tab.pointer_up()
+  expect tab.is_visible("Let go") and pull_figures(tab) == first_figures
+}
+
+test "a press away from the watch doesn't spoil the act" {
+  tab = open_theatre()
+  wait(7s)
+  point(tab, 40.0, -30.0)
+  tab.pointer_down()
+  point(tab, 0.0, 5.0)
+  tab.pointer_up()
+  expect drowsy(tab).size == 2 and pull_figures(tab) == first_figures
+}
+
+test "Escape puts the pull back, and the rest of the drag does nothing" {
+  tab = open_held()
+  begin_drag(tab)
+  tab.press("escape")
+  point(tab, 10.0, 0.0)
+  tab.pointer_up()
+  expect tab.is_visible("Let go") and pull_figures(tab) == first_figures
+}
+
+test "a second finger is ignored, and a touch that's interrupted puts the pull back" {
+  tab = open_blank_tab()
+  tab.add_touch_screen()
+  tab.set_reduced_motion(true)
+  tab.resize(1280, 800)
+  tab.visit("/")
+  (from, to) = (point_for(tab, 3.0, 9.5), point_for(tab, -6.0, 4.0))
+  tab.finger_down(css("#stage"), from.x, from.y)
+  tab.finger_move(css("#stage"), to.x, to.y)
+  tab.finger_down(css("#stage"), from.x, from.y, finger: 2)
+  tab.finger_move(css("#stage"), from.x + 30.0, from.y, finger: 2)
+  tab.finger_up(finger: 2)
+  expect pull_figures(tab) == ["4.0 cm", "6.0 cm", "180°", "27%"] and tab.is_visible("Let go")
+  tab.cancel_touch()
+  expect pull_figures(tab) == first_figures and tab.is_visible("Let go")
+}
