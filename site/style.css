@@ -17,8 +17,8 @@ body { background: var(--night) }
 .theatre {
   display: grid;
   grid-template:
-    "marquee marquee" auto
-    "props   stage" minmax(0, 1fr) / 20rem minmax(0, 1fr);
+    "marquee marquee marquee" auto
+    "props   stage   wings" minmax(0, 1fr) / 20rem minmax(0, 1fr) clamp(18rem, 25vw, 26rem);
   height: 100dvh;
   color: var(--ivory);
   background: var(--night);
@@ -50,8 +50,10 @@ canvas.dragging { cursor: grabbing }
 .footlights button { pointer-events: auto }
 .cue { min-width: 9.5rem; background: var(--gold); color: #231420; font-weight: 700 }
 
-.props {
-  grid-area: props;
+.props { grid-area: props }
+.wings { grid-area: wings }
+
+.props, .wings {
   display: flex;
   flex-direction: column;
   gap: 1rem;
@@ -60,3 +62,6 @@ canvas.dragging { cursor: grabbing }
 }
 
 h2, legend { margin: 0 0 0.4rem; padding: 0; font: 600 1.1rem var(--font-heading); color: var(--gold) }
+
+figure { margin: 0 }
+#overhead { display: block; width: 100%; aspect-ratio: 1 }

@@ -17,6 +17,12 @@ view Page() {
       <controls.TuningControls/>
       <controls.PullControls/>
     </section>
+    <section class="wings" aria-label="Measurements">
+      <figure>
+        <h2>"From the rafters"</h2>
+        <canvases.Overhead/>
+      </figure>
+    </section>
   </main>
 }
 

@@ -90,3 +90,16 @@ test "a second finger is ignored, and a touch that's interrupted puts the pull b
   tab.cancel_touch()
   expect pull_figures(tab) == first_figures and tab.is_visible("Let go")
 }
+
+test "a drag from above sets the direction, and keeps the depth of the pull" {
+  tab = open_held()
+
+  // The canvas is 60 cm across, and the back of the stage is at its top.
+  centimeter = tab.bounding_box(css("#overhead")).width / 60.0
+  tab.point_at(css("#overhead"), 33.0 * centimeter, 30.0 * centimeter)
+  tab.pointer_down()
+  tab.point_at(css("#overhead"), 24.0 * centimeter, 22.0 * centimeter)
+  tab.pointer_up()
+  expect pull_figures(tab) == ["9.5 cm", "10.0 cm", "127°", "27%"]
+  expect tab.is_visible("Catch the watch")
+}

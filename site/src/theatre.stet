@@ -3,7 +3,7 @@ import vectors { Vec3 }
 import ./picture/scene { Scene }
 import ./rules/acts { Act }
 import ./rules/audience { swings_to_sleep }
-import ./rules/performance { Performance }
+import ./rules/performance { Mark, Performance }
 import ./rules/pull { Pull }
 import ./rules/tuning { Tuning }
 import ./rules/watch { ticks_per_second }
@@ -27,6 +27,8 @@ pub var is_held = Window.matches_media("(prefers-reduced-motion: reduce)")
 pub live verdict = @performance.verdict()
 pub live is_swinging = not @is_held and @verdict is none
 
+live sketch: List<Mark> = if @is_held { @performance.sketch() } else { [] }
+
 pub var shown_watch = @pull.position()
 var droops = List.filled(@act.seat_count, 0.0)
 var clock = 0.0
@@ -34,7 +36,13 @@ var spare_ticks = 0.0
 
 // The scene is lent and not returned, which saves copying the trail at every frame.
 pub fn lend_scene(paint: fn(Scene)) {
-  paint(Scene { performance: @performance, watch: @shown_watch, droops: @droops, clock: @clock })
+  paint(Scene {
+    performance: @performance,
+    sketch: @sketch,
+    watch: @shown_watch,
+    droops: @droops,
+    clock: @clock,
+  })
 }
 
 // Takes the watch back to where it was pulled to, which wakes everyone.

@@ -1,4 +1,5 @@
-// The view from the balcony, which turns places on the stage into points on the canvas.
+// The views from the balcony and the rafters, which turn places on the stage into points on a
+// canvas and back.
 import vectors { Vec2, Vec3, vec2, vec3 }
 
 // The hypnotist raises or lowers his hand so that the watch always rests this far above the boards.
@@ -40,12 +41,30 @@ fn Camera.place_under(self, point: Vec2<F64>, y: F64) -> Vec3<F64> {
   vec3(ray.x * (distance + y * tilt_cosine - z * tilt_sine), y, z)
 }
 
+// The view straight down, on a square canvas with sides of `size` pixels.
+pub data Plan { size: F64 }
+
+// In meters.
+const plan_width = 0.6
+
+pub fn Plan.scale(self) -> F64 { @size / plan_width }
+
+pub fn Plan.project(self, place: Vec2<F64>) -> Vec2<F64> {
+  vec2(place.x, -place.y) * @scale() + @size / 2.0
+}
+
+fn Plan.place_under(self, point: Vec2<F64>, z: F64) -> Vec3<F64> {
+  from_middle = (point - @size / 2.0) / @scale()
+  vec3(from_middle.x, -from_middle.y, z)
+}
+
 // A view in which the watch can be dragged.
-pub type Lens = balcony(Camera)
+pub type Lens = balcony(Camera) | rafters(Plan)
 
 pub fn Lens.project(self, place: Vec3<F64>) -> Vec2<F64> {
   match self {
     :balcony(camera) => camera.project(place)
+    :rafters(plan) => plan.project(place.xy())
   }
 }
 
@@ -53,5 +72,6 @@ pub fn Lens.project(self, place: Vec3<F64>) -> Vec2<F64> {
 pub fn Lens.place_under(self, point: Vec2<F64>, former: Vec3<F64>) -> Vec3<F64> {
   match self {
     :balcony(camera) => camera.place_under(point, former.y)
+    :rafters(plan) => plan.place_under(point, former.z)
   }
 }

@@ -1,9 +1,12 @@
 import vectors { Vec3 }
-import ../rules/performance { Performance }
+import ../rules/performance { Mark, Performance }
 
 // All that a picture shows of one moment.
 pub data Scene {
   performance: read Performance,
+
+  // The start of the trail that would follow if the watch were let go now.
+  sketch: [Mark],
 
   // Where the watch is drawn, which is where it really is unless the hypnotist has hold of it.
   watch: Vec3<F64>,

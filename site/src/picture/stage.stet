@@ -11,6 +11,7 @@ import ./trail
 
 pub fn draw(pen: Pen, camera: Camera, scene: Scene) {
   scenery.draw(pen, camera)
+  trail.draw_chalk(pen, scene.sketch, place => camera.project(on_floor(place)))
   trail.draw(pen, scene.performance.trail, place => camera.project(on_floor(place)))
   draw_pen_point(pen, camera, scene)
   from_the_back = List

@@ -7,6 +7,7 @@ import ./pull { Pull }
 import ./tuning { Tuning }
 import ./watch { Watch, ticks_per_second }
 
+const sketch_seconds = 20
 const ticks_per_mark = 5
 pub const marks_per_second = ticks_per_second / ticks_per_mark
 
@@ -45,6 +46,13 @@ fn mark_of(watch: Watch) -> Mark {
 }
 
 pub fn Performance.seconds(self) -> F64 { F64(@ticks) / F64(ticks_per_second) }
+
+// The trail as it will be a little later, which is long enough for the first few arms of a star.
+pub fn Performance.sketch(self) -> List<Mark> {
+  var rehearsal = copy self
+  rehearsal.advance(sketch_seconds * ticks_per_second)
+  rehearsal.trail
+}
 
 // This is none while the act is still going.
 pub fn Performance.verdict(self) -> Verdict? {

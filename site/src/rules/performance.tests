@@ -71,3 +71,9 @@ test "the energy on the trail never rises" (tuning: Tuning, pull: Pull) {
   expect trail.size == 481
   for i in 1..trail.size { expect trail[i].energy <= trail[i - 1].energy }
 }
+
+test "the sketch is the first twenty seconds of the trail that follows" {
+  pull = Act.overture.first_pull()
+  sketch = Performance(:overture, in_tune, pull).sketch()
+  expect sketch == played(:overture, in_tune, pull).trail[..961]
+}
