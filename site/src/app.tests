@@ -17,8 +17,8 @@ test "it waits for someone who has asked for less motion" {
   expect tab.is_visible("Let go")
 }
 
-test "the first arm of the star tells on the two who sit square to it" {
+test "the first arm of the star tells on the four who sit nearly square to it" {
   tab = open_theatre()
   wait(7s)
-  expect drowsy(tab) == ["Cleo: 3 of 5", "Hiro: 3 of 5"]
+  expect drowsy(tab) == ["Bertie: 3 of 5", "Cleo: 3 of 5", "Greta: 3 of 5", "Hiro: 3 of 5"]
 }

@@ -27,7 +27,7 @@ test "the meter gives the bounces for each swing, and says which way to go" {
 test "a change in the middle of an act takes the watch back, and wakes everyone" {
   tab = open_theatre()
   wait(7s)
-  expect drowsy(tab).size == 2
+  expect drowsy(tab).size == 4
   tab.type(each("Stiffness", "Twist"), "81")
   wait(7s)
   expect drowsy(tab).is_empty() and tab.is_visible("Let go")
@@ -38,12 +38,13 @@ test "the direction of the pull decides who is first to tire" {
   tab.type("Direction", "108")
   tab.click("Let go")
   wait(7s)
-  expect drowsy(tab) == ["Ada: 3 of 5", "Femi: 3 of 5"]
+  expect drowsy(tab) == ["Ada: 3 of 5", "Edith: 3 of 5", "Femi: 3 of 5", "Jasper: 3 of 5"]
 }
 
-test "out of tune, the same pull tires nobody" {
+test "far out of tune, the same pull tires nobody" {
   tab = open_theatre()
   tab.type("Stiffness", "150")
+  tab.type("Weight", "50")
   tab.click("Let go")
   wait(12s)
   expect drowsy(tab).is_empty()

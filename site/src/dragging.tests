@@ -6,7 +6,7 @@ import ./picture/camera { Camera }
 with test_tabs
 
 // The overture's pull is 9.5 cm down and 3 cm to the right.
-const first_figures: List<Text> = ["9.5 cm", "3.0 cm", "0°", "27%"]
+const first_figures: List<Text> = ["9.5 cm", "3.0 cm", "0°", "61%"]
 
 fn pull_figures(tab: BrowserTab) -> List<Text> { figures(tab)[3..] }
 
@@ -37,11 +37,11 @@ fn begin_drag(tab: BrowserTab) {
 test "the watch is pulled to where it's dragged, and let go with the button" {
   tab = open_held()
   begin_drag(tab)
-  expect pull_figures(tab) == ["4.0 cm", "6.0 cm", "180°", "27%"] and tab.is_visible("Let go")
+  expect pull_figures(tab) == ["4.0 cm", "6.0 cm", "180°", "61%"] and tab.is_visible("Let go")
   tab.pointer_up()
   expect tab.is_visible("Catch the watch")
   point(tab, 0.0, 0.0)
-  expect pull_figures(tab) == ["4.0 cm", "6.0 cm", "180°", "27%"]
+  expect pull_figures(tab) == ["4.0 cm", "6.0 cm", "180°", "61%"]
 }
 
 test "a tap lets go of a held watch and catches a moving one, and leaves the pull alone" {
@@ -62,7 +62,7 @@ test "a press away from the watch doesn't spoil the act" {
   tab.pointer_down()
   point(tab, 0.0, 5.0)
   tab.pointer_up()
-  expect drowsy(tab).size == 2 and pull_figures(tab) == first_figures
+  expect drowsy(tab).size == 4 and pull_figures(tab) == first_figures
 }
 
 test "Escape puts the pull back, and the rest of the drag does nothing" {
@@ -86,7 +86,7 @@ test "a second finger is ignored, and a touch that's interrupted puts the pull b
   tab.finger_down(css("#stage"), from.x, from.y, finger: 2)
   tab.finger_move(css("#stage"), from.x + 30.0, from.y, finger: 2)
   tab.finger_up(finger: 2)
-  expect pull_figures(tab) == ["4.0 cm", "6.0 cm", "180°", "27%"] and tab.is_visible("Let go")
+  expect pull_figures(tab) == ["4.0 cm", "6.0 cm", "180°", "61%"] and tab.is_visible("Let go")
   tab.cancel_touch()
   expect pull_figures(tab) == first_figures and tab.is_visible("Let go")
 }
@@ -100,6 +100,6 @@ test "a drag from above sets the direction, and keeps the depth of the pull" {
   tab.pointer_down()
   tab.point_at(css("#overhead"), 24.0 * centimeter, 22.0 * centimeter)
   tab.pointer_up()
-  expect pull_figures(tab) == ["9.5 cm", "10.0 cm", "127°", "27%"]
+  expect pull_figures(tab) == ["9.5 cm", "10.0 cm", "127°", "61%"]
   expect tab.is_visible("Catch the watch")
 }

@@ -32,7 +32,7 @@ pub table Act.first_tuning(self) -> Tuning {
 }
 
 pub table Act.first_pull(self) -> Pull {
-  :overture    => Pull { down: 95, aside: 30, bearing: 0, twist: 27 }
+  :overture    => Pull { down: 95, aside: 30, bearing: 0, twist: 61 }
   :wrong_chain => Pull { down: 65, aside: 50, bearing: 0, twist: 53 }
   :heirloom    => Pull { down: 80, aside: 30, bearing: 0, twist: 0 }
   :critic      => Pull { down: 80, aside: 30, bearing: 290, twist: 30 }

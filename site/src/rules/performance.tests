@@ -45,7 +45,8 @@ test "a short chain is quick enough for the full house" {
 }
 
 test "in tune, the swing steps round the room by even turns" {
-  swings = played(:overture, in_tune, Act.overture.first_pull()).audience.swings
+  swings =
+    played(:overture, in_tune, Pull { down: 95, aside: 30, bearing: 0, twist: 27 }).audience.swings
   for i in 0..15 {
     expect gauge.turn(swings[i].heading, 162 - i / 3 * 36).abs() <= 1
   }
