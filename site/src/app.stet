@@ -2,6 +2,7 @@
 import ./canvases
 import ./controls
 import ./dragging
+import ./readouts
 import ./theatre
 
 view Page() {
@@ -21,7 +22,9 @@ view Page() {
       <figure>
         <h2>"From the rafters"</h2>
         <canvases.Overhead/>
+        <readouts.Swings/>
       </figure>
+      <readouts.Energy/>
     </section>
   </main>
 }

@@ -1,0 +1,66 @@
+import test_tabs { BrowserTab, css, wait }
+import ./helpers { open_theatre }
+
+with test_tabs
+
+fn swing_figures(tab: BrowserTab) -> List<Text> { tab.texts(css("dd"))[..3] }
+
+fn energy_figures(tab: BrowserTab) -> List<Text> { tab.texts(css(".energy dd")) }
+
+// The points of a line on the chart, as seconds and percent, without the corners beneath it.
+fn chart_line(tab: BrowserTab, name: Str) -> List<(F64, F64)> {
+  outline = tab.attribute(css("polygon.{name}"), "points") else panic("there's no chart")
+  points = outline.words().list().map(point => {
+    numbers = point.split(',').list().filter_map(number => number.to_float())
+    (numbers[0], 100.0 - numbers[1])
+  })
+
+  points[1..points.size - 1]
+}
+
+test "the swings are counted, and the step is given once there are two arms" {
+  tab = open_theatre()
+  expect swing_figures(tab) == ["0", "–", "–"]
+  wait(7s)
+  expect swing_figures(tab) == ["3", "143°", "–"]
+  wait(7s)
+  expect swing_figures(tab) == ["6", "72°", "72° ↻"]
+}
+
+test "the opposite twist steps the other way" {
+  tab = open_theatre()
+  tab.type("Twist", "-61")
+  tab.click("Let go")
+  wait(14s)
+  expect swing_figures(tab) == ["6", "108°", "72° ↺"]
+}
+
+test "a plain bounce has no sway, and the air takes 0.8% of its energy each second" {
+  tab = open_theatre()
+  tab.type("Aside", "0")
+  expect energy_figures(tab) == ["100%", "0%", "0%"]
+  tab.click("Let go")
+  wait(20s)
+  expect energy_figures(tab) == ["85%", "0%", "15%"]
+  (seconds, left) = chart_line(tab, "bounce").last() else panic("the chart is empty")
+  expect seconds.is_near(20.0, 0.5) and left.is_near(85.2, 0.5)
+}
+
+test "the chart's total never rises, while the sway comes and goes beneath it" {
+  tab = open_theatre()
+  wait(9s)
+  (total, sway) = (chart_line(tab, "bounce"), chart_line(tab, "sway"))
+  expect total[0] == (0.0, 100.0)
+  for i in 1..total.size { expect sway[i].1 <= total[i].1 <= total[i - 1].1 }
+  expect sway.any(((seconds, share)) => 2.0 < seconds < 4.0 and share > 90.0)
+  expect sway.any(((seconds, share)) => 5.0 < seconds < 8.0 and share < 10.0)
+}
+
+test "a watch that isn't pulled has no energy to show" {
+  tab = open_theatre()
+  tab.type("Down", "0")
+  tab.type("Aside", "0")
+  tab.click("Let go")
+  wait(1s)
+  expect energy_figures(tab) == ["0%", "0%", "0%"]
+}
