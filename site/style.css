@@ -26,7 +26,12 @@ body { background: var(--night) }
 
 .marquee {
   grid-area: marquee;
-  padding: 0.6rem 1.1rem;
+  display: flex;
+  flex-wrap: wrap;
+  gap: 0.3rem 1rem;
+  align-items: center;
+  justify-content: space-between;
+  padding: 0.5rem 1.1rem;
   border-bottom: 1px solid var(--rule);
 }
 
@@ -38,17 +43,6 @@ h1 small { font-size: 0.75em; font-style: italic; font-weight: 400; color: var(-
 
 canvas.can-grab { cursor: grab }
 canvas.dragging { cursor: grabbing }
-
-.footlights {
-  position: absolute;
-  inset: auto 0.9rem 0.9rem;
-  display: flex;
-  justify-content: space-between;
-  pointer-events: none;
-}
-
-.footlights button { pointer-events: auto }
-.cue { min-width: 9.5rem; background: var(--gold); color: #231420; font-weight: 700 }
 
 .props { grid-area: props }
 .wings { grid-area: wings }

@@ -1,22 +1,25 @@
 // The page's layout.
+import ./bill
 import ./canvases
 import ./controls
 import ./dragging
+import ./footlights
 import ./readouts
-import ./theatre
 
 view Page() {
   <main class="theatre dark" on.keydown.escape={dragging.cancel()}>
     <header class="marquee">
       <h1><small>"The Hypnotist's"</small>" Stretchy Chain"</h1>
+      <bill.Acts/>
     </header>
-    <section class="stage" aria-label="Stage">
-      <canvases.Stage/>
-      <div class="footlights"><Cue/></div>
-    </section>
-    <section class="props" aria-label="Controls">
+    <div class="props">
+      <bill.Notes/>
       <controls.TuningControls/>
       <controls.PullControls/>
+    </div>
+    <section class="stage" aria-label="Stage">
+      <canvases.Stage/>
+      <footlights.Footlights/>
     </section>
     <section class="wings" aria-label="Measurements">
       <figure>
@@ -27,19 +30,4 @@ view Page() {
       <readouts.Energy/>
     </section>
   </main>
-}
-
-view Cue() {
-  <button
-    class="primary cue"
-    on.click={if theatre.is_held { theatre.let_go() } else { theatre.hold() }}
-  >
-    if theatre.is_held {
-      "Let go"
-    } else if theatre.is_swinging {
-      "Catch the watch"
-    } else {
-      "Wake them"
-    }
-  </button>
 }

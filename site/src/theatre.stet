@@ -1,5 +1,6 @@
 // What's happening on stage, and the ways to change it.
 import vectors { Vec3 }
+import ./bill
 import ./picture/scene { Scene }
 import ./rules/acts { Act }
 import ./rules/audience { swings_to_sleep }
@@ -10,6 +11,9 @@ import ./rules/watch { ticks_per_second }
 
 // A hidden tab gets no frames, so a longer gap than this counts as this long.
 const longest_frame_seconds = 0.25
+
+// How many times faster the act goes by when it's hurried.
+pub const hurry = 4
 
 // How quickly the picture catches up with a change that the rules make at once.
 const easing_seconds = 0.08
@@ -23,6 +27,8 @@ pub var performance = Performance(@act, @tuning, @pull)
 
 // The overture starts by itself, unless the visitor has asked for less motion.
 pub var is_held = Window.matches_media("(prefers-reduced-motion: reduce)")
+
+pub var is_hurried = false
 
 pub live verdict = @performance.verdict()
 pub live is_swinging = not @is_held and @verdict is none
@@ -56,6 +62,17 @@ pub fn let_go() {
   @is_held = false
 }
 
+pub fn choose(wanted: Act) {
+  if wanted == @act { return }
+  @act = wanted
+  @tuning = wanted.first_tuning()
+  @pull = wanted.first_pull()
+  @droops = List.filled(wanted.seat_count, 0.0)
+  hold()
+}
+
+pub fn toggle_hurry() { @is_hurried = not @is_hurried }
+
 pub fn tune(wanted: Tuning) {
   @tuning = wanted
   hold()
@@ -72,7 +89,10 @@ task keep_time {
     now = await Window.next_frame()
     seconds = ((now - last_frame) / 1000.0).clamp(0.0, longest_frame_seconds)
     last_frame = now
-    if @is_swinging { play(seconds) }
+    if @is_swinging {
+      play(if @is_hurried { seconds * F64(hurry) } else { seconds })
+    }
+
     ease(seconds)
   }
 }
@@ -82,6 +102,7 @@ fn play(seconds: F64) {
   ticks = @spare_ticks.floor()
   @spare_ticks -= ticks
   @performance.advance(ticks.to_int_clamped())
+  if @verdict == some(:ovation) { bill.record_ovation(@act, @performance.tenths()) }
 }
 
 // Once the verdict is in, the hypnotist stills the watch.

@@ -1,6 +1,8 @@
 // The page's sentences and figures.
 import ./rules/acts { Act }
 import ./rules/gauge { Heading }
+import ./rules/performance { Performance, Verdict }
+import ./rules/star
 import ./rules/tuning { Pitch }
 
 pub fn centimeters(millimeters: Int) -> Text { "{(F64(millimeters) / 10.0).to_fixed(1)} cm" }
@@ -23,4 +25,50 @@ pub fn step(turn: Int?) -> Text {
     some(0) => "0°"
     some(angle) => "{angle.abs()}° {if angle > 0 { "↺" } else { "↻" }}"
   }
+}
+
+pub fn seconds(tenths: Int) -> Text { "{tenths / 10}.{tenths % 10} s" }
+
+pub fn full_title(act: Act) -> Text {
+  if act == :overture { act.title } else { "Act {act.number}: {act.title}" }
+}
+
+pub fn story(act: Act) -> Str {
+  match act {
+    :overture => "The hypnotist has been sold an elastic chain. Watch its bounce turn into a swing, and come back in a new direction. Five swings across a volunteer's view put them to sleep."
+    :wrong_chain => "Your turn. This watch does nothing but bob. Change its weight and chain until it bounces twice for every swing, then let go. Put all six to sleep with one pull."
+    :heirloom => "The duchess has lent you her watch, so its weight stays as it is. Tune the chain, then add some twist, or the swing will never step round the room."
+    :critic => "The critic, in the top hat, has to stay awake to write his review. Send the other six to sleep, and aim the star so that its arms mostly miss his view."
+    :full_house => "Fourteen volunteers, and one minute until the curtain. A short chain and a wide pull make the bounce and the swing trade places sooner."
+  }
+}
+
+pub table headline(verdict: Verdict) -> Str {
+  :ovation       => "An ovation!"
+  :critic_asleep => "The critic is snoring"
+  :out_of_time   => "Curtain!"
+}
+
+pub fn review(verdict: Verdict, performance: Performance) -> Text {
+  wanted = performance.act.sleepers_wanted()
+  awake = wanted - performance.sleepers()
+  match verdict {
+    :ovation => "All {wanted} were asleep in {seconds(performance.tenths())}."
+    :critic_asleep => "There goes the review. Try another direction, so the star reaches him last."
+    :out_of_time => "{awake.with_noun("is", "are")} still awake. {next_try(performance)}"
+  }
+}
+
+fn next_try(performance: Performance) -> Str {
+  swings = performance.audience.swings
+  if performance.watch.tuning.pitch() != :in_tune { return "Tune the watch to 2 bounces a swing." }
+  if swings.is_empty() {
+    return "It never swung wide. Pull it well down and a little aside."
+  }
+
+  if (star.last_step(swings) else 0).abs() < 10 {
+    return "The swing hardly stepped, so give it more twist."
+  }
+
+  "Try another twist to change the step, or a wider pull to step sooner."
 }

@@ -19,6 +19,8 @@ pub fn Act.seats(self) -> List<Bearing> {
 // The critic has to be left awake.
 pub fn Act.is_critic(self, seat: Bearing) -> Bool { self == :critic and seat == 0 }
 
+pub fn Act.sleepers_wanted(self) -> Int { @seats().count(seat => not @is_critic(seat)) }
+
 pub fn Act.has_fixed_weight(self) -> Bool { self == :heirloom }
 
 pub fn Act.next(self) -> Act? { Act.all.get(Int(self) + 1) }

@@ -47,6 +47,15 @@ fn mark_of(watch: Watch) -> Mark {
 
 pub fn Performance.seconds(self) -> F64 { F64(@ticks) / F64(ticks_per_second) }
 
+pub fn Performance.tenths(self) -> Int { @ticks * 10 / ticks_per_second }
+
+pub fn Performance.seconds_left(self) -> Int { @act.seconds - @ticks / ticks_per_second }
+
+// The critic doesn't count.
+pub fn Performance.sleepers(self) -> Int {
+  @audience.volunteers.count(one => one.is_asleep() and not @act.is_critic(one.seat))
+}
+
 // The trail as it will be a little later, which is long enough for the first few arms of a star.
 pub fn Performance.sketch(self) -> List<Mark> {
   var rehearsal = copy self

@@ -1,0 +1,27 @@
+.bill { display: flex; gap: 0.25rem }
+
+.bill button {
+  display: flex;
+  gap: 0.4rem;
+  align-items: center;
+  justify-content: center;
+  min-height: 2.25rem;
+  padding: 0 0.75rem;
+  border-radius: 0.4rem;
+  font: 1rem var(--font-heading);
+  color: var(--dim);
+  white-space: nowrap;
+}
+
+.bill button:hover { color: var(--ivory) }
+.bill button[aria-pressed="true"] { background: #4d1424; color: var(--ivory) }
+.bill b { color: var(--gold) }
+.bill :global(svg) { width: 0.85rem; height: 0.85rem; color: var(--gold); fill: var(--gold) }
+
+.notes p { margin: 0; font-size: 0.88rem; line-height: 1.4 }
+.notes .best { margin-top: 0.3rem; color: var(--gold) }
+
+@media (max-width: 64rem) {
+  .bill span { display: none }
+  .bill button { flex: auto }
+}

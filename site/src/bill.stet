@@ -1,0 +1,47 @@
+// The list of acts, the notes on the current one, and the best time for each.
+import icons { Icon }
+import json { Json }
+import storage
+import ./rules/acts { Act }
+import ./theatre
+import ./wording
+
+// The quickest ovation for each act in tenths of a second, by the act's name.
+data Records { tenths: Map<Text, Int> = Map() }
+Records is Json
+
+live records = storage.slot("records", Records {})
+
+pub fn best_tenths(act: Act) -> Int? { @records.value.tenths.get(act.name) }
+
+// The overture plays itself, so it earns nothing.
+pub fn record_ovation(act: Act, tenths: Int) {
+  if act == :overture { return }
+  @records.change(it => it.tenths[act.name] = min(it.tenths.get(act.name) else tenths, tenths))
+}
+
+pub view Acts() {
+  <nav class="bill" aria-label="Acts">
+    for act in Act.all {
+      <button
+        class="plain"
+        aria-label={wording.full_title(act)}
+        aria-pressed={act == theatre.act}
+        on.click={theatre.choose(act)}
+      >
+        if act == :overture { {act.title} } else { <b>{act.number}</b><span>{act.title}</span> }
+        if best_tenths(act) is not none { <Icon name={icons.star}/> }
+      </button>
+    }
+  </nav>
+}
+
+pub view Notes() {
+  <section class="notes" aria-label="Program notes">
+    <h2>{wording.full_title(theatre.act)}</h2>
+    <p>{wording.story(theatre.act)}</p>
+    if best_tenths(theatre.act) is some(best) {
+      <p class="best">"Your best: {wording.seconds(best)}"</p>
+    }
+  </section>
+}

@@ -1,0 +1,95 @@
+import test_tabs { BrowserTab, css, wait }
+import ./helpers { drowsy, figures, open_theatre }
+
+with test_tabs
+
+fn score(tab: BrowserTab) -> List<Text> { tab.texts(css(".score p")) }
+
+fn verdict(tab: BrowserTab) -> List<Text> { tab.texts(css(".review h2, .review p")) }
+
+fn open_hurried(act: Str) -> BrowserTab {
+  tab = open_theatre()
+  tab.click(act)
+  tab.click("Fast forward")
+  tab
+}
+
+fn play(tab: BrowserTab, settings: [(Str, Str)], time: Duration) {
+  for (label, setting) in settings { tab.type(label, setting) }
+  tab.click("Let go")
+  wait(time)
+}
+
+test "the overture ends in an ovation, which leads to the first act" {
+  tab = open_theatre()
+  wait(22s)
+  expect score(tab) == ["2 of 10 asleep", "68 s left"] and verdict(tab).is_empty()
+  wait(20s)
+  expect verdict(tab) == ["An ovation!", "All 10 were asleep in 29.9 s."]
+  expect tab.count(css("nav svg")) == 0
+  tab.click("On to Act I")
+  expect score(tab) == ["0 of 6 asleep", "90 s left"] and tab.is_focused("Let go")
+  expect figures(tab)[..3] == ["60 g", "32.0 cm", "13.7 N/m"] and verdict(tab).is_empty()
+}
+
+test "fast forward runs four times as fast, until it's turned off" {
+  tab = open_hurried("Act I: The Wrong Chain")
+  play(tab, [], 5s)
+  expect score(tab)[1] == "70 s left"
+  tab.click("Fast forward")
+  wait(5s)
+  expect score(tab)[1] == "65 s left"
+}
+
+test "an act that's left out of tune runs out of time, and says why" {
+  tab = open_hurried("Act I: The Wrong Chain")
+  play(tab, [], 24s)
+  expect verdict(tab) == ["Curtain!", "6 are still awake. Tune the watch to 2 bounces a swing."]
+  expect score(tab) == ["0 of 6 asleep", "0 s left"] and not tab.is_visible("On to Act II")
+  tab.click("Wake them")
+  expect verdict(tab).is_empty() and score(tab)[1] == "90 s left"
+}
+
+test "the best time for an act is kept, through a slower one and a reload" {
+  tab = open_hurried("Act I: The Wrong Chain")
+  play(tab, [("Chain length", "240"), ("Stiffness", "75")], 15s)
+  expect verdict(tab) == ["An ovation!", "All 6 were asleep in 28.9 s."]
+  play(tab, [("Chain length", "300"), ("Stiffness", "60")], 20s)
+  expect verdict(tab) == ["An ovation!", "All 6 were asleep in 35.9 s."]
+  tab.reload()
+  tab.click("Act I: The Wrong Chain")
+  expect tab.texts(css(".best")) == ["Your best: 28.9 s"] and tab.count(css("nav svg")) == 1
+  tab.click("Act II: The Heirloom")
+  expect tab.count(css(".best")) == 0
+}
+
+test "the heirloom's weight can't be changed, and without a twist it tires just four" {
+  tab = open_hurried("Act II: The Heirloom")
+  expect tab.is_disabled("Weight") and tab.is_enabled("Stiffness")
+  play(tab, [("Chain length", "300"), ("Stiffness", "115")], 24s)
+  expect drowsy(tab) == ["Cleo: asleep", "Dmitri: asleep", "Hiro: asleep", "Indira: asleep"]
+  expect verdict(tab)[1] == "6 are still awake. The swing hardly stepped, so give it more twist."
+}
+
+test "the critic's nap ends the act, and isn't counted or recorded" {
+  tab = open_hurried("Act III: The Critic")
+  in_tune = [("Weight", "80"), ("Chain length", "300"), ("Stiffness", "80")]
+  play(tab, in_tune[..] + [("Direction", "75"), ("Twist", "20")], 15s)
+  expect verdict(tab)[0] == "The critic is snoring" and drowsy(tab)[0] == "The critic: asleep"
+  expect score(tab)[0] == "1 of 6 asleep" and tab.count(css(".best")) == 0
+}
+
+test "choosing the act that's already on keeps its settings and its progress" {
+  tab = open_theatre()
+  wait(7s)
+  tab.click("Overture")
+  expect drowsy(tab).size == 4
+}
+
+test "saved times that can't be read are passed over" {
+  tab = open_theatre()
+  tab.store(:local, "records", "nonsense")
+  tab.reload()
+  tab.click("Act IV: Full House")
+  expect score(tab) == ["0 of 14 asleep", "60 s left"] and tab.count(css(".best")) == 0
+}
