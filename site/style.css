@@ -59,3 +59,44 @@ h2, legend { margin: 0 0 0.4rem; padding: 0; font: 600 1.1rem var(--font-heading
 
 figure { margin: 0 }
 #overhead { display: block; width: 100%; aspect-ratio: 1 }
+
+/* On a tablet, the stage goes across the top. */
+@media (max-width: 64rem) {
+  .theatre {
+    grid-template:
+      "marquee marquee" auto
+      "stage   stage" clamp(20rem, min(115vw, 100svh - 6rem), 40rem)
+      "props   wings" auto / minmax(0, 1fr) minmax(0, 1fr);
+    height: auto;
+  }
+
+  .marquee nav { flex: 1 1 18rem }
+}
+
+@media (max-width: 40rem) {
+  .theatre {
+    --stage-height: clamp(18rem, min(112vw, 56svh), 36rem);
+    grid-template:
+      "marquee" auto
+      "stage" var(--stage-height)
+      "props" auto
+      "wings" auto / minmax(0, 1fr);
+  }
+
+  h1 { font-size: 1.4rem }
+  .stage canvas { height: calc(100% - 3rem) }
+}
+
+/* On a phone, the stage stays in sight for as long as the sliders are. */
+@media (max-width: 40rem) and (min-height: 38rem) {
+  .stage {
+    position: sticky;
+    top: 0;
+    z-index: 1;
+    grid-row: stage / props;
+    height: var(--stage-height);
+    background: var(--night);
+  }
+
+  .props * { scroll-margin-top: var(--stage-height) }
+}

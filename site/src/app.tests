@@ -1,4 +1,4 @@
-import test_tabs { open_blank_tab, wait }
+import test_tabs { css, open_blank_tab, wait }
 import ./helpers { drowsy, open_theatre }
 
 with test_tabs
@@ -21,4 +21,20 @@ test "the first arm of the star tells on the four who sit nearly square to it" {
   tab = open_theatre()
   wait(7s)
   expect drowsy(tab) == ["Bertie: 3 of 5", "Cleo: 3 of 5", "Greta: 3 of 5", "Hiro: 3 of 5"]
+}
+
+test "it fits a phone, a tablet and a small laptop" {
+  tab = open_theatre()
+  (width, height) = each((320, 568), (390, 760), (820, 1100), (1030, 640))
+  tab.resize(width, height)
+  expect not tab.overflows_horizontally(css("html"))
+  expect not tab.bounding_box(css("#cue")).overlaps(tab.bounding_box("Fast forward"))
+}
+
+test "on a phone, the stage stays in sight while the last slider is set" {
+  tab = open_theatre()
+  tab.resize(390, 760)
+  tab.focus("Twist")
+  stage = tab.bounding_box(css(".stage"))
+  expect stage.y >= 0.0 and not stage.overlaps(tab.bounding_box("Twist"))
 }

@@ -50,3 +50,9 @@ fieldset { display: grid; gap: 0.15rem; min-width: 0; margin: 0; padding: 0; bor
   background: var(--needle);
   box-shadow: 0 0 0 2px #1d101d;
 }
+
+/* Where there's room, a slider gets a line of its own, which makes it easier to set finely. */
+@media (min-width: 64.01rem) and (min-height: 50rem) {
+  .slider { grid-template-columns: 1fr auto; gap: 0 }
+  .slider input { grid-area: 2 / 1 / 3 / 3; height: 1.4rem }
+}

@@ -35,12 +35,10 @@ pub fn draw(pen: Pen, camera: Camera, scene: Scene, index: Int) {
     is_asleep: volunteer.is_asleep(),
   }
 
-  // The front row wear their lamps on their backs, where they don't hide the star.
-  tally_y = if shows_back { 1.9 } else if person == :critic { -2.25 } else { -1.85 }
   placed(pen, foot, size, () => {
     draw_body(pen, person, -direction(volunteer.seat).x, shows_back)
+    if volunteer.drowsiness > 0 and not look.is_asleep { draw_tally(pen, volunteer.drowsiness) }
     pen.translate(0, -head_height)
-    if not look.is_asleep { draw_tally(pen, volunteer.drowsiness, tally_y) }
     if look.is_asleep { head.draw_snores(pen, scene.clock + F64(index) * 0.7) }
     nod(pen, look.droop, scene.clock, index)
     if shows_back {
@@ -92,8 +90,9 @@ fn draw_legs(pen: Pen, turn: F64, floor: F64) {
   }
 }
 
-// A lamp lights for each swing that has crossed this volunteer's view.
-fn draw_tally(pen: Pen, drowsiness: Int, y: F64) {
+// A lamp on the coat lights for each swing that has crossed this volunteer's view.
+fn draw_tally(pen: Pen, drowsiness: Int) {
+  y = -2.0
   slab(pen, "rgb(15 6 16 / 0.8)", -1.12, y - 0.24, 2.24, 0.48, 0.24)
   for lamp in 0..swings_to_sleep {
     x = (F64(lamp) - F64(swings_to_sleep - 1) / 2.0) * 0.42
