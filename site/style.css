@@ -35,7 +35,9 @@ body { background: var(--night) }
   border-bottom: 1px solid var(--rule);
 }
 
-h1 { margin: 0; font-size: 1.6rem; font-weight: 600; color: var(--gold); white-space: nowrap }
+.extras { display: flex }
+
+h1 { margin: 0 auto 0 0; font-size: 1.6rem; font-weight: 600; color: var(--gold); white-space: nowrap }
 h1 small { font-size: 0.75em; font-style: italic; font-weight: 400; color: var(--ivory) }
 
 .stage { grid-area: stage; position: relative; min-width: 0 }
@@ -57,6 +59,10 @@ canvas.dragging { cursor: grabbing }
 
 h2, legend { margin: 0 0 0.4rem; padding: 0; font: 600 1.1rem var(--font-heading); color: var(--gold) }
 
+.help { background: #1d101d; color: var(--ivory) }
+.help p { margin: 0 0 0.8rem; line-height: 1.45 }
+.help b { color: var(--gold) }
+
 figure { margin: 0 }
 #overhead { display: block; width: 100%; aspect-ratio: 1 }
 
@@ -70,7 +76,7 @@ figure { margin: 0 }
     height: auto;
   }
 
-  .marquee nav { flex: 1 1 18rem }
+  .marquee nav { order: 1; flex: 1 1 100% }
 }
 
 @media (max-width: 40rem) {
@@ -83,7 +89,8 @@ figure { margin: 0 }
       "wings" auto / minmax(0, 1fr);
   }
 
-  h1 { font-size: 1.4rem }
+  h1 { font-size: min(1.4rem, 5.4vw) }
+  .marquee { column-gap: 0 }
   .stage canvas { height: calc(100% - 3rem) }
 }
 

@@ -4,6 +4,7 @@ import ./canvases
 import ./controls
 import ./dragging
 import ./footlights
+import ./help
 import ./readouts
 
 view Page() {
@@ -11,6 +12,7 @@ view Page() {
     <header class="marquee">
       <h1><small>"The Hypnotist's"</small>" Stretchy Chain"</h1>
       <bill.Acts/>
+      <div class="extras"><help.Help/></div>
     </header>
     <div class="props">
       <bill.Notes/>

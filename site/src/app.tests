@@ -38,3 +38,11 @@ test "on a phone, the stage stays in sight while the last slider is set" {
   stage = tab.bounding_box(css(".stage"))
   expect stage.y >= 0.0 and not stage.overlaps(tab.bounding_box("Twist"))
 }
+
+test "the help opens and closes without stopping the show" {
+  tab = open_theatre()
+  tab.click("How it works")
+  expect tab.has_text(css("dialog"), "to within 20°, and 5 such swings put them to sleep")
+  tab.press("escape")
+  expect tab.count(css("dialog")) == 0 and tab.is_visible("Catch the watch")
+}

@@ -18,10 +18,12 @@
 .bill b { color: var(--gold) }
 .bill :global(svg) { width: 0.85rem; height: 0.85rem; color: var(--gold); fill: var(--gold) }
 
+.heading { display: flex; align-items: baseline; justify-content: space-between }
+.heading button { font-size: 0.8rem; color: var(--dim) }
 .notes p { margin: 0; font-size: 0.88rem; line-height: 1.4 }
 .notes .best { margin-top: 0.3rem; color: var(--gold) }
 
-@media (max-width: 64rem) {
+@media (max-width: 76rem) {
   .bill span { display: none }
   .bill button { flex: auto }
 }

@@ -38,7 +38,10 @@ pub view Acts() {
 
 pub view Notes() {
   <section class="notes" aria-label="Program notes">
-    <h2>{wording.full_title(theatre.act)}</h2>
+    <div class="heading">
+      <h2>{wording.full_title(theatre.act)}</h2>
+      <button class="link" on.click={theatre.reset()}>"Reset"</button>
+    </div>
     <p>{wording.story(theatre.act)}</p>
     if best_tenths(theatre.act) is some(best) {
       <p class="best">"Your best: {wording.seconds(best)}"</p>

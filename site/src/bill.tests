@@ -93,3 +93,11 @@ test "saved times that can't be read are passed over" {
   tab.click("Act IV: Full House")
   expect score(tab) == ["0 of 14 asleep", "60 s left"] and tab.count(css(".best")) == 0
 }
+
+test "Reset puts back the watch and the pull that the act began with" {
+  tab = open_hurried("Act I: The Wrong Chain")
+  play(tab, [("Weight", "100"), ("Twist", "-5")], 1s)
+  tab.click("Reset")
+  expect figures(tab) == ["60 g", "32.0 cm", "13.7 N/m", "6.5 cm", "5.0 cm", "0°", "53%"]
+  expect tab.is_visible("Let go")
+}

@@ -15,6 +15,8 @@ pub view Footlights() {
         <Review verdict={verdict}/>
       } else if theatre.is_held {
         <p class="hint">"Drag the watch and let go. The chalk shows how the star will start."</p>
+      } else if theatre.act == :overture {
+        <p class="hint">"Grab the watch whenever you like, or go on to Act I."</p>
       }
     </div>
     <div class="buttons"><Cue/><FastForward/></div>

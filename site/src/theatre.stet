@@ -65,9 +65,13 @@ pub fn let_go() {
 pub fn choose(wanted: Act) {
   if wanted == @act { return }
   @act = wanted
-  @tuning = wanted.first_tuning()
-  @pull = wanted.first_pull()
   @droops = List.filled(wanted.seat_count, 0.0)
+  reset()
+}
+
+pub fn reset() {
+  @tuning = @act.first_tuning()
+  @pull = @act.first_pull()
   hold()
 }
 
