@@ -6,13 +6,14 @@ import ./dragging
 import ./footlights
 import ./help
 import ./readouts
+import ./sound
 
 view Page() {
   <main class="theatre dark" on.keydown.escape={dragging.cancel()}>
     <header class="marquee">
       <h1><small>"The Hypnotist's"</small>" Stretchy Chain"</h1>
       <bill.Acts/>
-      <div class="extras"><help.Help/></div>
+      <div class="extras"><sound.Switch/><help.Help/></div>
     </header>
     <div class="props">
       <bill.Notes/>
