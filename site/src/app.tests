@@ -46,3 +46,5 @@ test "the help opens and closes without stopping the show" {
   tab.press("escape")
   expect tab.count(css("dialog")) == 0 and tab.is_visible("Catch the watch")
 }
+
+test "it stands up to being used at random" { open_theatre().run_random_steps(80) }

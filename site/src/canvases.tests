@@ -1,0 +1,98 @@
+// These read pixels back, to check that the pictures show what the rules worked out.
+import test_tabs { BrowserTab, TestColor, css, wait }
+import vectors { Vec2, vec2, vec3 }
+import ./helpers { open_theatre }
+import ./picture/camera { on_floor }
+import ./rules/pull { direction }
+
+with test_tabs
+
+fn color(tab: BrowserTab, canvas: Str, point: Vec2<F64>) -> TestColor {
+  tab.color_at(css("#{canvas}"), point.x, point.y)
+}
+
+// The overhead canvas is 60 cm across, with the back of the stage at its top.
+fn from_above(tab: BrowserTab, centimeters: Vec2<F64>) -> Vec2<F64> {
+  vec2(30.0 + centimeters.x, 30.0 - centimeters.y)
+    * (tab.bounding_box(css("#overhead")).width / 60.0)
+}
+
+fn balcony(tab: BrowserTab) -> Camera {
+  box = tab.bounding_box(css("#stage"))
+  Camera { width: box.width, height: box.height }
+}
+
+// Which of these bearings have a line on the dark rug, 11 cm from the middle.
+fn marked(tab: BrowserTab, canvas: Str, bearings: [Int]) -> List<Int> {
+  bearings.filter(bearing => {
+    [-2, 0, 2].any(off => {
+      place = direction(bearing + off) * 11.0
+      point = if canvas == "stage" {
+        balcony(tab).project(on_floor(place / 100.0))
+      } else {
+        from_above(tab, place)
+      }
+
+      color(tab, canvas, point).r > 90
+    })
+  })
+}
+
+test "both trails gain an arm along each measured line, and lose them when the watch is caught" {
+  (tab, canvas) = (open_theatre(), each("stage", "overhead"))
+  wait(6s)
+  expect marked(tab, canvas, [0, 36, 144, 180, 324]) == [144, 324]
+  wait(26s)
+  expect marked(tab, canvas, [0, 18, 36, 144, 162, 180, 324]) == [0, 36, 144, 180, 324]
+  tab.type("Aside", "0")
+  wait(1s)
+  expect marked(tab, canvas, [0, 36, 144, 180, 324]).is_empty()
+}
+
+test "the chalk shows the first arm before the watch is let go" {
+  (tab, canvas) = (open_theatre(), each("stage", "overhead"))
+  tab.type("Twist", "0")
+  tab.type("Direction", "30")
+  wait(1s)
+  expect marked(tab, canvas, [0, 30, 150, 210, 330]) == [30, 210]
+}
+
+test "the watch is drawn where it's held" {
+  tab = open_theatre()
+  tab.type("Aside", "150")
+  tab.type("Direction", "180")
+  wait(1s)
+  dial = TestColor { r: 251, g: 241, b: 218, a: 255 }
+  expect color(tab, "overhead", from_above(tab, vec2(-15.0, 0.0))) == dial
+
+  // This is between the dial's marks for three o'clock and for four.
+  on_dial = balcony(tab).project(vec3(-0.15, 0.0, -0.095)) + vec2(19.0, 0.0)
+  expect color(tab, "stage", on_dial).b > 150
+}
+
+test "a face has an arc for each swing that has crossed its view" {
+  tab = open_theatre()
+  wait(7s)
+  lit = [0, 36].map(seat => {
+    [54, -18, -90, -162, 126].map(arc => {
+      color(tab, "overhead", from_above(tab, direction(seat) * 25.0 + direction(arc) * 3.89)).g
+        > 120
+    })
+  })
+
+  expect lit[0].count(is_lit => is_lit) == 0 and lit[1] == [true, true, true, false, false]
+}
+
+test "a volunteer's eyes follow the watch" {
+  tab = open_theatre()
+  tab.type("Aside", "150")
+
+  // Ada sits on the right. These are the top and the bottom of her right-hand eye.
+  eye = [0.42, -0.42].map(up => from_above(tab, vec2(25.32, up)))
+  tab.type("Direction", "60")
+  wait(1s)
+  expect color(tab, "overhead", eye[0]).g + 80 < color(tab, "overhead", eye[1]).g
+  tab.type("Direction", "300")
+  wait(1s)
+  expect color(tab, "overhead", eye[0]).g > color(tab, "overhead", eye[1]).g + 80
+}
