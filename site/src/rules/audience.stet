@@ -28,6 +28,12 @@ spec fn crossings(swings: [Swing], seat: Bearing) -> Int {
   swings.count(swing => runs_across(swing.heading, seat))
 }
 
+pub proof fn sleep_takes_five_crossings(audience: Audience) {
+  claim every volunteer in audience.volunteers {
+    volunteer.is_asleep() == (crossings(audience.swings, volunteer.seat) >= 5)
+  }
+}
+
 pub fn Audience.new(seats: [Bearing]) -> Audience {
   claim result.swings.is_empty()
   claim result.volunteers == seats.map(seat => Volunteer { seat })

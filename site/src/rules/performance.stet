@@ -84,7 +84,8 @@ pub fn Performance.advance(edit self, ticks: Int) {
 }
 
 fn Performance.tick(edit self) {
-  // The audience is shown a swing only when the gauge has just measured it, and just once.
+  // The audience is shown each swing that the gauge measures, just once, and no others.
+  claim after Gauge.follow(_, _) returned some(swing) { Audience.see(_, swing) called }
   claim before Audience.see(_, swing) { last Gauge.follow returned some(swing) }
   claim Audience.see.calls.size <= 1
   claim if (old self).verdict() is not none { identical(self, old self) }
