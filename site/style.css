@@ -60,7 +60,7 @@ canvas.dragging { cursor: grabbing }
 h2, legend { margin: 0 0 0.4rem; padding: 0; font: 600 1.1rem var(--font-heading); color: var(--gold) }
 
 .help { background: #1d101d; color: var(--ivory) }
-.help p { margin: 0 0 0.8rem; line-height: 1.45 }
+.help p { margin: 0 0 0.8rem; line-height: 1.45; color: inherit }
 .help b { color: var(--gold) }
 
 figure { margin: 0 }

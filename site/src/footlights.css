@@ -39,3 +39,10 @@ p { margin: 0 }
 
 @keyframes descend { from { opacity: 0; translate: 0 -1.5rem } }
 @media (prefers-reduced-motion: reduce) { .review { animation: none } }
+
+/* On a phone the verdict takes the score's place, so that it doesn't hide the sleepers. */
+@media (max-width: 40rem) {
+  .review { position: absolute; inset: -0.4rem -0.4rem auto; max-width: none; padding: 0.4rem 0.8rem 0.6rem; background: #160916 }
+  .review h2 { margin: 0; font-size: 1.3rem }
+  .review button { margin-top: 0.4rem }
+}

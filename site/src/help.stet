@@ -28,7 +28,8 @@ pub view Help() {
         <b>"Sleep. "</b>
         "A swing counts if it's narrow and reaches {least_reach / 10} cm each way. It tells on those "
         "who see it go from side to side, to within {leeway}°, and {swings_to_sleep} such swings "
-        "put them to sleep. Catching the watch or moving a slider wakes everyone."
+        "put them to sleep. The rafters show the latest swing's line, and who saw it cross. Catching the "
+        "watch or moving a slider wakes everyone."
       </p>
       <p>
         <b>"Pulling. "</b>

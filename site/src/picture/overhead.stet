@@ -5,7 +5,7 @@ import vectors { Vec2 }
 import ../rules/audience { runs_across, swings_to_sleep }
 import ../rules/gauge { Heading }
 import ../rules/pull { direction }
-import ./brush { Pen, arc, disc, glow, gold, ivory, line, placed, ring }
+import ./brush { Pen, arc, disc, gold, ivory, line, placed, ring }
 import ./camera { Plan }
 import ./cast
 import ./head { Look }
@@ -43,8 +43,7 @@ fn draw_heading(pen: Pen, plan: Plan, scene: Scene, heading: Heading) {
   for volunteer in scene.performance.audience.volunteers {
     if not runs_across(heading, volunteer.seat) { continue }
     face = plan.project(direction(volunteer.seat) * ring_radius)
-    size = 2.1 * head_radius * plan.scale()
-    glow(pen, "rgb(255 214 130 / 1)", "rgb(255 214 130 / 0)", face.x, face.y, size)
+    disc(pen, "rgb(242 120 159 / 0.55)", face.x, face.y, 2.0 * head_radius * plan.scale())
   }
 }
 
