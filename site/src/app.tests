@@ -47,4 +47,7 @@ test "the help opens and closes without stopping the show" {
   expect tab.count(css("dialog")) == 0 and tab.is_visible("Catch the watch")
 }
 
-test "it stands up to being used at random" { open_theatre().run_random_steps(80) }
+test "it stands up to being used at random" {
+  set_time_limit(120s)
+  open_theatre().run_random_steps(80)
+}

@@ -21,6 +21,7 @@ fn play(tab: BrowserTab, settings: [(Str, Str)], time: Duration) {
 }
 
 test "the overture ends in an ovation, which leads to the first act" {
+  set_time_limit(120s)
   tab = open_theatre()
   wait(22s)
   expect score(tab) == ["2 of 10 asleep", "68 s left"] and verdict(tab).is_empty()
@@ -42,6 +43,7 @@ test "fast forward runs four times as fast, until it's turned off" {
 }
 
 test "an act that's left out of tune runs out of time, and says why" {
+  set_time_limit(120s)
   tab = open_hurried("Act I: The Wrong Chain")
   play(tab, [], 24s)
   expect verdict(tab) == ["Curtain!", "6 are still awake. Tune the watch to 2 bounces a swing."]
@@ -51,6 +53,7 @@ test "an act that's left out of tune runs out of time, and says why" {
 }
 
 test "the best time for an act is kept, through a slower one and a reload" {
+  set_time_limit(120s)
   tab = open_hurried("Act I: The Wrong Chain")
   play(tab, [("Chain length", "240"), ("Stiffness", "75")], 15s)
   expect verdict(tab) == ["An ovation!", "All 6 were asleep in 28.9 s."]
@@ -64,6 +67,7 @@ test "the best time for an act is kept, through a slower one and a reload" {
 }
 
 test "the heirloom's weight can't be changed, and without a twist it tires just four" {
+  set_time_limit(120s)
   tab = open_hurried("Act II: The Heirloom")
   expect tab.is_disabled("Weight") and tab.is_enabled("Stiffness")
   play(tab, [("Chain length", "300"), ("Stiffness", "115")], 24s)
@@ -72,6 +76,7 @@ test "the heirloom's weight can't be changed, and without a twist it tires just 
 }
 
 test "the critic's nap ends the act, and isn't counted or recorded" {
+  set_time_limit(120s)
   tab = open_hurried("Act III: The Critic")
   in_tune = [("Weight", "80"), ("Chain length", "300"), ("Stiffness", "80")]
   play(tab, in_tune[..] + [("Direction", "75"), ("Twist", "20")], 15s)

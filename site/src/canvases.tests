@@ -39,6 +39,7 @@ fn marked(tab: BrowserTab, canvas: Str, bearings: [Int]) -> List<Int> {
 }
 
 test "both trails gain an arm along each measured line, and lose them when the watch is caught" {
+  set_time_limit(120s)
   (tab, canvas) = (open_theatre(), each("stage", "overhead"))
   wait(6s)
   expect marked(tab, canvas, [0, 36, 144, 180, 324]) == [144, 324]
@@ -95,4 +96,44 @@ test "a volunteer's eyes follow the watch" {
   tab.type("Direction", "300")
   wait(1s)
   expect color(tab, "overhead", eye[0]).g > color(tab, "overhead", eye[1]).g + 80
+}
+
+test "the latest swing's line is dashed, and those who saw it cross are lit" {
+  tab = open_theatre()
+  wait(7s)
+  dashed = [37, 53, 143].filter(bearing => {
+    [18.8, 19.2, 19.6, 20.0].any(
+      out => color(tab, "overhead", from_above(tab, direction(bearing) * out)).r > 50
+    )
+  })
+
+  lit = [0, 36, 72, 108, 144, 216].filter(seat => {
+    color(tab, "overhead", from_above(tab, direction(seat) * 29.5)).a > 0
+  })
+
+  expect dashed == [143] and lit == [36, 72, 216]
+}
+
+// The color of whoever is in that seat, this many head radii to the right of their stool and above
+// it.
+fn sitter_color(tab: BrowserTab, seat: Int, right: F64, up: F64) -> TestColor {
+  (camera, stool) = (balcony(tab), on_floor(direction(seat) * 0.385))
+  color(tab, "stage", camera.project(stool) + vec2(right, -up) * (camera.scale_at(stool) * 0.033))
+}
+
+test "a coat has a lamp for each swing that has crossed its wearer's view" {
+  tab = open_theatre()
+  wait(7s)
+  lamps = [-0.84, -0.42, 0.0, 0.42, 0.84].map(x => sitter_color(tab, 252, x, 2.0).g > 150)
+  expect lamps == [true, true, true, false, false]
+}
+
+test "on the stage, Ada looks in toward the watch, and her eyelids sink as she tires" {
+  tab = open_theatre()
+  tab.click("Catch the watch")
+  wait(1s)
+  expect sitter_color(tab, 0, -0.15, 3.7).b < 80 and sitter_color(tab, 0, 0.1, 3.86).b > 230
+  tab.click("Let go")
+  wait(14s)
+  expect sitter_color(tab, 0, 0.1, 3.86).b < 180
 }

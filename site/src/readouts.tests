@@ -64,3 +64,13 @@ test "a watch that isn't pulled has no energy to show" {
   wait(1s)
   expect energy_figures(tab) == ["0%", "0%", "0%"]
 }
+
+test "a pull to the side alone starts as sway, and the shares add up" {
+  tab = open_theatre()
+  for (label, setting) in [("Down", "0"), ("Aside", "90"), ("Twist", "0")] {
+    tab.type(label, setting)
+  }
+
+  // The chain is now 41 cm long, so leaning out has 7.85 mJ and the extra centimeter has 0.39.
+  expect energy_figures(tab) == ["5%", "95%", "0%"]
+}
