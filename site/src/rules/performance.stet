@@ -79,6 +79,7 @@ pub fn Performance.verdict(self) -> Verdict? {
 pub fn Performance.advance(edit self, ticks: Int) {
   claim not (@watch.energy() > old @watch.energy())
   claim @first_energy.bits() == old @first_energy.bits()
+  claim before Audience.see(_, swing) { last Gauge.follow returned some(swing) }
 
   for _ in 0..ticks { @tick() }
 }
