@@ -27,6 +27,12 @@ test "a circle or a fat oval is no swing" {
   expect measured(0, 0.15, each(0.15, 0.08), 5).is_empty()
 }
 
+test "an oval is a swing until it's half as wide as it's long" (bearing: Bearing) {
+  (reach, way_round) = (each(0.08, 0.25), each(1.0, -1.0))
+  expect measured(bearing, reach, reach * 0.49 * way_round, 2).size == 2
+  expect measured(bearing, reach, reach * 0.51 * way_round, 2).is_empty()
+}
+
 test "a swing has to reach seven centimeters" {
   expect measured(45, 0.071, 0.0, 2).size == 2
   expect measured(45, each(0.069, 0.0), 0.0, 2).is_empty()
@@ -37,6 +43,38 @@ test "two halves with a small one between them don't make a swing" {
   for x in [0.1, -0.01, -0.02, 0.01, 0.1, -0.01, -0.02, 0.01] {
     expect gauge.follow(vectors.vec2(x, 0.0)) is none
   }
+}
+
+// The swings in a path whose places are given in millimeters.
+fn measured_through(path: [(Int, Int)]) -> List<Swing> {
+  var gauge = Gauge(), swings = List<Swing>()
+  for (x, y) in path {
+    if gauge.follow(vectors.vec2(F64(x), F64(y)) / 1000.0) is some(swing) { swings.push(swing) }
+  }
+
+  swings
+}
+
+test measured_through {
+  // A lopsided swing runs from tip to tip, and isn't over until the watch is back at the middle.
+  [(150, 0), (-1, 0), (-80, 0), (1, 0)]    => [Swing { heading: 0, reach: 115 }]
+  [(150, 0), (-1, 0), (-80, 0), (-1, 0)]   => []
+
+  // Each side has to be long enough, and narrow enough, by itself.
+  [(150, 0), (-1, 0), (-69, 0), (1, 0)]    => []
+  [(69, 0), (-1, 0), (-150, 0), (1, 0)]    => []
+  [(100, 0), (-1, 55), (-150, 0), (1, 0)]  => []
+  [(150, 0), (-1, 0), (-100, 0), (1, -55)] => []
+
+  // A bent path counts too, since its width is only taken where it passes the middle.
+  [(80, 0), (-1, 0), (-20, 80), (1, -1)]   => [Swing { heading: 141, reach: 64 }]
+}
+
+test "a swing's line is given to the nearest degree" (one: (i8, i8), other: (i8, i8)) {
+  tips = [one, other].map(((x, y)) => vectors.vec2(F64(x), F64(y)) / 500.0)
+  line = tips[0] - tips[1]
+  off_line = line.cross(direction(swing_between(tips[0], tips[1]).heading)).abs()
+  expect off_line <= line.length() * 0.501.to_radians().sin()
 }
 
 expect turn(10, 50) == 40 and turn(170, 10) == 20 and turn(10, 170) == -20
