@@ -19,7 +19,12 @@ pub fn Act.seats(self) -> List<Bearing> {
 // The critic has to be left awake.
 pub fn Act.is_critic(self, seat: Bearing) -> Bool { self == :critic and seat == 0 }
 
-pub fn Act.sleepers_wanted(self) -> Int { @seats().count(seat => not @is_critic(seat)) }
+pub fn Act.sleepers_wanted(self) -> Int {
+  // His own act has just one critic, and the others have none.
+  claim result == if self == :critic { @seat_count - 1 } else { @seat_count }
+
+  @seats().count(seat => not @is_critic(seat))
+}
 
 pub fn Act.has_fixed_weight(self) -> Bool { self == :heirloom }
 

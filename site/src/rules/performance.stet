@@ -27,8 +27,16 @@ pub type Performance {
 }
   claim not (@watch.energy() > @first_energy)
 
+  // No act runs over its time, and everyone stays in the seat that the act gave them.
+  claim 0 <= @ticks <= @act.seconds * ticks_per_second
+  claim @audience.volunteers.map(volunteer => volunteer.seat) == @act.seats()
+
 pub fn Performance.new(act: Act, tuning: Tuning, pull: Pull) -> Performance {
+  // Each try starts afresh, with everyone wide awake and the act's whole time to go.
   claim result.audience.swings.is_empty()
+  claim every volunteer in result.audience.volunteers { volunteer.drowsiness == 0 }
+  claim result.act == act and result.ticks == 0 and result.verdict() is none
+  claim identical(result.watch, Watch(tuning, pull)) and identical(result.gauge, Gauge())
 
   watch = Watch(tuning, pull)
   Performance {
@@ -47,12 +55,29 @@ fn mark_of(watch: Watch) -> Mark {
 
 pub fn Performance.seconds(self) -> F64 { F64(@ticks) / F64(ticks_per_second) }
 
-pub fn Performance.tenths(self) -> Int { @ticks * 10 / ticks_per_second }
+pub fn Performance.tenths(self) -> Int {
+  claim result * ticks_per_second <= @ticks * 10 < (result + 1) * ticks_per_second
 
-pub fn Performance.seconds_left(self) -> Int { @act.seconds - @ticks / ticks_per_second }
+  @ticks * 10 / ticks_per_second
+}
+
+pub fn Performance.seconds_left(self) -> Int {
+  claim result == (@act.seconds * ticks_per_second - @ticks).ceil_div(ticks_per_second)
+
+  @act.seconds - @ticks / ticks_per_second
+}
 
 // The critic doesn't count.
 pub fn Performance.sleepers(self) -> Int {
+  claim result
+    == @audience.volunteers.count(one => one.drowsiness == 5 and not @act.is_critic(one.seat))
+
+  // The score never passes its target, and reaches it just when nobody else is left awake.
+  claim result <= @act.sleepers_wanted()
+  claim (result == @act.sleepers_wanted()) == every volunteer in @audience.volunteers {
+    volunteer.drowsiness == 5 or @act.is_critic(volunteer.seat)
+  }
+
   @audience.volunteers.count(one => one.is_asleep() and not @act.is_critic(one.seat))
 }
 
@@ -69,6 +94,19 @@ pub fn Performance.verdict(self) -> Verdict? {
     volunteer.is_asleep() != @act.is_critic(volunteer.seat)
   }
 
+  claim (result == some(:critic_asleep)) == any volunteer in @audience.volunteers {
+    volunteer.is_asleep() and @act.is_critic(volunteer.seat)
+  }
+
+  // Otherwise the act goes on for just its own time. A win on the last tick is still a win.
+  claim if result is none { @ticks < @act.seconds * ticks_per_second }
+  claim if result == some(:out_of_time) { @ticks == @act.seconds * ticks_per_second }
+
+  // The curtain never falls with time on the clock, or on a house that's all asleep.
+  claim if result == some(:out_of_time) {
+    @seconds_left() == 0 and @sleepers() < @act.sleepers_wanted()
+  }
+
   volunteers = @audience.volunteers
   if volunteers.any(one => one.is_asleep() and @act.is_critic(one.seat)) { return :critic_asleep }
   if volunteers.all(one => one.is_asleep() or @act.is_critic(one.seat)) { return :ovation }
@@ -81,6 +119,12 @@ pub fn Performance.advance(edit self, ticks: Int) {
   claim @first_energy.bits() == old @first_energy.bits()
   claim before Audience.see(_, swing) { last Gauge.follow returned some(swing) }
 
+  // All of the time passes, unless a verdict comes first. After that, nothing changes.
+  spec due = old @ticks + max(ticks, 0)
+  claim old @ticks <= @ticks <= due and (@ticks == due or @verdict() is not none)
+  claim if (old self).verdict() is not none { identical(self, old self) }
+  claim @act == old @act and @watch.tuning == old @watch.tuning
+
   for _ in 0..ticks { @tick() }
 }
 
@@ -90,6 +134,11 @@ fn Performance.tick(edit self) {
   claim before Audience.see(_, swing) { last Gauge.follow returned some(swing) }
   claim Audience.see.calls.size <= 1
   claim if (old self).verdict() is not none { identical(self, old self) }
+
+  // Until the verdict, each tick moves the watch once, and the gauge takes one reading.
+  claim if (old self).verdict() is none {
+    @ticks == old @ticks + 1 and Watch.tick.calls.size == 1 and Gauge.follow.calls.size == 1
+  }
 
   if @verdict() is not none { return }
   @watch.tick()

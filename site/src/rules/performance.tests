@@ -44,6 +44,42 @@ test "a short chain is quick enough for the full house" {
   expect played(:full_house, tuning, pull).verdict() == some(:ovation)
 }
 
+test "the curtain falls on the last tick of each act's time, and not before" {
+  (act, seconds) = each(
+    (Act.overture, 90),
+    (Act.wrong_chain, 90),
+    (Act.heirloom, 90),
+    (Act.critic, 100),
+    (Act.full_house, 60),
+  )
+  var performance = Performance(act, in_tune, Pull { down: 50, aside: 0, bearing: 0, twist: 0 })
+  performance.advance(seconds * 240 - 1)
+  expect performance.verdict() is none and performance.seconds_left() == 1
+  performance.advance(240)
+  expect performance.verdict() == some(:out_of_time) and performance.tenths() == seconds * 10
+}
+
+// The critic's act as its time runs out, after five swings along each of these lines.
+fn verdict_at_the_curtain(headings: [gauge.Heading]) -> Verdict? {
+  var performance = Performance(:critic, in_tune, Act.critic.first_pull())
+  for heading in headings {
+    for _ in 0..5 {
+      performance.audience.see(gauge.Swing { heading, reach: 100 })
+    }
+  }
+
+  performance.ticks = 100 * ticks_per_second
+  performance.verdict()
+}
+
+// A last-moment win beats the curtain, and the critic's nap beats both.
+test verdict_at_the_curtain {
+  [0, 50]          => some(:out_of_time)
+  [0, 50, 130]     => some(:ovation)
+  [0, 50, 130, 90] => some(:critic_asleep)
+  [90]             => some(:critic_asleep)
+}
+
 test "in tune, the swing steps round the room by even turns" {
   swings =
     played(:overture, in_tune, Pull { down: 95, aside: 30, bearing: 0, twist: 27 }).audience.swings
