@@ -131,7 +131,7 @@ spec fn swings_along(path: [Vec2<F64>]) -> Int {
 }
 
 // A claim can't call `follow` itself, since that edits its gauge.
-fn followed(gauge: Gauge, place: Vec2<F64>) -> (Gauge, Swing?) {
+pub fn followed(gauge: Gauge, place: Vec2<F64>) -> (Gauge, Swing?) {
   var next = copy gauge
   swing = next.follow(place)
   (next, swing)

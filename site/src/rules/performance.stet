@@ -2,7 +2,7 @@
 import vectors { Vec2 }
 import ./acts { Act }
 import ./audience { Audience }
-import ./gauge { Gauge }
+import ./gauge { Gauge, followed }
 import ./pull { Pull }
 import ./tuning { Tuning }
 import ./watch { Watch, ticks_per_second }
@@ -138,6 +138,15 @@ fn Performance.tick(edit self) {
   // Until the verdict, each tick moves the watch once, and the gauge takes one reading.
   claim if (old self).verdict() is none {
     @ticks == old @ticks + 1 and Watch.tick.calls.size == 1 and Gauge.follow.calls.size == 1
+  }
+
+  // That reading is of the place beneath the watch, and the list of swings gains what it finds.
+  claim if (old self).verdict() is none {
+    (gauge, reading) = followed(old @gauge, @watch.position.xy())
+    identical(@gauge, gauge) and match reading {
+      some(swing) => @audience.swings == old @audience.swings + [swing]
+      none => identical(@audience, old @audience)
+    }
   }
 
   if @verdict() is not none { return }
