@@ -42,6 +42,32 @@ test "fast forward runs four times as fast, until it's turned off" {
   expect score(tab)[1] == "65 s left"
 }
 
+test "an act waits while its tab is hidden, and goes on from where it was" {
+  set_time_limit(120s)
+  tab = open_theatre()
+  wait(7s)
+  before = drowsy(tab)
+  expect score(tab)[1] == "83 s left" and before.size == 4
+  tab.hide()
+  wait(10m)
+  tab.show()
+  wait(250ms)
+  expect score(tab)[1] == "83 s left" and drowsy(tab) == before
+  wait(25s)
+  expect verdict(tab) == ["An ovation!", "All 10 were asleep in 29.9 s."]
+}
+
+// At this rate a frame is 4.8 ticks.
+test "the clock keeps time at 50 frames a second" {
+  tab = open_theatre()
+  tab.set_frame_rate(50)
+  tab.click("Catch the watch")
+  play(tab, [], 1_100ms)
+  expect score(tab)[1] == "89 s left"
+  wait(800ms)
+  expect score(tab)[1] == "89 s left"
+}
+
 test "an act that's left out of tune runs out of time, and says why" {
   set_time_limit(120s)
   tab = open_hurried("Act I: The Wrong Chain")

@@ -1,5 +1,6 @@
 // What's laid over the stage: the score, the main buttons and the verdict.
 import icons { Icon }
+import ./rules/pace { hurry }
 import ./rules/performance { Verdict }
 import ./theatre
 import ./wording
@@ -45,7 +46,7 @@ view FastForward() {
     aria-pressed={theatre.is_hurried}
     on.click={theatre.toggle_hurry()}
   >
-    <Icon name={icons.fast_forward}/>"{theatre.hurry}×"
+    <Icon name={icons.fast_forward}/>"{hurry}×"
   </button>
 }
 

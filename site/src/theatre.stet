@@ -4,16 +4,10 @@ import ./bill
 import ./picture/scene { Scene }
 import ./rules/acts { Act }
 import ./rules/audience { swings_to_sleep }
+import ./rules/pace { FrameTime, Pace, frame_time, microseconds_per_second }
 import ./rules/performance { Mark, Performance }
 import ./rules/pull { Pull }
 import ./rules/tuning { Tuning }
-import ./rules/watch { ticks_per_second }
-
-// A hidden tab gets no frames, so a longer gap than this counts as this long.
-const longest_frame_seconds = 0.25
-
-// How many times faster the act goes by when it's hurried.
-pub const hurry = 4
 
 // How quickly the picture catches up with a change that the rules make at once.
 const easing_seconds = 0.08
@@ -38,7 +32,7 @@ live sketch: List<Mark> = if @is_held { @performance.sketch() } else { [] }
 pub var shown_watch = @pull.position()
 var droops = List.filled(@act.seat_count, 0.0)
 var clock = 0.0
-var spare_ticks = 0.0
+var pace = Pace()
 
 // The scene is lent and not returned, which saves copying the trail at every frame.
 pub fn lend_scene(paint: fn(Scene)) {
@@ -91,21 +85,15 @@ task keep_time {
   var last_frame = await Window.next_frame()
   loop {
     now = await Window.next_frame()
-    seconds = ((now - last_frame) / 1000.0).clamp(0.0, longest_frame_seconds)
+    frame = frame_time(now - last_frame)
     last_frame = now
-    if @is_swinging {
-      play(if @is_hurried { seconds * F64(hurry) } else { seconds })
-    }
-
-    ease(seconds)
+    if @is_swinging { play(frame) }
+    ease(F64(frame) / F64(microseconds_per_second))
   }
 }
 
-fn play(seconds: F64) {
-  @spare_ticks += seconds * F64(ticks_per_second)
-  ticks = @spare_ticks.floor()
-  @spare_ticks -= ticks
-  @performance.advance(ticks.to_int_clamped())
+fn play(frame: FrameTime) {
+  @performance.advance(@pace.ticks_in(frame, @is_hurried))
   if @verdict == some(:ovation) { bill.record_ovation(@act, @performance.tenths()) }
 }
 
