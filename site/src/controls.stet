@@ -112,7 +112,7 @@ view Meter() {
   live needle = ((@bounces - meter_low) / (meter_high - meter_low)).clamp(0.0, 1.0)
 
   <div class="meter" class.in-tune={theatre.tuning.pitch() == :in_tune}>
-    <p><b>{@bounces.to_fixed(2)}</b>" bounces a swing"</p>
+    <p><b>{wording.hundredths(theatre.tuning.reading())}</b>" bounces a swing"</p>
     <div class="scale" aria-hidden="true">
       <span>"1"</span>
       <span>"2"</span>

@@ -49,3 +49,14 @@ test "far out of tune, the same pull tires nobody" {
   wait(12s)
   expect drowsy(tab).is_empty()
 }
+
+// These come to exactly 2.025 and 1.975 bounces a swing, which could be rounded either way.
+test "the meter's figure agrees with its advice at the very edge of the tune" {
+  (weight, length, stiffness, figure, advice) =
+    each(("64", "242", "82", "2.03", "Too quick."), ("80", "357", "65", "1.98", "In tune."))
+  tab = open_theatre()
+  tab.type("Weight", weight)
+  tab.type("Chain length", length)
+  tab.type("Stiffness", stiffness)
+  expect tab.texts(css(".meter b")) == [figure] and tab.has_text(css(".meter"), advice)
+}

@@ -7,6 +7,8 @@ import ./rules/tuning { Pitch }
 
 pub fn centimeters(millimeters: Int) -> Text { "{(F64(millimeters) / 10.0).to_fixed(1)} cm" }
 
+pub fn hundredths(count: Int) -> Text { "{count / 100}.{(count % 100).zero_pad(2)}" }
+
 pub fn tuning_advice(pitch: Pitch, act: Act) -> Str {
   match (pitch, act.has_fixed_weight()) {
     (:in_tune, _) => "In tune. The bounce and the swing will trade places."

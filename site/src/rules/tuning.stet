@@ -32,11 +32,16 @@ pub fn Tuning.swing_seconds(self) -> F64 { tau * (@hanging_length() / gravity).s
 
 pub fn Tuning.bounces_per_swing(self) -> F64 { @swing_seconds() / @bounce_seconds() }
 
+// The same in hundredths. The meter's figure and its advice both go by this, so that they agree.
+pub fn Tuning.reading(self) -> Int { (@bounces_per_swing() * 100.0).round().to_int_clamped() }
+
 // How the bounce compares with the one that fits twice into a swing.
 pub type Pitch = too_slow | in_tune | too_quick
 
-// This goes by hundredths, as the meter does, so that the two never disagree.
 pub fn Tuning.pitch(self) -> Pitch {
-  hundredths = (@bounces_per_swing() * 100.0).round()
-  if hundredths < 198.0 { :too_slow } else if hundredths > 202.0 { :too_quick } else { :in_tune }
+  claim (result == :too_slow) == (@reading() <= 197)
+  claim (result == :too_quick) == (@reading() >= 203)
+
+  reading = @reading()
+  if reading < 198 { :too_slow } else if reading > 202 { :too_quick } else { :in_tune }
 }

@@ -16,3 +16,9 @@ test "from 1.98 to 2.02 is in tune" {
 
   expect pitches == [:too_slow, :in_tune, :in_tune, :too_quick]
 }
+
+// The square of the bounces for each swing is one more than the chain's length over its sag.
+test "the reading is right to the nearest hundredth" (tuning: Tuning) {
+  squared = 10_000.0 + 100.0 * F64(tuning.length) * F64(tuning.stiffness) / F64(tuning.weight)
+  expect F64(tuning.reading()).is_near(squared.sqrt(), 0.500_001)
+}
