@@ -28,7 +28,7 @@ The brief is SPEC.md. Where it was silent, these were chosen:
 - A swing runs *across someone's view* if its line is within 20° of square to the line from their seat to the middle.
 - The fifth such swing puts them to sleep. They needn't be in a row, and drowsiness doesn't wear off.
 - The chain is a spring that can be squeezed as well as stretched, so it never goes slack. The air takes about 0.8% of the energy each second.
-- The real resonance has some width, so a hard pull can win an act when the watch is a little out of tune.
+- A hard pull can win any act far out of tune. In Act I, with the tuning untouched at 2.91, Down 12 cm and Aside 15 cm get an ovation in 25.2 s. Of 500 random pulls of at least 9 cm down and 12 cm aside, with the tuning untouched, 93% won Act I, 63% Act II, 14% Act III and 27% Act IV. Even 8 cm down and 5 cm aside wins Act I with full twist. No pull that was tried at 3 cm aside or less won an untuned act.
 
 ### Proved
 
@@ -43,7 +43,7 @@ Left alone, the watch never gains energy. That's proved, but only because each s
 
 ### Only tested
 
-- The motion agrees with a separate, plain model of Newton's laws. In tune it trades bounce for sway and steps by even turns, and far out of tune it doesn't.
+- The motion agrees with a separate, plain model of Newton's laws. In tune it trades bounce for sway and steps by even turns, and far out of tune a gentle pull stays a bounce, though a hard one doesn't.
 - A swing's line and reach, the star's steps, and the meter.
 - Each act can be won, and none but the overture wins as it starts. The frame rate makes no difference.
 - The controls, dragging, saved times and figures. The trails, chalk, lamps and eyes are read back from the canvases' pixels.

@@ -24,6 +24,33 @@ test "the first act asks for nothing but the tuning" {
   expect played(:wrong_chain, tuning, Act.wrong_chain.first_pull()).verdict() == some(:ovation)
 }
 
+// README.md warns of this. Each act starts far out of tune.
+test "the hardest pull can win every act with its tuning untouched" {
+  (act, reading, twist, tenths) = each(
+    (Act.wrong_chain, 291, 53, 252),
+    (Act.heirloom, 157, 40, 362),
+    (Act.critic, 266, 20, 210),
+    (Act.full_house, 168, 53, 301),
+  )
+  hardest = Pull { ..act.first_pull(), down: 120, aside: 150, twist: pull.Twist(twist) }
+  performance = played(act, act.first_tuning(), hardest)
+  expect act.first_tuning().reading() == reading
+  expect performance.verdict() == some(:ovation) and performance.tenths() == tenths
+}
+
+test "out of tune, a middling pull wins only with a lot of twist" {
+  (act, twist) = (each(Act.all[1..]), each(0, 30, 60, 100))
+  middling = Pull { ..act.first_pull(), down: 80, aside: 50, twist: pull.Twist(twist) }
+  has_won = played(act, act.first_tuning(), middling).verdict() == some(:ovation)
+  expect has_won == (act == :wrong_chain and twist == 100)
+}
+
+test "out of tune, a pull that's only 3 cm aside doesn't win, however deep it is" {
+  act = each(Act.all[1..])
+  narrow = Pull { ..act.first_pull(), down: each(60, 120), aside: 30, twist: each(30, 100) }
+  expect played(act, act.first_tuning(), narrow).verdict() != some(:ovation)
+}
+
 test "the heirloom needs a twist, or its swing never leaves one line" {
   tuning = Tuning { weight: 115, length: 300, stiffness: 115 }
   pull = Act.heirloom.first_pull()

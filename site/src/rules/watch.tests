@@ -91,9 +91,15 @@ test "in tune, the bounce turns into a swing and comes back" {
   expect shares[0] < 0.05 and shares[swinging..].any(share => share < 0.05)
 }
 
-test "out of tune, most of the bounce stays a bounce" {
+test "out of tune, most of a gentle bounce stays a bounce" {
   tuning = Tuning { ..in_tune, stiffness: each(50, 130, 150) }
   expect flight(tuning, mostly_down, 30).all(watch => sway_share(watch) < 0.1)
+}
+
+test "far out of tune, a hard pull still trades bounce for sway" {
+  shares =
+    flight(too_stiff, Pull { down: 120, aside: 150, bearing: 0, twist: 30 }, 10).map(sway_share)
+  expect shares[0] < 0.2 and shares.any(share => share > 0.6)
 }
 
 test "a watch that hangs still stays still" (tuning: Tuning) {
