@@ -136,6 +136,17 @@ test "the energy on the trail never rises" (tuning: Tuning, pull: Pull) {
   for i in 1..trail.size { expect trail[i].energy <= trail[i - 1].energy }
 }
 
+test "the trail marks the place beneath the watch at every fifth tick" (pull: Pull) {
+  var performance = Performance(:overture, in_tune, pull), watch = Watch(in_tune, pull)
+  performance.advance(104)
+  expect performance.trail.size == 21
+  for mark in performance.trail {
+    expect mark.place == vectors.vec2(watch.position.x, watch.position.y)
+    expect mark.energy == watch.energy() and mark.sway_energy == watch.sway_energy()
+    for _ in 0..5 { watch.tick() }
+  }
+}
+
 test "the sketch is the first twenty seconds of the trail that follows" {
   pull = Act.overture.first_pull()
   sketch = Performance(:overture, in_tune, pull).sketch()

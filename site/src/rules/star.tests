@@ -15,6 +15,11 @@ test "an arm may be a single swing" {
   expect arms(swings_of([(0, 90), (40, 85), (80, 80)])) == [0, 40, 80]
 }
 
+test "swings are in the same arm up to twelve degrees apart, even round the end of the scale" {
+  expect arms(swings_of([(175, 120), (7, 90)])) == [175]
+  expect arms(swings_of([(175, 120), (8, 90)])) == [175, 8]
+}
+
 test "a plain swing that dies away has one arm, and takes no step" {
   swings = swings_of([(30, 120), (30, 120), (30, 119), (30, 118)])
   expect arms(swings) == [30] and last_step(swings) is none

@@ -27,6 +27,10 @@ pub fn Watch.tick(edit self) {
   claim not (@energy() > old @energy())
   claim @tuning == old @tuning
 
+  // A step that gains nothing is always taken.
+  spec step = (old self).stepped()
+  claim if step.energy() <= old @energy() { identical(self, step) }
+
   // The step itself only loses energy. Rounding could outweigh that loss once the watch has all
   // but stopped, and then it stays where it is.
   next = @stepped()

@@ -51,6 +51,31 @@ test "a pull straight down stores the energy of a spring, and all of it is bounc
   expect watch.sway_energy().is_near(0.0, 1e-12)
 }
 
+// The model above takes its first velocity from the pull, so that's checked here.
+test "a full twist sends a slightly pulled watch round in a circle" (tuning: Tuning) {
+  twist = each(100, -100)
+  moments = flight(tuning, Pull { down: 0, aside: 10, bearing: 30, twist }, 2)
+  expect moments.all(watch => watch.position.xy().length().is_near(0.01, 0.0002))
+
+  // A twist above zero is counterclockwise.
+  expect (moments[0].position.xy().cross(moments[1].position.xy()) > 0.0) == (twist > 0)
+}
+
+// The work is added up along a straight line from rest, with no formula for the energy.
+test "a watch's first energy is the work done to pull and flick it" (tuning: Tuning, pull: Pull) {
+  (mass, rate) = (F64(tuning.weight) / 1000.0, F64(tuning.stiffness) * 0.0981)
+  bare = F64(tuning.length) / 1000.0
+  stride = pull.position() / 500.0
+  var work = mass * pull.velocity(tuning).length_squared() / 2.0
+  for i in 0..500 {
+    up_chain = vec3(0.0, 0.0, bare + mass * 9.81 / rate) - stride * (F64(i) + 0.5)
+    force = up_chain * (rate * (1.0 - bare / up_chain.length())) - vec3(0.0, 0.0, mass * 9.81)
+    work -= force.dot(stride)
+  }
+
+  expect Watch(tuning, pull).energy().is_near(work, 1e-6)
+}
+
 test "the watch follows Newton's laws" (tuning: Tuning, pull: Pull) {
   var watch = Watch(tuning, pull)
   for _ in 0..ticks_per_second { watch.tick() }
@@ -61,6 +86,18 @@ test "the watch follows Newton's laws" (tuning: Tuning, pull: Pull) {
 test "a moving watch loses energy without the check in tick" (tuning: Tuning, pull: Pull) {
   for watch in flight(tuning, pull, 3) {
     if watch.energy() > 1e-7 { expect watch.stepped().energy() < watch.energy() }
+  }
+}
+
+// One dropped step would freeze the watch for good, since the next try is the same step.
+test "no step is dropped in the longest act, with the sliders at their ends" {
+  tuning = Tuning { weight: each(50, 120), length: each(240, 360), stiffness: each(50, 150) }
+  var watch =
+    Watch(tuning, Pull { down: each(-60, 120), aside: 150, bearing: 90, twist: each(0, 100) })
+  for _ in 0..100 * ticks_per_second {
+    energy = watch.energy()
+    watch.tick()
+    expect watch.energy() < energy
   }
 }
 
