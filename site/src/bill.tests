@@ -74,6 +74,7 @@ test "an act that's left out of tune runs out of time, and says why" {
   play(tab, [], 24s)
   expect verdict(tab) == ["Curtain!", "6 are still awake. Tune the watch to 2 bounces a swing."]
   expect score(tab) == ["0 of 6 asleep", "0 s left"] and not tab.is_visible("On to Act II")
+  expect tab.count(css(".best")) == 0
   tab.click("Wake them")
   expect verdict(tab).is_empty() and score(tab)[1] == "90 s left"
 }
@@ -92,6 +93,32 @@ test "the best time for an act is kept, through a slower one and a reload" {
   expect tab.count(css(".best")) == 0
 }
 
+test "a quicker ovation replaces the best time" {
+  set_time_limit(120s)
+  tab = open_hurried("Act I: The Wrong Chain")
+  play(tab, [("Chain length", "300"), ("Stiffness", "60")], 10s)
+  expect tab.texts(css(".best")) == ["Your best: 35.9 s"]
+  play(tab, [("Chain length", "240"), ("Stiffness", "75")], 8s)
+  expect tab.texts(css(".best")) == ["Your best: 28.9 s"] and tab.count(css(".review button")) == 1
+}
+
+test "tabs that play at the same time keep the best time for each act between them" {
+  set_time_limit(120s)
+  quick = open_hurried("Act I: The Wrong Chain")
+  slow = open_hurried("Act I: The Wrong Chain")
+  other = open_hurried("Act II: The Heirloom")
+  play(quick, [("Chain length", "240"), ("Stiffness", "75")], 0s)
+  play(slow, [("Chain length", "300"), ("Stiffness", "60")], 0s)
+  play(other, [("Down", "120"), ("Aside", "150"), ("Twist", "40")], 10s)
+  expect verdict(slow) == ["An ovation!", "All 6 were asleep in 35.9 s."]
+  expect slow.texts(css(".best")) == ["Your best: 28.9 s"]
+  quick.reload()
+  for (act, best) in [("Act I: The Wrong Chain", "28.9"), ("Act II: The Heirloom", "36.2")] {
+    quick.click(act)
+    expect quick.texts(css(".best")) == ["Your best: {best} s"]
+  }
+}
+
 test "the heirloom's weight can't be changed, and without a twist it tires just four" {
   set_time_limit(120s)
   tab = open_hurried("Act II: The Heirloom")
@@ -108,6 +135,7 @@ test "the critic's nap ends the act, and isn't counted or recorded" {
   play(tab, in_tune[..] + [("Direction", "75"), ("Twist", "20")], 15s)
   expect verdict(tab)[0] == "The critic is snoring" and drowsy(tab)[0] == "The critic: asleep"
   expect score(tab)[0] == "1 of 6 asleep" and tab.count(css(".best")) == 0
+  expect tab.count(css(".review button")) == 0
 }
 
 test "choosing the act that's already on keeps its settings and its progress" {
