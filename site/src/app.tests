@@ -42,6 +42,7 @@ test "on a phone, the stage stays in sight while the last slider is set" {
 test "the help opens and closes without stopping the show" {
   tab = open_theatre()
   tab.click("How it works")
+  expect tab.has_text(css("dialog"), "reaches 7 cm each way")
   expect tab.has_text(css("dialog"), "to within 20°, and 5 such swings put them to sleep")
   tab.press("escape")
   expect tab.count(css("dialog")) == 0 and tab.is_visible("Catch the watch")

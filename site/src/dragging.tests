@@ -55,6 +55,20 @@ test "a tap lets go of a held watch and catches a moving one, and leaves the pul
   expect tab.is_visible("Let go") and pull_figures(tab) == first_figures
 }
 
+test "a catch with a shaky hand is still a catch, and a right click is none" {
+  tab = open_held()
+  tab.click("Let go")
+  point(tab, 3.0, 9.5)
+  tab.right_click(css("#stage"))
+  expect tab.is_visible("Catch the watch")
+  at = point_for(tab, 3.0, 9.5)
+  tab.point_at(css("#stage"), at.x, at.y)
+  tab.pointer_down()
+  tab.point_at(css("#stage"), at.x + 2.0, at.y + 2.0)
+  tab.pointer_up()
+  expect tab.is_visible("Let go") and pull_figures(tab) == first_figures
+}
+
 test "a press away from the watch doesn't spoil the act" {
   tab = open_theatre()
   wait(7s)

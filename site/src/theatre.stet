@@ -34,6 +34,13 @@ var droops = List.filled(@act.seat_count, 0.0)
 var clock = 0.0
 var pace = Pace()
 
+// What's played is what the bill and the sliders show, and the heirloom keeps its weight.
+tested claim @performance.act == @act and @performance.watch.tuning == @tuning
+tested claim if @act.has_fixed_weight() { @tuning.weight == @act.first_tuning().weight }
+
+// Nothing happens to anyone while the watch is held.
+tested claim if @is_held { @performance == Performance(@act, @tuning, @pull) }
+
 // The scene is lent and not returned, which saves copying the trail at every frame.
 pub fn lend_scene(paint: fn(Scene)) {
   paint(Scene {
