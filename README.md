@@ -22,39 +22,49 @@ Catching the watch or moving a slider starts the act again, with everyone awake.
 
 ## The rules
 
+Two questions are open, since settling either would change the play:
+
+- **Should a hard pull be able to win out of tune?** Today it can, in every act. In Act I, with the tuning untouched at 2.91, Down 12 cm and Aside 15 cm get an ovation in 25.2 s. Of 500 random pulls of at least 9 cm down and 12 cm aside, with the tuning untouched, 93% won Act I, 63% Act II, 14% Act III and 27% Act IV. Even 8 cm down and 5 cm aside wins Act I with full twist. No pull that was tried at 3 cm aside or less won an untuned act.
+- **Should a bent path count as a swing?** Today it can, since the width is only taken where the watch passes the middle. Of 174,000 swings from random settings, 1.7% were more than half as wide as long over their whole path, and the worst was as wide as it was long. Along their own line, 0.3% fell short of 7 cm on one side.
+
 The brief is SPEC.md. Where it was silent, these were chosen:
 
-- A *swing* is a whole trip there and back. It's measured from the watch's path, and counts if it reaches 7 cm on both sides and is at most half as wide as it's long.
+- A *swing* is a whole trip there and back. It's measured from the watch's path, and counts if it reaches 7 cm on both sides and is at most half as wide as it's long. Each half is judged by itself: its tip has to be 7 cm from the middle, and a quarter turn later the watch has to be at most half that far out. The swing's line runs from tip to tip.
 - A swing runs *across someone's view* if its line is within 20° of square to the line from their seat to the middle.
 - The fifth such swing puts them to sleep. They needn't be in a row, and drowsiness doesn't wear off.
 - The chain is a spring that can be squeezed as well as stretched, so it never goes slack. The air takes about 0.8% of the energy each second.
-- A hard pull can win any act far out of tune. In Act I, with the tuning untouched at 2.91, Down 12 cm and Aside 15 cm get an ovation in 25.2 s. Of 500 random pulls of at least 9 cm down and 12 cm aside, with the tuning untouched, 93% won Act I, 63% Act II, 14% Act III and 27% Act IV. Even 8 cm down and 5 cm aside wins Act I with full twist. No pull that was tried at 3 cm aside or less won an untuned act.
+- The curtain falls after 90 seconds, or 100 in Act III and 60 in Act IV. A win on the last tick is a win, and the critic's nap loses the act even if the others are asleep too.
+- An act waits while its tab is hidden. A gap between frames counts as a quarter of a second at most, so below four frames a second the act slows down.
 
 ### Proved
 
-- In a performance, a volunteer's drowsiness is exactly the number of measured swings that have crossed their view, up to five, and they're asleep just when that has reached five.
-- Each swing that's measured is shown to the audience once, and no other is. Measuring them is only tested.
-- A swing within 45° of someone's own line of sight does nothing to them, and no swing wakes anyone.
-- The verdict is an ovation exactly when everyone but the critic is asleep, and he isn't. Once there's a verdict, the performance stops.
+- **Swings.** One is counted exactly when two halves in a row pass the test above, and no half counts twice. Its reach is half the way from tip to tip. A path that keeps under 7 cm from the middle has none, and nor does one that never comes in to half of its greatest distance. The angle of a swing's line is only tested.
+- **Who sees them.** At each tick the watch moves once, and is measured where it then is. Each swing that's found is shown to the audience once, and no other is.
+- **Sleep.** A volunteer's drowsiness is exactly the number of measured swings that have crossed their view, up to five, and they're asleep just when that has reached five. A swing within 45° of someone's own line of sight does nothing to them, and no swing wakes anyone. Each try starts with everyone wide awake, and nobody changes seats.
+- **Verdicts.** It's an ovation exactly when everyone but the critic is asleep, and he isn't. It's the critic's nap exactly when he's asleep. Otherwise the curtain falls just as the act's time runs out, and never with time on the clock. Once there's a verdict, the performance stops. The score counts the sleepers other than the critic, and only Act III has one. Where the seats are, which is his, and how long each act is are only tested.
+- **Time.** A frame plays all of its time, up to a quarter of a second, or four times that in fast forward. What's short of a tick is carried over. That the page plays each frame once, and so waits while it's hidden, is only tested.
+- **The meter's advice** is "in tune" just for a reading from 1.98 to 2.02. Working out the reading and showing it are only tested.
 
 ### Checked on every step
 
-Left alone, the watch never gains energy. That's proved, but only because each step compares the energy before and after, and is dropped if it rose. Tests show that the steps lose energy without that check, for any watch that's visibly moving, so it doesn't hold the watch back. The formula for the energy is only tested.
+Left alone, the watch never gains energy. That's proved, but only because each step compares the energy before and after, and is dropped if it rose. It's also proved that no other step is dropped. Tests show that the steps lose energy without that check, for the first seconds of random pulls and for 100 seconds with the sliders at their ends, so it doesn't hold the watch back. The formula for the energy is only tested, against the work done in the pull.
 
 ### Only tested
 
-- The motion agrees with a separate, plain model of Newton's laws. In tune it trades bounce for sway and steps by even turns, and far out of tune a gentle pull stays a bounce, though a hard one doesn't.
-- A swing's line and reach, the star's steps, and the meter.
-- Each act can be won, and none but the overture wins as it starts. The frame rate makes no difference.
-- The controls, dragging, saved times and figures. The trails, chalk, lamps and eyes are read back from the canvases' pixels.
+- The motion agrees with a separate, plain model of Newton's laws, and a full twist sends the watch round in a circle. In tune it trades bounce for sway and steps by even turns. Far out of tune a gentle pull stays a bounce, though a hard one doesn't.
+- The star's steps, the trail's marks and the chalk.
+- Each act can be won, and none but the overture wins as it starts. A hard pull can win each one untuned. The frame rate makes no difference to how it ends.
+- After every event in the page's tests, what's played matches the bill and the sliders, the heirloom has its own weight, and a held watch's act is at its start. Those are the three `tested claim`s in theatre.stet.
+- The controls, dragging, advice and figures. Only an ovation sets a best time, and the quickest is kept, even when several tabs play at once.
+- The trails, chalk, lamps and eyes are read back from the canvases' pixels.
 
-The tests turn the sound on, but nothing checks what's heard.
+The tests turn the sound on, but nothing checks what's heard. The percentages in the open questions come from one scan, which the tests don't repeat.
 
 ## The code
 
 | In site/src | |
 |-|-|
-| rules/ | The physics, the measuring of swings, the audience and the acts. It has all the claims, and no vars or views. |
+| rules/ | The physics, the measuring of swings, the audience, the acts and their pace. It has all the proved claims, and no vars or views. |
 | picture/ | The cameras, and the painting of the two canvases. |
 | theatre.stet, dragging.stet | The state, the frame loop and the pointer. |
 | app.stet and the rest | The views, their wording and the sound. |
