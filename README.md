@@ -38,7 +38,7 @@ The brief is SPEC.md. Where it was silent, these were chosen:
 
 ### Proved
 
-- **Swings.** One is counted exactly when two halves in a row pass the test above, and no half counts twice. Its reach is half the way from tip to tip. A path that keeps under 7 cm from the middle has none, and nor does one that never comes in to half of its greatest distance. The angle of a swing's line is only tested.
+- **Swings.** One is counted exactly when two halves in a row pass the test above, and no half counts twice. Its reach is half the way from tip to tip. A path that keeps within 6.99 cm of the middle has none, and nor does one that never comes in to half of its greatest distance. The angle of a swing's line is only tested.
 - **Who sees them.** At each tick the watch moves once, and is measured where it then is. Each swing that's found is shown to the audience once, and no other is.
 - **Sleep.** A volunteer's drowsiness is exactly the number of measured swings that have crossed their view, up to five, and they're asleep just when that has reached five. A swing within 45° of someone's own line of sight does nothing to them, and no swing wakes anyone. Each try starts with everyone wide awake, and nobody changes seats.
 - **Verdicts.** It's an ovation exactly when everyone but the critic is asleep, and he isn't. It's the critic's nap exactly when he's asleep. Otherwise the curtain falls just as the act's time runs out, and never with time on the clock. Once there's a verdict, the performance stops. The score counts the sleepers other than the critic, and only Act III has one. Where the seats are, which is his, and how long each act is are only tested.
