@@ -66,8 +66,8 @@ test measured_through {
   [(100, 0), (-1, 55), (-150, 0), (1, 0)]  => []
   [(150, 0), (-1, 0), (-100, 0), (1, -55)] => []
 
-  // A bent path counts too, since its width is only taken where it passes the middle.
-  [(80, 0), (-1, 0), (-20, 80), (1, -1)]   => [Swing { heading: 141, reach: 64 }]
+  // A path that bends at the middle is no swing, though each side is long and narrow.
+  [(80, 0), (-1, 0), (-20, 80), (1, -1)]   => []
 }
 
 test "a swing's line is given to the nearest degree" (one: (i8, i8), other: (i8, i8)) {

@@ -115,6 +115,14 @@ test "in tune, the swing steps round the room by even turns" {
   }
 }
 
+// Each arm follows so soon that the watch goes out along one, and comes back along the next.
+test "the corner between two arms of a star isn't counted as a short swing" {
+  tuning = Tuning { weight: 110, length: 246, stiffness: 137 }
+  pull = Pull { down: 79, aside: 60, bearing: 175, twist: -94 }
+  reaches = played(:critic, tuning, pull).audience.swings.map(swing => swing.reach)
+  expect reaches.size >= 10 and reaches.filter(reach => reach < 70) == []
+}
+
 test "a bounce straight down makes nobody drowsy" (tuning: Tuning, down: pull.Down) {
   var performance = Performance(:overture, tuning, Pull { down, aside: 0, bearing: 0, twist: 50 })
   performance.advance(20 * ticks_per_second)
