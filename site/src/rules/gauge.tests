@@ -1,5 +1,7 @@
 import math { tau }
-import ./pull { Bearing, direction }
+import ./pull { Bearing, Pull, direction }
+import ./tuning { Tuning }
+import ./watch { Watch }
 
 // The swings in an oval path, which starts at one end and has 100 places to a lap.
 fn measured(bearing: Int, reach: F64, width: F64, laps: Int) -> List<Swing> {
@@ -68,6 +70,41 @@ test measured_through {
 
   // A path that bends at the middle is no swing, though each side is long and narrow.
   [(80, 0), (-1, 0), (-20, 80), (1, -1)]   => []
+}
+
+// Cuts a path wherever it gets a quarter turn past the farthest place since the last cut.
+fn sides_of(path: [Vec2<F64>]) -> List<List<Vec2<F64>>> {
+  var sides = List<List<Vec2<F64>>>(), start = 0, farthest = path[0]
+  for i, place in path {
+    if place.dot(farthest) < 0.0 {
+      sides.push(copy path[start..i])
+      start = i
+    }
+
+    if start == i or place.length() > farthest.length() { farthest = place }
+  }
+
+  sides
+}
+
+// This is what the help promises. A heading is rounded to a degree, which can move a place by half
+// a degree round the middle: under a millimeter along the line, and 3 across it.
+test "whatever is counted went 7 cm each way along its line, and kept near it" (
+  tuning: Tuning,
+  pull: Pull,
+) {
+  var watch = Watch(tuning, pull), gauge = Gauge(), path = List<Vec2<F64>>()
+  for _ in 0..20 * 240 {
+    watch.tick()
+    path.push(watch.position.xy())
+    swing = gauge.follow(watch.position.xy()) else continue
+    sides = sides_of(path)
+    trip = sides[sides.size - 2] + sides[sides.size - 1]
+    line = direction(swing.heading) * 1000.0
+    expect trip.any(place => place.dot(line) >= 69.0)
+    expect trip.any(place => place.dot(line) <= -69.0)
+    expect trip.all(place => place.cross(line).abs() <= F64(swing.reach) / 2.0 + 3.0)
+  }
 }
 
 test "a swing's line is given to the nearest degree" (one: (i8, i8), other: (i8, i8)) {
