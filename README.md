@@ -22,14 +22,14 @@ Catching the watch or moving a slider starts the act again, with everyone awake.
 
 ## The rules
 
-Two questions are open, since settling either would change the play:
+One question is open, since settling it would change the play:
 
-- **Should a hard pull be able to win out of tune?** Today it can, in every act. In Act I, with the tuning untouched at 2.91, Down 12 cm and Aside 15 cm get an ovation in 25.2 s. Of 500 random pulls of at least 9 cm down and 12 cm aside, with the tuning untouched, 93% won Act I, 63% Act II, 14% Act III and 27% Act IV. Even 8 cm down and 5 cm aside wins Act I with full twist. No pull that was tried at 3 cm aside or less won an untuned act.
-- **Should a bent path count as a swing?** Today it can, since the width is only taken where the watch passes the middle. Of 174,000 swings from random settings, 1.7% were more than half as wide as long over their whole path, and the worst was as wide as it was long. Along their own line, 0.3% fell short of 7 cm on one side.
+- **Should a hard pull be able to win out of tune?** Today it can, in every act. In Act I, with the tuning untouched at 2.91, Down 12 cm and Aside 15 cm get an ovation in 26.9 s. Of 500 random pulls of at least 9 cm down and 12 cm aside, with the tuning untouched, 78% won Act I, 55% Act II, 10% Act III and 25% Act IV. None of 500 at 3 cm aside or less won an untuned act.
 
 The brief is SPEC.md. Where it was silent, these were chosen:
 
-- A *swing* is a whole trip there and back. It's measured from the watch's path, and counts if it reaches 7 cm on both sides and is at most half as wide as it's long. Each half is judged by itself: its tip has to be 7 cm from the middle, and a quarter turn later the watch has to be at most half that far out. The swing's line runs from tip to tip.
+- A *swing* is a whole trip there and back, measured from the watch's path. Its line runs through the middle, in the direction from one tip to the other. It counts if it reaches 7 cm along that line on both sides, and never strays from the line by more than a quarter of its length, so it's at most half as wide as it's long. A quarter turn after each tip, the watch also has to be at most half as far out as that tip.
+- Where the path bends from one arm of the star into the next, the corner is no swing. Its second half can still begin one.
 - A swing runs *across someone's view* if its line is within 20° of square to the line from their seat to the middle.
 - The fifth such swing puts them to sleep. They needn't be in a row, and drowsiness doesn't wear off.
 - The chain is a spring that can be squeezed as well as stretched, so it never goes slack. The air takes about 0.8% of the energy each second.
@@ -38,7 +38,7 @@ The brief is SPEC.md. Where it was silent, these were chosen:
 
 ### Proved
 
-- **Swings.** One is counted exactly when two halves in a row pass the test above, and no half counts twice. Its reach is half the way from tip to tip. A path that keeps within 6.99 cm of the middle has none, and nor does one that never comes in to half of its greatest distance. The angle of a swing's line is only tested.
+- **Swings.** One is counted exactly when two halves in a row pass the tests above, at every place on their path, and no half counts twice. Its reach is half the way from tip to tip. A path that keeps within 6.99 cm of the middle has none, and nor does one that never comes in to half of its greatest distance. Turning a swing's line into degrees is only tested.
 - **Who sees them.** At each tick the watch moves once, and is measured where it then is. Each swing that's found is shown to the audience once, and no other is.
 - **Sleep.** A volunteer's drowsiness is exactly the number of measured swings that have crossed their view, up to five, and they're asleep just when that has reached five. A swing within 45° of someone's own line of sight does nothing to them, and no swing wakes anyone. Each try starts with everyone wide awake, and nobody changes seats.
 - **Verdicts.** It's an ovation exactly when everyone but the critic is asleep, and he isn't. It's the critic's nap exactly when he's asleep. Otherwise the curtain falls just as the act's time runs out, and never with time on the clock. Once there's a verdict, the performance stops. The score counts the sleepers other than the critic, and only Act III has one. Where the seats are, which is his, and how long each act is are only tested.
@@ -52,6 +52,7 @@ Left alone, the watch never gains energy. That's proved, but only because each s
 ### Only tested
 
 - The motion agrees with a separate, plain model of Newton's laws, and a full twist sends the watch round in a circle. In tune it trades bounce for sway and steps by even turns. Far out of tune a gentle pull stays a bounce, though a hard one doesn't.
+- In real plays, each counted swing goes 7 cm each way along the line that's reported, and keeps near it.
 - The star's steps, the trail's marks and the chalk.
 - Each act can be won, and none but the overture wins as it starts. A hard pull can win each one untuned. The frame rate makes no difference to how it ends.
 - After every event in the page's tests, what's played matches the bill and the sliders, the heirloom has its own weight, and a held watch's act is at its start. Those are the three `tested claim`s in theatre.stet.

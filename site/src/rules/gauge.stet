@@ -11,14 +11,17 @@ pub type Heading = Int where 0 <= it < 180
 // One whole trip, out to one side and out to the other. `reach` is in millimeters.
 pub data Swing { heading: Heading, reach: Int }
 
-pub type Gauge {
-  // The farthest that the watch has been on the side where it is now.
-  tip: Vec2<F64> = Vec2.zero(),
+// The watch's path on one side of the middle, and the farthest place on it.
+type Half { path: List<Vec2<F64>> = [], tip: Vec2<F64> = Vec2.zero() }
 
-  // The tip on the other side, if that was the first half of a swing.
-  first_tip: Vec2<F64>? = none,
+pub type Gauge {
+  // The side where the watch is now.
+  half: Half = Half {},
+
+  // The side before it, if that could be the first half of a swing.
+  first_half: Half? = none,
 }
-  claim if @first_tip is some(first) { first.length() * 1000.0 >= 70.0 }
+  claim if @first_half is some(first) { first.tip.length() * 1000.0 >= 70.0 }
 
 // The watch is past the middle once it's more than a quarter turn round from the tip.
 spec fn is_past_middle(place: Vec2<F64>, tip: Vec2<F64>) -> Bool { not (place.dot(tip) >= 0.0) }
@@ -31,48 +34,82 @@ spec fn ends_half(place: Vec2<F64>, tip: Vec2<F64>) -> Bool {
 }
 
 pub fn Gauge.new() -> Gauge {
-  claim result.first_tip is none and identical(result.tip, Vec2.zero())
+  claim result.first_half is none and result.half.path.is_empty()
+  claim identical(result.half.tip, Vec2.zero())
 
   Gauge {}
 }
 
 // Call this with each place on the path. It returns a swing as the watch finishes one.
 pub fn Gauge.follow(edit self, place: Vec2<F64>) -> Swing? {
-  // Two halves in a row make a swing, which runs from one tip to the other. Nothing else does.
-  claim match old @first_tip {
-    some(first) if ends_half(place, old @tip) => result == some(swing_between(first, old @tip))
+  spec tip = old @half.tip
+
+  // Two halves in a row make a swing if they keep to one line, from tip to tip. Nothing else does.
+  claim match old @first_half {
+    some(first) if ends_half(place, tip) and keep_to_one_line(first, old @half) => {
+      result == some(swing_between(first.tip, tip))
+    }
     else => result is none
   }
 
   // A first half is kept until the watch next passes the middle, and no half counts twice.
-  spec is_first_half = ends_half(place, old @tip) and result is none
-  claim if is_past_middle(place, old @tip) {
-    identical(@first_tip, if is_first_half { some(old @tip) } else { none })
+  spec is_first_half = ends_half(place, tip) and result is none
+  claim if is_past_middle(place, tip) {
+    identical(@first_half, if is_first_half { some(old @half) } else { none })
   } else {
-    identical(@first_tip, old @first_tip)
+    identical(@first_half, old @first_half)
   }
 
-  // The tip is the farthest place since the watch passed the middle.
-  spec is_new_tip = is_past_middle(place, old @tip) or place.length() > old @tip.length()
-  claim identical(@tip, if is_new_tip { place } else { old @tip })
+  // A half has every place since the watch passed the middle, and its tip is the farthest.
+  claim if is_past_middle(place, tip) {
+    identical(@half.path, [place]) and identical(@half.tip, place)
+  } else {
+    identical(@half.path, old @half.path + [place])
+      and identical(@half.tip, if place.length() > tip.length() { place } else { tip })
+  }
 
-  if place.dot(@tip) >= 0.0 {
-    if place.length() > @tip.length() { @tip = place }
+  if place.dot(@half.tip) >= 0.0 {
+    @half.path.push(place)
+    if place.length() > @half.tip.length() { @half.tip = place }
     return none
   }
 
-  // The watch has just passed the middle, so that side's tip is final.
-  tip = replace(edit @tip, place)
-  first_tip = @first_tip.take()
-  if not is_half_swing(tip, place) { return none }
-  if first_tip is some(first) { return swing_between(first, tip) }
-  @first_tip = tip
+  // The watch has just passed the middle, so that side is finished.
+  half = replace(edit @half, Half { path: [place], tip: place })
+  first_half = @first_half.take()
+  if not is_half_swing(half.tip, place) { return none }
+  if first_half is some(first) and keep_to_one_line(first, half) {
+    return swing_between(first.tip, half.tip)
+  }
+
+  @first_half = half
   none
 }
 
 // A path that misses the middle by much is a loop, which runs in no one direction.
 fn is_half_swing(tip: Vec2<F64>, passing: Vec2<F64>) -> Bool {
   tip.length() * 1000.0 >= F64(least_reach) and passing.length() <= tip.length() / 2.0
+}
+
+// A path that bends at the middle runs in no one direction either, though each half is narrow.
+fn keep_to_one_line(first: Half, second: Half) -> Bool {
+  // Along the line, each tip is 70 millimeters out on its own side.
+  spec span = first.tip - second.tip
+  spec line = span.normalize_or_zero()
+  spec is_long = first.tip.dot(line) * 1000.0 >= 70.0 and second.tip.dot(line) * -1000.0 >= 70.0
+
+  // Across it, the watch is never more than a quarter of the swing's length from the middle.
+  spec is_narrow = every place in first.path + second.path {
+    place.cross(line).abs() <= span.length() / 4.0
+  }
+
+  claim result == (is_long and is_narrow)
+
+  between = first.tip - second.tip
+  along = between.normalize_or_zero()
+  first.tip.dot(along) * 1000.0 >= F64(least_reach)
+    and second.tip.dot(along) * -1000.0 >= F64(least_reach)
+    and (first.path + second.path).all(place => place.cross(along).abs() <= between.length() / 4.0)
 }
 
 fn swing_between(one_tip: Vec2<F64>, other_tip: Vec2<F64>) -> Swing {
@@ -94,28 +131,35 @@ pub fn turn(from: Heading, to: Heading) -> Int {
   90 - (90 + from - to).floor_mod(180)
 }
 
-// A watch that keeps near the middle makes no swing, however long it goes on.
+// A gauge keeps places in a list, so a proof about a whole path needs a limit on its size. At 240
+// places a second, this is over a century.
+const longest_path = 1_000_000_000_000
+
+// A watch that keeps near the middle makes no swing.
 pub proof fn a_small_path_has_no_swing(path: [Vec2<F64>]) {
+  require path.size <= longest_path
   require every place in path { place.length() <= 0.0699 }
   claim swings_along(path) == 0
-  claim gauge_after(path).tip.length() <= 0.0699
+  claim gauge_after(path).half.tip.length() <= 0.0699
+  claim gauge_after(path).half.path.size <= path.size and gauge_after(path).first_half is none
 
   if path.size > 0 { a_small_path_has_no_swing(path[..path.size - 1]) }
 }
 
 // Nor does one that circles, and never comes in to half of its greatest distance from the middle.
 pub proof fn a_round_path_has_no_swing(path: [Vec2<F64>], farthest: F64) {
-  require farthest >= 0.0
+  require path.size <= longest_path and farthest >= 0.0
   require every place in path { farthest / 2.0 < place.length() <= farthest }
   claim swings_along(path) == 0
-  claim gauge_after(path).tip.length() <= farthest
+  claim gauge_after(path).half.tip.length() <= farthest
+  claim gauge_after(path).half.path.size <= path.size and gauge_after(path).first_half is none
 
   if path.last() is some(place) {
     earlier = path[..path.size - 1]
     a_round_path_has_no_swing(earlier, farthest)
     prove farthest / 2.0 < place.length() <= farthest
-    prove gauge_after(earlier).tip.length() / 2.0 <= farthest / 2.0
-    prove not ends_half(place, gauge_after(earlier).tip)
+    prove gauge_after(earlier).half.tip.length() / 2.0 <= farthest / 2.0
+    prove not ends_half(place, gauge_after(earlier).half.tip)
   }
 }
 

@@ -27,7 +27,7 @@ test "the first act asks for nothing but the tuning" {
 // README.md warns of this. Each act starts far out of tune.
 test "the hardest pull can win every act with its tuning untouched" {
   (act, reading, twist, tenths) = each(
-    (Act.wrong_chain, 291, 53, 252),
+    (Act.wrong_chain, 291, 53, 269),
     (Act.heirloom, 157, 40, 362),
     (Act.critic, 266, 20, 210),
     (Act.full_house, 168, 53, 301),
@@ -38,11 +38,10 @@ test "the hardest pull can win every act with its tuning untouched" {
   expect performance.verdict() == some(:ovation) and performance.tenths() == tenths
 }
 
-test "out of tune, a middling pull wins only with a lot of twist" {
+test "out of tune, a middling pull doesn't win, even with full twist" {
   (act, twist) = (each(Act.all[1..]), each(0, 30, 60, 100))
   middling = Pull { ..act.first_pull(), down: 80, aside: 50, twist: pull.Twist(twist) }
-  has_won = played(act, act.first_tuning(), middling).verdict() == some(:ovation)
-  expect has_won == (act == :wrong_chain and twist == 100)
+  expect played(act, act.first_tuning(), middling).verdict() != some(:ovation)
 }
 
 test "out of tune, a pull that's only 3 cm aside doesn't win, however deep it is" {
