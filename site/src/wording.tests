@@ -28,3 +28,18 @@ test "the review says what to try next, for each way of running out of time" {
   expect review_at_the_curtain(Pull { ..straight_down, aside: 15, twist: 60 })
     .ends_with("still awake. Try another twist to change the step, or a wider pull to step sooner.")
 }
+
+test "a watch that circled 15 cm out isn't said to have never gone wide" {
+  expect review_at_the_curtain(Pull { down: 0, aside: 150, bearing: 0, twist: 100 })
+    == "14 are still awake. Too few swings were both narrow and long. Pull it well down and a little aside."
+}
+
+test "a pull that made just one swing is told to pull harder, and not to twist more" {
+  expect review_at_the_curtain(Pull { down: 21, aside: 46, bearing: 0, twist: 97 })
+    == "14 are still awake. Too few swings were both narrow and long. Pull it well down and a little aside."
+}
+
+test "a pull with full twist isn't told to give it more" {
+  expect review_at_the_curtain(Pull { down: 100, aside: 1, bearing: 0, twist: each(100, -100) })
+    .ends_with("still awake. Try another twist to change the step, or a wider pull to step sooner.")
+}
