@@ -1,8 +1,8 @@
 // The page's sentences and figures.
 import ./rules/acts { Act }
+import ./rules/advice { Advice, advice_after }
 import ./rules/gauge { Heading }
 import ./rules/performance { Performance, Verdict }
-import ./rules/star
 import ./rules/tuning { Pitch }
 
 pub fn centimeters(millimeters: Int) -> Text { "{(F64(millimeters) / 10.0).to_fixed(1)} cm" }
@@ -57,20 +57,14 @@ pub fn review(verdict: Verdict, performance: Performance) -> Text {
   match verdict {
     :ovation => "All {wanted} were asleep in {seconds(performance.tenths())}."
     :critic_asleep => "There goes the review. Try another direction, so the star reaches him last."
-    :out_of_time => "{awake.with_noun("is", "are")} still awake. {next_try(performance)}"
+    :out_of_time =>
+      "{awake.with_noun("is", "are")} still awake. {next_try(advice_after(performance))}"
   }
 }
 
-fn next_try(performance: Performance) -> Str {
-  swings = performance.audience.swings
-  if performance.watch.tuning.pitch() != :in_tune { return "Tune the watch to 2 bounces a swing." }
-  if swings.is_empty() {
-    return "It never swung wide. Pull it well down and a little aside."
-  }
-
-  if (star.last_step(swings) else 0).abs() < 10 {
-    return "The swing hardly stepped, so give it more twist."
-  }
-
-  "Try another twist to change the step, or a wider pull to step sooner."
+table next_try(advice: Advice) -> Str {
+  :out_of_tune  => "Tune the watch to 2 bounces a swing."
+  :never_wide   => "It never swung wide. Pull it well down and a little aside."
+  :more_twist   => "The swing hardly stepped, so give it more twist."
+  :another_step => "Try another twist to change the step, or a wider pull to step sooner."
 }

@@ -18,6 +18,7 @@ pub data Mark { place: Vec2<F64>, energy: F64, sway_energy: F64 }
 
 pub type Performance {
   pub readonly act: Act,
+  pub readonly pull: Pull,
   pub readonly watch: Watch,
   pub readonly audience: Audience,
   pub readonly first_energy: F64,
@@ -35,12 +36,13 @@ pub fn Performance.new(act: Act, tuning: Tuning, pull: Pull) -> Performance {
   // Each try starts afresh, with everyone wide awake and the act's whole time to go.
   claim result.audience.swings.is_empty()
   claim every volunteer in result.audience.volunteers { volunteer.drowsiness == 0 }
-  claim result.act == act and result.ticks == 0 and result.verdict() is none
+  claim result.act == act and result.pull == pull and result.ticks == 0 and result.verdict() is none
   claim identical(result.watch, Watch(tuning, pull)) and identical(result.gauge, Gauge())
 
   watch = Watch(tuning, pull)
   Performance {
     act,
+    pull,
     watch,
     audience: Audience(act.seats()),
     first_energy: watch.energy(),
@@ -123,7 +125,7 @@ pub fn Performance.advance(edit self, ticks: Int) {
   spec due = old @ticks + max(ticks, 0)
   claim old @ticks <= @ticks <= due and (@ticks == due or @verdict() is not none)
   claim if (old self).verdict() is not none { identical(self, old self) }
-  claim @act == old @act and @watch.tuning == old @watch.tuning
+  claim @act == old @act and @pull == old @pull and @watch.tuning == old @watch.tuning
 
   for _ in 0..ticks { @tick() }
 }
