@@ -43,6 +43,7 @@ The brief is SPEC.md. Where it was silent, these were chosen:
 - **Sleep.** A volunteer's drowsiness is exactly the number of measured swings that have crossed their view, up to five, and they're asleep just when that has reached five. A swing within 45° of someone's own line of sight does nothing to them, and no swing wakes anyone. Each try starts with everyone wide awake, and nobody changes seats.
 - **Verdicts.** It's an ovation exactly when everyone but the critic is asleep, and he isn't. It's the critic's nap exactly when he's asleep. Otherwise the curtain falls just as the act's time runs out, and never with time on the clock. Once there's a verdict, the performance stops. The score counts the sleepers other than the critic, and only Act III has one. Where the seats are, which is his, and how long each act is are only tested.
 - **Time.** A frame plays all of its time, up to a quarter of a second, or four times that in fast forward. What's short of a tick is carried over. That the page plays each frame once, and so waits while it's hidden, is only tested.
+- **The advice at the curtain** is to tune the watch just when it's out of tune. It says that the watch never swung wide only if the whole trail is within 7 cm of the middle, and that too few swings counted only if there were under five. It never asks for more twist after a single swing, or at full twist. The rest of the choice, and its wording, are only tested.
 - **The meter's advice** is "in tune" just for a reading from 1.98 to 2.02. Working out the reading and showing it are only tested.
 
 ### Checked on every step
@@ -65,7 +66,7 @@ The tests turn the sound on, but nothing checks what's heard. The percentages in
 
 | In site/src | |
 |-|-|
-| rules/ | The physics, the measuring of swings, the audience, the acts and their pace. It has all the proved claims, and no vars or views. |
+| rules/ | The physics, the measuring of swings, the audience, the acts, their pace and the advice. It has all the proved claims, and no vars or views. |
 | picture/ | The cameras, and the painting of the two canvases. |
 | theatre.stet, dragging.stet | The state, the frame loop and the pointer. |
 | app.stet and the rest | The views, their wording and the sound. |

@@ -65,6 +65,7 @@ pub fn review(verdict: Verdict, performance: Performance) -> Text {
 table next_try(advice: Advice) -> Str {
   :out_of_tune  => "Tune the watch to 2 bounces a swing."
   :never_wide   => "It never swung wide. Pull it well down and a little aside."
+  :few_swings   => "Too few swings were both narrow and long. Pull it well down and a little aside."
   :more_twist   => "The swing hardly stepped, so give it more twist."
   :another_step => "Try another twist to change the step, or a wider pull to step sooner."
 }

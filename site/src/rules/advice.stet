@@ -1,8 +1,16 @@
 // What to try next, after an act has run out of time.
+import ./audience { swings_to_sleep }
+import ./gauge { least_reach }
 import ./performance { Performance }
 import ./star
 
-pub type Advice = out_of_tune | never_wide | more_twist | another_step
+// A step of fewer degrees than this hardly goes round the room.
+const small_step = 10
+
+// If a twist of this many percent makes only a small step, it isn't the twist that's lacking.
+const fair_twist = 20
+
+pub type Advice = out_of_tune | never_wide | few_swings | more_twist | another_step
 
 pub fn advice_after(performance: Performance) -> Advice {
   claim (result == :out_of_tune) == (performance.watch.tuning.pitch() != :in_tune)
@@ -12,6 +20,8 @@ pub fn advice_after(performance: Performance) -> Advice {
     every mark in performance.trail { mark.place.length() * 1000.0 < 70.0 }
   }
 
+  claim if result == :few_swings { performance.audience.swings.size < 5 }
+
   // A step takes two swings, and nobody is sent to a slider that's already at its end.
   claim if result == :more_twist {
     performance.audience.swings.size >= 2 and performance.pull.twist.abs() < 100
@@ -19,6 +29,10 @@ pub fn advice_after(performance: Performance) -> Advice {
 
   swings = performance.audience.swings
   if performance.watch.tuning.pitch() != :in_tune { return :out_of_tune }
-  if swings.is_empty() { return :never_wide }
-  if (star.last_step(swings) else 0).abs() < 10 { :more_twist } else { :another_step }
+  stayed_in = performance.trail.all(mark => mark.place.length() * 1000.0 < F64(least_reach))
+  if swings.is_empty() and stayed_in { return :never_wide }
+  if swings.size < swings_to_sleep { return :few_swings }
+  hardly_stepped = (star.last_step(swings) else 0).abs() < small_step
+  if hardly_stepped and performance.pull.twist.abs() < fair_twist { return :more_twist }
+  :another_step
 }

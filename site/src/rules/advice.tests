@@ -1,0 +1,15 @@
+import ./pull { Pull, Twist }
+import ./tuning { Tuning }
+
+// This is what's advised after too few swings.
+test "in tune, a pull well down and a little aside swings enough at any twist" (twist: Twist) {
+  tuning = each(
+    Tuning { weight: 80, length: 300, stiffness: 80 },
+    Tuning { weight: 50, length: 240, stiffness: 62 },
+    Tuning { weight: 120, length: 360, stiffness: 100 },
+  )
+  var performance =
+    Performance(:full_house, tuning, Pull { down: 90, aside: 30, bearing: 0, twist })
+  performance.advance(60 * 240)
+  expect advice_after(performance) is :more_twist | :another_step
+}
