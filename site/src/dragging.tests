@@ -117,3 +117,19 @@ test "a drag from above sets the direction, and keeps the depth of the pull" {
   expect pull_figures(tab) == ["9.5 cm", "10.0 cm", "127°", "61%"]
   expect tab.is_visible("Catch the watch")
 }
+
+test "a twist that's set in the middle of a drag isn't lost at the next move" {
+  tab = open_held()
+  begin_drag(tab)
+  tab.press_in("Twist", "home")
+  point(tab, -5.0, 4.0)
+  expect pull_figures(tab)[3] == "-100%"
+}
+
+test "Escape doesn't bring one act's pull into the next" {
+  tab = open_held()
+  begin_drag(tab)
+  tab.press_in("Act II: The Heirloom", "enter")
+  tab.press("escape")
+  expect pull_figures(tab) == ["8.0 cm", "3.0 cm", "0°", "0%"]
+}
