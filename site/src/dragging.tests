@@ -21,6 +21,12 @@ fn point(tab: BrowserTab, right: F64, down: F64) {
   tab.point_at(css("#stage"), at.x, at.y)
 }
 
+// The view from above is 60 cm across, and the back of the stage is at its top.
+fn point_from_above(tab: BrowserTab, right: F64, back: F64) {
+  centimeter = tab.bounding_box(css("#overhead")).width / 60.0
+  tab.point_at(css("#overhead"), (30.0 + right) * centimeter, (30.0 - back) * centimeter)
+}
+
 fn open_held() -> BrowserTab {
   tab = open_theatre()
   tab.click("Catch the watch")
@@ -107,12 +113,9 @@ test "a second finger is ignored, and a touch that's interrupted puts the pull b
 
 test "a drag from above sets the direction, and keeps the depth of the pull" {
   tab = open_held()
-
-  // The canvas is 60 cm across, and the back of the stage is at its top.
-  centimeter = tab.bounding_box(css("#overhead")).width / 60.0
-  tab.point_at(css("#overhead"), 33.0 * centimeter, 30.0 * centimeter)
+  point_from_above(tab, 3.0, 0.0)
   tab.pointer_down()
-  tab.point_at(css("#overhead"), 24.0 * centimeter, 22.0 * centimeter)
+  point_from_above(tab, -6.0, 8.0)
   tab.pointer_up()
   expect pull_figures(tab) == ["9.5 cm", "10.0 cm", "127°", "61%"]
   expect tab.is_visible("Catch the watch")
@@ -132,4 +135,56 @@ test "Escape doesn't bring one act's pull into the next" {
   tab.press_in("Act II: The Heirloom", "enter")
   tab.press("escape")
   expect pull_figures(tab) == ["8.0 cm", "3.0 cm", "0°", "0%"]
+}
+
+type Ending = lift | move_and_lift | escape
+
+// One tab does for every case, since opening it is the slow part.
+test "what any control sets during a drag is kept, apart from where the pointer goes next" {
+  set_time_limit(120s)
+  tab = open_held()
+  for control in ["Weight", "Down", "Aside", "Direction", "Twist", "Act III: The Critic"] {
+    for ending in Ending.all {
+      tab.click("Overture")
+      tab.click("Reset")
+      wait(500ms)
+      point_from_above(tab, 3.0, 0.0)
+      tab.pointer_down()
+      point_from_above(tab, 0.0, 5.0)
+      tab.press_in(control, if control.starts_with("Act") { "enter" } else { "end" })
+      var expected = figures(tab)
+      match ending {
+        :lift => {}
+        :move_and_lift => {
+          point_from_above(tab, -6.0, 8.0)
+          expected[4] = "10.0 cm"
+          expected[5] = "127°"
+        }
+        :escape => {
+          tab.press("escape")
+
+          // The drag is undone, unless the pull has been set since.
+          if control == "Weight" { expected = expected[..3] + first_figures }
+        }
+      }
+
+      tab.pointer_up()
+      expect figures(tab) == expected and tab.is_visible("Let go") == (ending == :escape)
+    }
+  }
+}
+
+test "a watch that's let go by the button in the middle of a drag plays on" {
+  tab = open_held()
+  begin_drag(tab)
+  tab.press_in("Let go", "enter")
+  wait(2500ms)
+  match each(Ending.all) {
+    :lift => {}
+    :move_and_lift => point(tab, 10.0, 0.0)
+    :escape => tab.press("escape")
+  }
+
+  tab.pointer_up()
+  expect tab.texts(css("[role=timer], #cue")) == ["88 s left", "Catch the watch"]
 }
