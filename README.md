@@ -14,7 +14,7 @@ It's a web page written in Stet. Stet's pages are experimental, and this one has
 The overture plays itself. In each of the four acts that follow, put every volunteer to sleep with one pull before the curtain falls.
 
 - **Tune** the weight, the chain's length and its stiffness until the meter reads 2.
-- **Pull** the watch by dragging it. On the stage it moves down and across, and from the rafters it moves round the room. Escape cancels a drag. The sliders do the same from a keyboard.
+- **Pull** the watch by dragging it. On the stage it moves down and across, and from the rafters it moves round the room. Escape cancels a drag. The sliders do the same from a keyboard, and a drag goes on from whatever they set while it lasts.
 - **Twist** is a sideways flick as you let go. It sets how far the swing steps each time.
 - While the watch is held, **chalk** shows the first 20 seconds of the trail.
 
@@ -57,7 +57,7 @@ Left alone, the watch never gains energy. That's proved, but only because each s
 - The star's steps, the trail's marks and the chalk.
 - Each act can be won, and none but the overture wins as it starts. A hard pull can win each one untuned. The frame rate makes no difference to how it ends.
 - After every event in the page's tests, what's played matches the bill and the sliders, the heirloom has its own weight, and a held watch's act is at its start. Those are the three `tested claim`s in theatre.stet.
-- The controls, dragging, advice and figures. Only an ovation sets a best time, and the quickest is kept, even when several tabs play at once.
+- The controls, dragging and figures, and the other controls' use in the middle of a drag. Only an ovation sets a best time, and the quickest is kept, even when several tabs play at once.
 - The trails, chalk, lamps and eyes are read back from the canvases' pixels.
 
 The tests turn the sound on, but nothing checks what's heard. The percentages in the open questions come from one scan, which the tests don't repeat.

@@ -13,6 +13,7 @@ data Grip {
   pressed_at: Vec2<F64>,
   offset_to_watch: Vec2<F64>,
   pull_before: Pull,
+  pull_made: Pull,
   was_held: Bool,
   has_moved: Bool = false,
 }
@@ -22,6 +23,18 @@ var is_within_reach = false
 
 pub live is_dragging = @grip is not none
 pub live can_grab = @is_within_reach and not @is_dragging
+
+// The button can let go of the watch while a pointer still has hold of it.
+task end_drag_on_letting_go {
+  restart on theatre.is_held
+
+  if not theatre.is_held { @grip = none }
+}
+
+// If another control has set the pull during the drag, the drag goes on from that.
+fn starting_pull(grip: Grip) -> Pull {
+  if theatre.pull == grip.pull_made { grip.pull_before } else { theatre.pull }
+}
 
 fn point_of(event: PointerEvent) -> Vec2<F64> { vec2(event.x, event.y) }
 
@@ -38,6 +51,7 @@ pub fn press(event: PointerEvent, lens: Lens) {
     pressed_at: point_of(event),
     offset_to_watch: offset,
     pull_before: theatre.pull,
+    pull_made: theatre.pull,
     was_held: theatre.is_held,
   }
 
@@ -49,8 +63,10 @@ pub fn move(event: PointerEvent, lens: Lens) {
   if edit @grip is some(grip) and grip.pointer == event.id {
     if (point_of(event) - grip.pressed_at).length() >= least_drag { grip.has_moved = true }
     if not grip.has_moved { return }
+    grip.pull_before = starting_pull(grip)
     place = lens.place_under(point_of(event) + grip.offset_to_watch, grip.pull_before.position())
-    theatre.set_pull(grip.pull_before.moved_to(place))
+    grip.pull_made = grip.pull_before.moved_to(place)
+    theatre.set_pull(grip.pull_made)
   }
 }
 
@@ -66,7 +82,7 @@ pub fn lose(event: PointerEvent) {
   if @grip?.pointer == event.id { cancel() }
 }
 
-// Puts the pull back as it was before the drag.
+// Takes back what the drag did to the pull.
 pub fn cancel() {
-  if @grip.take() is some(ended) { theatre.set_pull(ended.pull_before) }
+  if @grip.take() is some(ended) { theatre.set_pull(starting_pull(ended)) }
 }
