@@ -188,3 +188,22 @@ test "a watch that's let go by the button in the middle of a drag plays on" {
   tab.pointer_up()
   expect tab.texts(css("[role=timer], #cue")) == ["88 s left", "Catch the watch"]
 }
+
+// The overture's ovation, with the watch stilled behind it.
+fn open_at_ovation() -> BrowserTab {
+  tab = open_theatre()
+  tab.click("Fast forward")
+  wait(10s)
+  tab
+}
+
+test "on a phone that's on its side, a press just beside On to Act I leaves the verdict up" {
+  tab = open_at_ovation()
+  tab.resize(760, 360)
+  button = tab.bounding_box("On to Act I")
+  stage = tab.bounding_box(css("#stage"))
+  tab.point_at(css("#stage"), stage.width / 2.0, button.y - stage.y - 5.0)
+  tab.pointer_down()
+  tab.pointer_up()
+  expect tab.is_visible("On to Act I")
+}
