@@ -201,8 +201,8 @@ test "on a phone that's on its side, a press just beside On to Act I leaves the 
   tab = open_at_ovation()
   tab.resize(760, 360)
   button = tab.bounding_box("On to Act I")
-  stage = tab.bounding_box(css("#stage"))
-  tab.point_at(css("#stage"), stage.width / 2.0, button.y - stage.y - 5.0)
+  stage = tab.bounding_box(css(".stage"))
+  tab.point_at(css(".stage"), stage.width / 2.0, button.y - stage.y - 5.0)
   tab.pointer_down()
   tab.pointer_up()
   expect tab.is_visible("On to Act I")
@@ -213,13 +213,12 @@ test "no press on the verdict reaches the stage, on any screen" {
   tab = open_at_ovation()
   for (width, height) in [(320, 568), (390, 760), (760, 360), (820, 1100), (1030, 500)] {
     tab.resize(width, height)
-    card = tab.bounding_box(css(".review"))
 
-    // These are the card's top, middle and bottom, to the left of the button and in line with it.
+    // These are the card's top, middle and bottom, and a spot to the left of its button.
     for (across, down) in [(0.5, 0.05), (0.5, 0.45), (0.5, 0.95), (0.2, 0.75)] {
-      stage = tab.bounding_box(css("#stage"))
+      (card, stage) = (tab.bounding_box(css(".review")), tab.bounding_box(css(".stage")))
       x = card.x + card.width * across - stage.x
-      tab.point_at(css("#stage"), x, card.y + card.height * down - stage.y)
+      tab.point_at(css(".stage"), x, card.y + card.height * down - stage.y)
       tab.pointer_down()
       tab.pointer_up()
       expect tab.is_visible("An ovation!")

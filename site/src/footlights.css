@@ -1,4 +1,4 @@
-/* The pointer goes through to the canvas, except at a button. */
+/* The pointer goes through to the canvas, except at a button or the verdict. */
 .overlay {
   position: absolute;
   inset: 0.8rem;
@@ -30,6 +30,7 @@ p { margin: 0 }
   border-radius: 0.5rem;
   background: rgb(22 9 22 / 0.95);
   text-align: center;
+  pointer-events: auto;
   animation: descend 0.6s ease-out;
 }
 
