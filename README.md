@@ -39,16 +39,16 @@ The brief is SPEC.md. Where it was silent, these were chosen:
 ### Proved
 
 - **Swings.** One is counted exactly when two halves in a row pass the tests above, at every place on their path, and no half counts twice. Its reach is half the way from tip to tip. A path that keeps within 6.99 cm of the middle has none, and nor does one that never comes in to half of its greatest distance. Turning a swing's line into degrees is only tested.
-- **Who sees them.** At each tick the watch moves once, and is measured where it then is. Each swing that's found is shown to the audience once, and no other is.
+- **Who sees them.** The watch on stage is always the one that was let go, moved once for each tick and by nothing else. It's measured after each move, with no gap. Each swing that's found is shown to the audience once, and no other is.
 - **Sleep.** A volunteer's drowsiness is exactly the number of measured swings that have crossed their view, up to five, and they're asleep just when that has reached five. A swing within 45° of someone's own line of sight does nothing to them, and no swing wakes anyone. Each try starts with everyone wide awake, and nobody changes seats.
 - **Verdicts.** It's an ovation exactly when everyone but the critic is asleep, and he isn't. It's the critic's nap exactly when he's asleep. Otherwise the curtain falls just as the act's time runs out, and never with time on the clock. Once there's a verdict, the performance stops. The score counts the sleepers other than the critic, and only Act III has one. Where the seats are, which is his, and how long each act is are only tested.
-- **Time.** A frame plays all of its time, up to a quarter of a second, or four times that in fast forward. What's short of a tick is carried over. That the page plays each frame once, and so waits while it's hidden, is only tested.
+- **Time.** A frame plays all of its time, and a longer one than a quarter of a second plays just that quarter. Fast forward plays four times as much. What's short of a tick is carried over. That the page plays each frame once, and so waits while it's hidden, is only tested.
 - **The advice at the curtain** is to tune the watch just when it's out of tune. It says that the watch never swung wide only if the whole trail is within 7 cm of the middle, and that too few swings counted only if there were under five. It never asks for more twist after a single swing, or at full twist. The rest of the choice, and its wording, are only tested.
 - **The meter's advice** is "in tune" just for a reading from 1.98 to 2.02. Working out the reading and showing it are only tested.
 
 ### Checked on every step
 
-Left alone, the watch never gains energy. That's proved, but only because each step compares the energy before and after, and is dropped if it rose. It's also proved that no other step is dropped. Tests show that the steps lose energy without that check, for the first seconds of random pulls and for 100 seconds with the sliders at their ends, so it doesn't hold the watch back. The formula for the energy is only tested, against the work done in the pull.
+Left alone, the watch never gains energy. That's proved, but only because each step compares the energy before and after, and is dropped if it rose. It's also proved that no other step is dropped, and that a dropped one leaves the watch as it was. Tests show that the steps lose energy without that check, for the first seconds of random pulls and for 100 seconds with the sliders at their ends, so it doesn't hold the watch back. The formula for the energy is only tested, against the work done in the pull.
 
 ### Only tested
 

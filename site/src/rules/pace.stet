@@ -17,6 +17,9 @@ pub fn frame_time(gap_milliseconds: F64) -> FrameTime {
     (F64(result) - gap_milliseconds * 1000.0).abs() <= 0.501
   }
 
+  // A slow screen still plays, and never freezes the act.
+  claim if gap_milliseconds > 250.0 { result == 250_000 }
+
   (gap_milliseconds * 1000.0).round().to_int_clamped(0, longest_frame)
 }
 

@@ -2,10 +2,10 @@
 import vectors { Vec2 }
 import ./acts { Act }
 import ./audience { Audience }
-import ./gauge { Gauge, followed }
+import ./gauge { Gauge, Swing, followed }
 import ./pull { Pull }
 import ./tuning { Tuning }
-import ./watch { Watch, ticks_per_second }
+import ./watch { Watch, ticked, ticks_per_second }
 
 const sketch_seconds = 20
 const ticks_per_mark = 5
@@ -31,6 +31,28 @@ pub type Performance {
   // No act runs over its time, and everyone stays in the seat that the act gave them.
   claim 0 <= @ticks <= @act.seconds * ticks_per_second
   claim @audience.volunteers.map(volunteer => volunteer.seat) == @act.seats()
+
+  // The watch is left alone. It's the one that was let go, and has moved once for each tick.
+  claim identical(@watch, watch_after(Watch(@watch.tuning, @pull), @ticks))
+
+  // The gauge has followed it all the way, and the audience has seen just what that found.
+  claim identical(@gauge, reading_at(Watch(@watch.tuning, @pull), @ticks).0)
+  claim @audience.swings == swings_after(Watch(@watch.tuning, @pull), @ticks)
+
+spec fn watch_after(first: Watch, ticks: Int) -> Watch {
+  if ticks <= 0 { first } else { ticked(watch_after(first, ticks - 1)) }
+}
+
+spec fn reading_at(first: Watch, tick: Int) -> (Gauge, Swing?) {
+  if tick <= 0 { return (Gauge(), none) }
+  followed(reading_at(first, tick - 1).0, watch_after(first, tick).position.xy())
+}
+
+spec fn swings_after(first: Watch, ticks: Int) -> [Swing] {
+  if ticks <= 0 { return [] }
+  earlier = swings_after(first, ticks - 1)
+  if reading_at(first, ticks).1 is some(swing) { earlier + [swing] } else { earlier }
+}
 
 pub fn Performance.new(act: Act, tuning: Tuning, pull: Pull) -> Performance {
   // Each try starts afresh, with everyone wide awake and the act's whole time to go.

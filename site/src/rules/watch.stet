@@ -27,14 +27,21 @@ pub fn Watch.tick(edit self) {
   claim not (@energy() > old @energy())
   claim @tuning == old @tuning
 
-  // A step that gains nothing is always taken.
+  // A step that gains nothing is always taken, and any other leaves the watch as it was.
   spec step = (old self).stepped()
-  claim if step.energy() <= old @energy() { identical(self, step) }
+  claim identical(self, if step.energy() <= old @energy() { step } else { old self })
 
   // The step itself only loses energy. Rounding could outweigh that loss once the watch has all
   // but stopped, and then it stays where it is.
   next = @stepped()
   if next.energy() <= @energy() { self = next }
+}
+
+// A claim can't call `tick` itself, since that edits its watch.
+pub fn ticked(watch: Watch) -> Watch {
+  var next = copy watch
+  next.tick()
+  next
 }
 
 // In joules, counted from the watch hanging still.
