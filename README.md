@@ -22,9 +22,11 @@ Catching the watch or moving a slider starts the act again, with everyone awake.
 
 ## The rules
 
-One question is open, since settling it would change the play:
+These questions are open, since the brief doesn't settle them:
 
 - **Should a hard pull be able to win out of tune?** Today it can, in every act. In Act I, with the tuning untouched at 2.91, Down 12 cm and Aside 15 cm get an ovation in 26.9 s. Of 500 random pulls of at least 9 cm down and 12 cm aside, with the tuning untouched, 78% won Act I, 55% Act II, 10% Act III and 25% Act IV. None of 500 at 3 cm aside or less won an untuned act.
+- **Should "Last step" follow the swing past a right angle?** Today it's the shorter turn between two arms' lines. So in the overture, 80% twist reads 87° clockwise and 100% reads 81° the other way, though the help says that more twist makes a bigger step. It could read 99° clockwise.
+- **What's an arm, after a hard pull?** Today swings more than 12° apart are in different arms. A hard pull can turn further than that within one, and then "Last step" jumps about. In tune, with Down 12 cm, Aside 10 cm and 53% twist, it reads from 16° to 67° while the star steps by about 63°. Going by the swings' reach alone would steady it, but would miss an arm that has just one swing. Neither this nor the last question affects who sleeps.
 
 The brief is SPEC.md. Where it was silent, these were chosen:
 
@@ -32,8 +34,9 @@ The brief is SPEC.md. Where it was silent, these were chosen:
 - Where the path bends from one arm of the star into the next, the corner is no swing. Its second half can still begin one.
 - A swing runs *across someone's view* if its line is within 20° of square to the line from their seat to the middle.
 - The fifth such swing puts them to sleep. They needn't be in a row, and drowsiness doesn't wear off.
-- The chain is a spring that can be squeezed as well as stretched, so it never goes slack. The air takes about 0.8% of the energy each second.
+- The chain is a spring that can be squeezed as well as stretched, so it never goes slack, and pushes on the watch at the top of a big bounce. The air takes about 0.8% of the energy each second.
 - The curtain falls after 90 seconds, or 100 in Act III and 60 in Act IV. A win on the last tick is a win, and the critic's nap loses the act even if the others are asleep too.
+- The view from the rafters is 60 cm across, so the very widest swings leave it for a moment.
 - An act waits while its tab is hidden. A gap between frames counts as a quarter of a second at most, so below four frames a second the act slows down.
 
 ### Proved
@@ -57,10 +60,10 @@ Left alone, the watch never gains energy. That's proved, but only because each s
 - The star's steps, the trail's marks and the chalk.
 - Each act can be won, and none but the overture wins as it starts. A hard pull can win each one untuned. The frame rate makes no difference to how it ends.
 - After every event in the page's tests, what's played matches the bill and the sliders, the heirloom has its own weight, and a held watch's act is at its start. Those are the three `tested claim`s in theatre.stet.
-- The controls, dragging and figures, and the other controls' use in the middle of a drag. Only an ovation sets a best time, and the quickest is kept, even when several tabs play at once.
+- The controls, dragging and figures, including a control that's used in the middle of a drag, and a press on the verdict. Only an ovation sets a best time, and the quickest is kept, even when several tabs play at once.
 - The trails, chalk, lamps and eyes are read back from the canvases' pixels.
 
-The tests turn the sound on, but nothing checks what's heard. The percentages in the open questions come from one scan, which the tests don't repeat.
+The tests turn the sound on, but nothing checks what's heard. The figures in the open questions come from scans that the tests don't repeat, apart from the 26.9 s.
 
 ## The code
 
