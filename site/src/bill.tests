@@ -79,6 +79,40 @@ test "an act that's left out of tune runs out of time, and says why" {
   expect verdict(tab).is_empty() and score(tab)[1] == "90 s left"
 }
 
+test "a hard pull that's out of tune gets no applause, no best time and no star" {
+  set_time_limit(120s)
+  tab = open_hurried("Act I: The Wrong Chain")
+  play(tab, [("Down", "120"), ("Aside", "150")], 8s)
+  expect verdict(tab) == [
+    "No applause",
+    "All 6 were asleep in 26.9 s, but the watch was out of tune. Tune it to 2 bounces a swing.",
+  ]
+  expect score(tab) == ["6 of 6 asleep", "64 s left"] and not tab.is_visible("On to Act II")
+  expect tab.count(css(".best, nav svg")) == 0
+  tab.reload()
+  tab.click("Act I: The Wrong Chain")
+  expect tab.count(css(".best, nav svg")) == 0
+}
+
+test "applause and best times stop just where the meter stops saying In tune" {
+  set_time_limit(120s)
+  tab = open_hurried("Act I: The Wrong Chain")
+  tab.type("Weight", "80")
+  tab.type("Stiffness", "80")
+  for (length, reading, headline, seconds, best) in [
+    ("310", "2.02", "An ovation!", "53.8", "53.8"),
+    ("311", "2.03", "No applause", "51.3", "53.8"),
+    ("291", "1.98", "An ovation!", "34.5", "34.5"),
+    ("290", "1.97", "No applause", "62.2", "34.5"),
+  ] {
+    play(tab, [("Chain length", length)], 16s)
+    expect tab.texts(css(".meter b")) == [reading] and verdict(tab)[0] == headline
+    expect tab.has_text(css(".meter"), "In tune") == (headline == "An ovation!")
+    expect verdict(tab)[1].starts_with("All 6 were asleep in {seconds} s")
+    expect tab.texts(css(".best")) == ["Your best: {best} s"]
+  }
+}
+
 test "the best time for an act is kept, through a slower one and a reload" {
   set_time_limit(120s)
   tab = open_hurried("Act I: The Wrong Chain")
