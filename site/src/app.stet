@@ -8,6 +8,9 @@ import ./help
 import ./readouts
 import ./sound
 
+// Nothing but an ovation sets a best time.
+claim never uses Storage.set except [bill.record_ovation]
+
 view Page() {
   <main class="theatre dark" on.keydown.escape={dragging.cancel()}>
     <header class="marquee">

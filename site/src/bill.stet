@@ -3,6 +3,7 @@ import icons { Icon }
 import json { Json }
 import storage
 import ./rules/acts { Act }
+import ./rules/performance { Performance }
 import ./theatre
 import ./wording
 
@@ -15,7 +16,10 @@ live records = storage.slot("records", Records {})
 pub fn best_tenths(act: Act) -> Int? { @records.value.tenths.get(act.name) }
 
 // The overture plays itself, so it earns nothing.
-pub fn record_ovation(act: Act, tenths: Int) {
+pub fn record_ovation(performance: Performance) {
+  proved require performance.verdict() == some(:ovation)
+
+  (act, tenths) = (performance.act, performance.tenths())
   if act == :overture { return }
   @records.change(it => it.tenths[act.name] = min(it.tenths.get(act.name) else tenths, tenths))
 }

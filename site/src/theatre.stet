@@ -101,7 +101,7 @@ task keep_time {
 
 fn play(frame: FrameTime) {
   @performance.advance(@pace.ticks_in(frame, @is_hurried))
-  if @verdict == some(:ovation) { bill.record_ovation(@act, @performance.tenths()) }
+  if @performance.verdict() == some(:ovation) { bill.record_ovation(@performance) }
 }
 
 // Once the verdict is in, the hypnotist stills the watch.

@@ -114,9 +114,18 @@ pub fn Performance.sketch(self) -> List<Mark> {
 
 // This is none while the act is still going.
 pub fn Performance.verdict(self) -> Verdict? {
-  claim (result == some(:ovation)) == every volunteer in @audience.volunteers {
+  spec is_in_tune = 198 <= @watch.tuning.reading() <= 202
+  spec are_just_the_others_asleep = every volunteer in @audience.volunteers {
     volunteer.is_asleep() != @act.is_critic(volunteer.seat)
   }
+
+  claim (result == some(:ovation)) == (are_just_the_others_asleep and is_in_tune)
+
+  // The tuning has no say in when the act ends.
+  claim (result is none)
+    == (@ticks < @act.seconds * ticks_per_second
+      and not are_just_the_others_asleep
+      and not @audience.volunteers.any(one => one.is_asleep() and @act.is_critic(one.seat)))
 
   claim (result == some(:critic_asleep)) == any volunteer in @audience.volunteers {
     volunteer.is_asleep() and @act.is_critic(volunteer.seat)
