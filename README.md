@@ -13,7 +13,7 @@ It's a web page written in Stet. Stet's pages are experimental, and this one has
 
 The overture plays itself. In each of the four acts that follow, put every volunteer to sleep with one pull before the curtain falls.
 
-- **Tune** the weight, the chain's length and its stiffness until the meter reads 2.
+- **Tune** the weight, the chain's length and its stiffness until the meter reads 2. Only a watch in tune is applauded.
 - **Pull** the watch by dragging it. On the stage it moves down and across, and from the rafters it moves round the room. Escape cancels a drag. The sliders do the same from a keyboard, and a drag goes on from whatever they set while it lasts.
 - **Twist** is a sideways flick as you let go. It sets how far the swing steps each time.
 - While the watch is held, **chalk** shows the first 20 seconds of the trail.
@@ -24,7 +24,6 @@ Catching the watch or moving a slider starts the act again, with everyone awake.
 
 These questions are open, since the brief doesn't settle them:
 
-- **Should a hard pull be able to win out of tune?** Today it can, in every act. In Act I, with the tuning untouched at 2.91, Down 12 cm and Aside 15 cm get an ovation in 26.9 s. Of 500 random pulls of at least 9 cm down and 12 cm aside, with the tuning untouched, 78% won Act I, 55% Act II, 10% Act III and 25% Act IV. None of 500 at 3 cm aside or less won an untuned act.
 - **Should "Last step" follow the swing past a right angle?** Today it's the shorter turn between two arms' lines. So in the overture, 80% twist reads 87° clockwise and 100% reads 81° the other way, though the help says that more twist makes a bigger step. It could read 99° clockwise.
 - **What's an arm, after a hard pull?** Today swings more than 12° apart are in different arms. A hard pull can turn further than that within one, and then "Last step" jumps about. In tune, with Down 12 cm, Aside 10 cm and 53% twist, it reads from 16° to 67° while the star steps by about 63°. Going by the swings' reach alone would steady it, but would miss an arm that has just one swing. Neither this nor the last question affects who sleeps.
 
@@ -35,6 +34,7 @@ The brief is SPEC.md. Where it was silent, these were chosen:
 - A swing runs *across someone's view* if its line is within 20° of square to the line from their seat to the middle.
 - The fifth such swing puts them to sleep. They needn't be in a row, and drowsiness doesn't wear off.
 - The chain is a spring that can be squeezed as well as stretched, so it never goes slack, and pushes on the watch at the top of a big bounce. The air takes about 0.8% of the energy each second.
+- An ovation needs the meter to say "In tune", in every act and the overture. Out of tune, a hard pull can still put everyone to sleep. The act then ends at that moment with "No applause", which sets no best time, earns no star and has no "On to" button. Best times from before this rule are kept.
 - The curtain falls after 90 seconds, or 100 in Act III and 60 in Act IV. A win on the last tick is a win, and the critic's nap loses the act even if the others are asleep too.
 - The view from the rafters is 60 cm across, so the very widest swings leave it for a moment.
 - An act waits while its tab is hidden. A gap between frames counts as a quarter of a second at most, so below four frames a second the act slows down.
@@ -44,7 +44,8 @@ The brief is SPEC.md. Where it was silent, these were chosen:
 - **Swings.** One is counted exactly when two halves in a row pass the tests above, at every place on their path, and no half counts twice. Its reach is half the way from tip to tip. A path that keeps within 6.99 cm of the middle has none, and nor does one that never comes in to half of its greatest distance. Turning a swing's line into degrees is only tested.
 - **Who sees them.** The watch on stage is always the one that was let go, moved once for each tick and by nothing else. It's measured after each move, with no gap. Each swing that's found is shown to the audience once, and no other is.
 - **Sleep.** A volunteer's drowsiness is exactly the number of measured swings that have crossed their view, up to five, and they're asleep just when that has reached five. A swing within 45° of someone's own line of sight does nothing to them, and no swing wakes anyone. Each try starts with everyone wide awake, and nobody changes seats.
-- **Verdicts.** It's an ovation exactly when everyone but the critic is asleep, and he isn't. It's the critic's nap exactly when he's asleep. Otherwise the curtain falls just as the act's time runs out, and never with time on the clock. Once there's a verdict, the performance stops. The score counts the sleepers other than the critic, and only Act III has one. Where the seats are, which is his, and how long each act is are only tested.
+- **Verdicts.** It's an ovation exactly when the watch is in tune, everyone but the critic is asleep, and he isn't. The same out of tune is "No applause". It's the critic's nap exactly when he's asleep. Otherwise the curtain falls just as the act's time runs out, and never with time on the clock. Once there's a verdict, the performance stops. The score counts the sleepers other than the critic, and only Act III has one. Where the seats are, which is his, and how long each act is are only tested.
+- **Best times.** Nothing but an ovation saves one.
 - **Time.** A frame plays all of its time, and a longer one than a quarter of a second plays just that quarter. Fast forward plays four times as much. What's short of a tick is carried over. That the page plays each frame once, and so waits while it's hidden, is only tested.
 - **The advice at the curtain** is to tune the watch just when it's out of tune. It says that the watch never swung wide only if the whole trail is within 7 cm of the middle, and that too few swings counted only if there were under five. It never asks for more twist after a single swing, or at full twist. The rest of the choice, and its wording, are only tested.
 - **The meter's advice** is "in tune" just for a reading from 1.98 to 2.02. Working out the reading and showing it are only tested.
@@ -58,18 +59,18 @@ Left alone, the watch never gains energy. That's proved, but only because each s
 - The motion agrees with a separate, plain model of Newton's laws, and a full twist sends the watch round in a circle. In tune it trades bounce for sway and steps by even turns. Far out of tune a gentle pull stays a bounce, though a hard one doesn't.
 - In real plays, each counted swing goes 7 cm each way along the line that's reported, and keeps near it.
 - The star's steps, the trail's marks and the chalk.
-- Each act can be won, and none but the overture wins as it starts. A hard pull can win each one untuned. The frame rate makes no difference to how it ends.
+- Each act can be won, and none but the overture wins as it starts. A hard pull can put each one's house to sleep untuned. The frame rate makes no difference to how it ends.
 - After every event in the page's tests, what's played matches the bill and the sliders, the heirloom has its own weight, and a held watch's act is at its start. Those are the three `tested claim`s in theatre.stet.
-- The controls, dragging and figures, including a control that's used in the middle of a drag, and a press on the verdict. Only an ovation sets a best time, and the quickest is kept, even when several tabs play at once.
+- The controls, dragging and figures, including a control that's used in the middle of a drag, and a press on the verdict. An ovation does set a best time, and the quickest is kept, even when several tabs play at once.
 - The trails, chalk, lamps and eyes are read back from the canvases' pixels.
 
-The tests turn the sound on, but nothing checks what's heard. The figures in the open questions come from scans that the tests don't repeat, apart from the 26.9 s.
+The tests turn the sound on, but nothing checks what's heard. The figures in the open questions come from scans that the tests don't repeat.
 
 ## The code
 
 | In site/src | |
 |-|-|
-| rules/ | The physics, the measuring of swings, the audience, the acts, their pace and the advice. It has all the proved claims, and no vars or views. |
+| rules/ | The physics, the measuring of swings, the audience, the acts, their pace and the advice. It has no vars or views, and all the proved claims but those on best times. |
 | picture/ | The cameras, and the painting of the two canvases. |
 | theatre.stet, dragging.stet | The state, the frame loop and the pointer. |
 | app.stet and the rest | The views, their wording and the sound. |

@@ -48,6 +48,14 @@ test "the help opens and closes without stopping the show" {
   expect tab.count(css("dialog")) == 0 and tab.is_visible("Catch the watch")
 }
 
+test "the help and the first act's story say that only a watch in tune is applauded" {
+  tab = open_theatre()
+  tab.click("Act I: The Wrong Chain")
+  expect tab.has_text(css(".notes"), "Only a watch in tune is applauded.")
+  tab.click("How it works")
+  expect tab.has_text(css("dialog"), "Only a watch in tune is applauded.")
+}
+
 test "it stands up to being used at random" {
   set_time_limit(120s)
   open_theatre().run_random_steps(80)

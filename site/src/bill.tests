@@ -143,11 +143,11 @@ test "tabs that play at the same time keep the best time for each act between th
   other = open_hurried("Act II: The Heirloom")
   play(quick, [("Chain length", "240"), ("Stiffness", "75")], 0s)
   play(slow, [("Chain length", "300"), ("Stiffness", "60")], 0s)
-  play(other, [("Down", "120"), ("Aside", "150"), ("Twist", "40")], 10s)
+  play(other, [("Chain length", "300"), ("Stiffness", "115"), ("Down", "95"), ("Twist", "61")], 10s)
   expect verdict(slow) == ["An ovation!", "All 6 were asleep in 35.9 s."]
   expect slow.texts(css(".best")) == ["Your best: 28.9 s"]
   quick.reload()
-  for (act, best) in [("Act I: The Wrong Chain", "28.9"), ("Act II: The Heirloom", "36.2")] {
+  for (act, best) in [("Act I: The Wrong Chain", "28.9"), ("Act II: The Heirloom", "29.9")] {
     quick.click(act)
     expect quick.texts(css(".best")) == ["Your best: {best} s"]
   }
@@ -170,6 +170,13 @@ test "the critic's nap ends the act, and isn't counted or recorded" {
   expect verdict(tab)[0] == "The critic is snoring" and drowsy(tab)[0] == "The critic: asleep"
   expect score(tab)[0] == "1 of 6 asleep" and tab.count(css(".best")) == 0
   expect tab.count(css(".review button")) == 0
+}
+
+test "out of tune, the critic's nap is still the critic's nap" {
+  set_time_limit(120s)
+  tab = open_hurried("Act III: The Critic")
+  play(tab, [("Down", "120"), ("Aside", "150"), ("Direction", "90"), ("Twist", "0")], 5s)
+  expect verdict(tab)[0] == "The critic is snoring"
 }
 
 test "choosing the act that's already on keeps its settings and its progress" {

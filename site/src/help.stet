@@ -17,7 +17,8 @@ pub view Help() {
         <b>"Two to one. "</b>
         "A swinging watch tugs on its chain twice in each trip there and back. If the chain bounces "
         "at just that rate, the bounce feeds the swing, and then the swing feeds the bounce. That "
-        "happens when the watch's weight stretches the chain by a third."
+        "happens when the watch's weight stretches the chain by a third. Only a watch in tune is "
+        "applauded."
       </p>
       <p>
         <b>"The twist. "</b>

@@ -38,7 +38,7 @@ pub fn full_title(act: Act) -> Text {
 pub fn story(act: Act) -> Str {
   match act {
     :overture => "The hypnotist has been sold an elastic chain. Watch its bounce turn into a swing, and come back in a new direction. Five swings across a volunteer's view put them to sleep."
-    :wrong_chain => "Your turn. This watch does nothing but bob. Change its weight and chain until it bounces twice for every swing, then let go. Put all six to sleep with one pull."
+    :wrong_chain => "Your turn. This watch does nothing but bob. Change its weight and chain until it bounces twice for every swing, then let go. Put all six to sleep with one pull. Only a watch in tune is applauded."
     :heirloom => "The duchess has lent you her watch, so its weight stays as it is. Tune the chain, then add some twist, or the swing will never step round the room."
     :critic => "The critic, in the top hat, has to stay awake to write his review. Send the other six to sleep, and aim the star so that its arms mostly miss his view."
     :full_house => "Fourteen volunteers, and one minute until the curtain. A short chain and a wide pull make the bounce and the swing trade places sooner."
@@ -47,6 +47,7 @@ pub fn story(act: Act) -> Str {
 
 pub table headline(verdict: Verdict) -> Str {
   :ovation       => "An ovation!"
+  :no_applause   => "No applause"
   :critic_asleep => "The critic is snoring"
   :out_of_time   => "Curtain!"
 }
@@ -54,8 +55,10 @@ pub table headline(verdict: Verdict) -> Str {
 pub fn review(verdict: Verdict, performance: Performance) -> Text {
   wanted = performance.act.sleepers_wanted()
   awake = wanted - performance.sleepers()
+  all_asleep = "All {wanted} were asleep in {seconds(performance.tenths())}"
   match verdict {
-    :ovation => "All {wanted} were asleep in {seconds(performance.tenths())}."
+    :ovation => "{all_asleep}."
+    :no_applause => "{all_asleep}, but the watch was out of tune. Tune it to 2 bounces a swing."
     :critic_asleep => "There goes the review. Try another direction, so the star reaches him last."
     :out_of_time =>
       "{awake.with_noun("is", "are")} still awake. {next_try(advice_after(performance))}"

@@ -11,7 +11,7 @@ const sketch_seconds = 20
 const ticks_per_mark = 5
 pub const marks_per_second = ticks_per_second / ticks_per_mark
 
-pub type Verdict = ovation | critic_asleep | out_of_time
+pub type Verdict = ovation | no_applause | critic_asleep | out_of_time
 
 // What the watch was doing at one moment. `place` is on the floor beneath it.
 pub data Mark { place: Vec2<F64>, energy: F64, sway_energy: F64 }
@@ -120,6 +120,7 @@ pub fn Performance.verdict(self) -> Verdict? {
   }
 
   claim (result == some(:ovation)) == (are_just_the_others_asleep and is_in_tune)
+  claim (result == some(:no_applause)) == (are_just_the_others_asleep and not is_in_tune)
 
   // The tuning has no say in when the act ends.
   claim (result is none)
@@ -142,7 +143,10 @@ pub fn Performance.verdict(self) -> Verdict? {
 
   volunteers = @audience.volunteers
   if volunteers.any(one => one.is_asleep() and @act.is_critic(one.seat)) { return :critic_asleep }
-  if volunteers.all(one => one.is_asleep() or @act.is_critic(one.seat)) { return :ovation }
+  if volunteers.all(one => one.is_asleep() or @act.is_critic(one.seat)) {
+    return if @watch.tuning.pitch() == :in_tune { :ovation } else { :no_applause }
+  }
+
   if @ticks >= @act.seconds * ticks_per_second { :out_of_time } else { none }
 }
 

@@ -24,8 +24,8 @@ test "the first act asks for nothing but the tuning" {
   expect played(:wrong_chain, tuning, Act.wrong_chain.first_pull()).verdict() == some(:ovation)
 }
 
-// README.md warns of this. Each act starts far out of tune.
-test "the hardest pull can win every act with its tuning untouched" {
+// Each act starts far out of tune.
+test "the hardest pull can put any act's house to sleep untuned, but gets no applause" {
   (act, reading, twist, tenths) = each(
     (Act.wrong_chain, 291, 53, 269),
     (Act.heirloom, 157, 40, 362),
@@ -35,19 +35,25 @@ test "the hardest pull can win every act with its tuning untouched" {
   hardest = Pull { ..act.first_pull(), down: 120, aside: 150, twist: pull.Twist(twist) }
   performance = played(act, act.first_tuning(), hardest)
   expect act.first_tuning().reading() == reading
-  expect performance.verdict() == some(:ovation) and performance.tenths() == tenths
+  expect performance.verdict() == some(:no_applause) and performance.tenths() == tenths
 }
 
-test "out of tune, a middling pull doesn't win, even with full twist" {
+test "the overture gets no applause out of tune either" {
+  hardest = Pull { ..Act.overture.first_pull(), down: 120, aside: 150 }
+  expect played(:overture, Tuning { ..in_tune, length: 311 }, hardest).verdict()
+    == some(:no_applause)
+}
+
+test "out of tune, a middling pull leaves someone awake, even with full twist" {
   (act, twist) = (each(Act.all[1..]), each(0, 30, 60, 100))
   middling = Pull { ..act.first_pull(), down: 80, aside: 50, twist: pull.Twist(twist) }
-  expect played(act, act.first_tuning(), middling).verdict() != some(:ovation)
+  expect played(act, act.first_tuning(), middling).verdict() is some(:out_of_time | :critic_asleep)
 }
 
-test "out of tune, a pull that's only 3 cm aside doesn't win, however deep it is" {
+test "out of tune, a pull that's only 3 cm aside leaves someone awake, however deep it is" {
   act = each(Act.all[1..])
   narrow = Pull { ..act.first_pull(), down: each(60, 120), aside: 30, twist: each(30, 100) }
-  expect played(act, act.first_tuning(), narrow).verdict() != some(:ovation)
+  expect played(act, act.first_tuning(), narrow).verdict() is some(:out_of_time | :critic_asleep)
 }
 
 test "the heirloom needs a twist, or its swing never leaves one line" {
