@@ -5,6 +5,10 @@ with test_tabs
 
 fn swing_figures(tab: BrowserTab) -> List<Text> { tab.texts(css("dd"))[..3] }
 
+fn steps_from(least: Int, most: Int, arrow: Str) -> List<Text> {
+  List.filled_by(most - least + 1, i => "{least + i}° {arrow}")
+}
+
 fn energy_figures(tab: BrowserTab) -> List<Text> { tab.texts(css(".energy dd")) }
 
 // The points of a line on the chart, as seconds and percent, without the corners beneath it.
@@ -25,6 +29,25 @@ test "the swings are counted, and the step is given once there are two arms" {
   expect swing_figures(tab) == ["3", "143°", "–"]
   wait(7s)
   expect swing_figures(tab) == ["6", "72°", "72° ↻"]
+}
+
+test "after a hard pull, the step is steady all the way to the ovation" {
+  set_time_limit(120s)
+  tab = open_theatre()
+  for (label, setting) in [("Down", "120"), ("Aside", "100"), ("Twist", "53")] {
+    tab.type(label, setting)
+  }
+
+  tab.click("Let go")
+  wait(6s)
+  expect swing_figures(tab)[2] == "–"
+  wait(1s)
+  for _ in 8..=45 {
+    wait(1s)
+    expect steps_from(60, 70, "↻").has(swing_figures(tab)[2])
+  }
+
+  expect tab.is_visible("An ovation!") and tab.is_visible("All 10 were asleep in 44.6 s.")
 }
 
 test "the opposite twist steps the other way" {
