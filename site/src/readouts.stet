@@ -1,6 +1,5 @@
 // What has been measured so far in this performance.
 import ./rules/performance { Mark, marks_per_second }
-import ./rules/star
 import ./theatre
 import ./wording
 
@@ -13,7 +12,7 @@ pub view Swings() {
   <dl class="figures">
     <div><dt>"Swings"</dt><dd>{@swings.size}</dd></div>
     <div><dt>"Latest line"</dt><dd>{wording.degrees(@swings.last()?.heading)}</dd></div>
-    <div><dt>"Last step"</dt><dd>{wording.step(star.last_step(@swings))}</dd></div>
+    <div><dt>"Last step"</dt><dd>{wording.step(theatre.performance.last_step())}</dd></div>
   </dl>
 }
 

@@ -2,7 +2,6 @@
 import ./audience { swings_to_sleep }
 import ./gauge { least_reach }
 import ./performance { Performance }
-import ./star
 
 // A step of fewer degrees than this hardly goes round the room.
 const small_step = 10
@@ -32,7 +31,7 @@ pub fn advice_after(performance: Performance) -> Advice {
   stayed_in = performance.trail.all(mark => mark.place.length() * 1000.0 < F64(least_reach))
   if swings.is_empty() and stayed_in { return :never_wide }
   if swings.size < swings_to_sleep { return :few_swings }
-  hardly_stepped = (star.last_step(swings) else 0).abs() < small_step
+  hardly_stepped = (performance.last_step() else 0).abs() < small_step
   if hardly_stepped and performance.pull.twist.abs() < fair_twist { return :more_twist }
   :another_step
 }

@@ -4,6 +4,7 @@ import ./acts { Act }
 import ./audience { Audience }
 import ./gauge { Gauge, Swing, followed }
 import ./pull { Pull }
+import ./star
 import ./tuning { Tuning }
 import ./watch { Watch, ticked, ticks_per_second }
 
@@ -104,6 +105,9 @@ pub fn Performance.sleepers(self) -> Int {
 
   @audience.volunteers.count(one => one.is_asleep() and not @act.is_critic(one.seat))
 }
+
+// How far the star last stepped, in degrees counterclockwise.
+pub fn Performance.last_step(self) -> Int? { star.last_step(@audience.swings) }
 
 // The trail as it will be a little later, which is long enough for the first few arms of a star.
 pub fn Performance.sketch(self) -> List<Mark> {

@@ -120,6 +120,55 @@ test "in tune, the swing steps round the room by even turns" {
   }
 }
 
+// README.md's rule for the step. `tips` says how far out each finished half went, and each swing
+// comes with the index of the half that it was counted at the end of.
+fn plain_step(tips: [F64], swings: [(Int, Swing)]) -> Int? {
+  var starts: List<Int> = [0]
+  for i in 1..tips.size - 1 {
+    if tips[i] < tips[i - 1] and tips[i] < tips[i + 1] { starts.push(i + 1) }
+  }
+
+  lines = List.filled_by(starts.size - 1, arm => {
+    own = swings.filter(((half, _)) => starts[arm] <= half < starts[arm + 1])
+    own
+      .sorted_by(((half, swing)) => (-swing.reach, half))
+      .first()
+      .map(((_, swing)) => swing.heading)
+  })
+
+  for arm in reverse 1..lines.size {
+    if (lines[arm - 1], lines[arm]) is (some(from), some(to)) {
+      clockwise = (from - to).floor_mod(180)
+      return if clockwise < 90 { -clockwise } else { 180 - clockwise }
+    }
+  }
+
+  none
+}
+
+test "the last step is always the turn between two finished arms of the watch's own path" (
+  tuning: Tuning,
+  pull: Pull,
+) {
+  var performance = Performance(:overture, each(in_tune, tuning), pull)
+  var tips = List<F64>(), swings = List<(Int, Swing)>(), farthest = vectors.vec2(0.0, 0.0)
+  for _ in 0..300 {
+    for _ in 0..24 {
+      performance.advance(1)
+      place = performance.watch.position.xy()
+      if performance.audience.swings.get(swings.size) is some(swing) {
+        swings.push((tips.size, swing))
+      }
+
+      is_past_middle = place.dot(farthest) < 0.0
+      if is_past_middle { tips.push(farthest.length()) }
+      if is_past_middle or place.length() > farthest.length() { farthest = place }
+    }
+
+    expect performance.last_step() == plain_step(tips, swings)
+  }
+}
+
 // Each arm follows so soon that the watch goes out along one, and comes back along the next.
 test "the corner between two arms of a star isn't counted as a short swing" {
   tuning = Tuning { weight: 110, length: 246, stiffness: 137 }
