@@ -22,15 +22,13 @@ Catching the watch or moving a slider starts the act again, with everyone awake.
 
 ## The rules
 
-These questions are open, since the brief doesn't settle them:
-
-- **Should "Last step" follow the swing past a right angle?** Today it's the shorter turn between two arms' lines. So in the overture, 80% twist reads 87° clockwise and 100% reads 81° the other way, though the help says that more twist makes a bigger step. It could read 99° clockwise.
-- **What's an arm, after a hard pull?** Today swings more than 12° apart are in different arms. A hard pull can turn further than that within one, and then "Last step" jumps about. In tune, with Down 12 cm, Aside 10 cm and 53% twist, it reads from 16° to 67° while the star steps by about 63°. Going by the swings' reach alone would steady it, but would miss an arm that has just one swing. Neither this nor the last question affects who sleeps.
-
-The brief is SPEC.md. Where it was silent, these were chosen:
+The brief is SPEC.md. These rules fill in where it's silent:
 
 - A *swing* is a whole trip there and back, measured from the watch's path. Its line runs through the middle, in the direction from one tip to the other. It counts if it reaches 7 cm along that line on both sides, and never strays from the line by more than a quarter of its length, so it's at most half as wide as it's long. A quarter turn after each tip, the watch also has to be at most half as far out as that tip.
 - Where the path bends from one arm of the star into the next, the corner is no swing. Its second half can still begin one.
+- An *arm* of the star goes by how far each half swing's tip is from the middle, whether or not that half counts. It's finished at a tip that's nearer than both the one before and the one after. That's known when the one after ends, and a swing that's counted just then belongs to the new arm. An arm's line is that of its counted swing with the greatest reach, the earliest on a tie. With no counted swing, it has no line.
+- *Last step* is the turn between the latest two finished arms in a row that both have lines, and "–" until there are two. It's the shorter turn, since a line has two ends, so a step past 90° reads as a smaller one the other way.
+- The advice at the curtain says that the swing "hardly stepped" only if Last step is under 10°. With no Last step yet, each counted swing has to be under 10° from the one before.
 - A swing runs *across someone's view* if its line is within 20° of square to the line from their seat to the middle.
 - The fifth such swing puts them to sleep. They needn't be in a row, and drowsiness doesn't wear off.
 - The chain is a spring that can be squeezed as well as stretched, so it never goes slack, and pushes on the watch at the top of a big bounce. The air takes about 0.8% of the energy each second.
@@ -42,6 +40,7 @@ The brief is SPEC.md. Where it was silent, these were chosen:
 ### Proved
 
 - **Swings.** One is counted exactly when two halves in a row pass the tests above, at every place on their path, and no half counts twice. Its reach is half the way from tip to tip. A path that keeps within 6.99 cm of the middle has none, and nor does one that never comes in to half of its greatest distance. Turning a swing's line into degrees is only tested.
+- **The step.** Each half's tip is recorded as it ends, with the swing that was counted then. Given the arms' lines, Last step is the shorter turn between the latest two in a row, and there's none just when there's no such pair. Cutting the tips into arms, and choosing each one's line, are only tested.
 - **Who sees them.** The watch on stage is always the one that was let go, moved once for each tick and by nothing else. It's measured after each move, with no gap. Each swing that's found is shown to the audience once, and no other is.
 - **Sleep.** A volunteer's drowsiness is exactly the number of measured swings that have crossed their view, up to five, and they're asleep just when that has reached five. A swing within 45° of someone's own line of sight does nothing to them, and no swing wakes anyone. Each try starts with everyone wide awake, and nobody changes seats.
 - **Verdicts.** It's an ovation exactly when the watch is in tune, everyone but the critic is asleep, and he isn't. The same out of tune is "No applause". It's the critic's nap exactly when he's asleep. Otherwise the curtain falls just as the act's time runs out, and never with time on the clock. Once there's a verdict, the performance stops. The score counts the sleepers other than the critic, and only Act III has one. Where the seats are, which is his, and how long each act is are only tested.
@@ -58,13 +57,14 @@ Left alone, the watch never gains energy. That's proved, but only because each s
 
 - The motion agrees with a separate, plain model of Newton's laws, and a full twist sends the watch round in a circle. In tune it trades bounce for sway and steps by even turns. Far out of tune a gentle pull stays a bounce, though a hard one doesn't.
 - In real plays, each counted swing goes 7 cm each way along the line that's reported, and keeps near it.
-- The star's steps, the trail's marks and the chalk.
+- Last step agrees with a plain model of its rule, all through the first 30 seconds of random plays.
+- The trail's marks and the chalk.
 - Each act can be won, and none but the overture wins as it starts. A hard pull can put each one's house to sleep untuned. The frame rate makes no difference to how it ends.
 - After every event in the page's tests, what's played matches the bill and the sliders, the heirloom has its own weight, and a held watch's act is at its start. Those are the three `tested claim`s in theatre.stet.
 - The controls, dragging and figures, including a control that's used in the middle of a drag, and a press on the verdict. An ovation does set a best time, and the quickest is kept, even when several tabs play at once.
 - The trails, chalk, lamps and eyes are read back from the canvases' pixels.
 
-The tests turn the sound on, but nothing checks what's heard. The figures in the open questions come from scans that the tests don't repeat.
+The tests turn the sound on, but nothing checks what's heard.
 
 ## The code
 

@@ -23,7 +23,9 @@ pub view Help() {
       <p>
         <b>"The twist. "</b>
         "That's a sideways flick as you let go. With one, the swing comes back along a new line "
-        "each time, and more twist makes a bigger step."
+        "each time, and more twist makes a bigger step. “Last step” is the shorter turn between "
+        "the lines of two finished arms. A line has two ends, so a step past 90° reads as a smaller "
+        "one the other way: 100° clockwise ends on the same line as 80° counterclockwise."
       </p>
       <p>
         <b>"Sleep. "</b>

@@ -22,13 +22,23 @@ fn chart_line(tab: BrowserTab, name: Str) -> List<(F64, F64)> {
   points[1..points.size - 1]
 }
 
-test "the swings are counted, and the step is given once there are two arms" {
+test "the swings are counted, and the step is given once two arms are finished" {
   tab = open_theatre()
   expect swing_figures(tab) == ["0", "–", "–"]
   wait(7s)
   expect swing_figures(tab) == ["3", "143°", "–"]
-  wait(7s)
+  wait(5s)
+  expect swing_figures(tab) == ["6", "72°", "–"]
+  wait(3s)
   expect swing_figures(tab) == ["6", "72°", "72° ↻"]
+}
+
+test "a step past a right angle reads as a smaller one the other way" {
+  tab = open_theatre()
+  tab.type("Twist", "100")
+  tab.click("Let go")
+  wait(20s)
+  expect steps_from(80, 83, "↺").has(swing_figures(tab)[2])
 }
 
 test "after a hard pull, the step is steady all the way to the ovation" {

@@ -1,6 +1,6 @@
 // What to try next, after an act has run out of time.
 import ./audience { swings_to_sleep }
-import ./gauge { least_reach }
+import ./gauge { least_reach, turn }
 import ./performance { Performance }
 
 // A step of fewer degrees than this hardly goes round the room.
@@ -31,7 +31,21 @@ pub fn advice_after(performance: Performance) -> Advice {
   stayed_in = performance.trail.all(mark => mark.place.length() * 1000.0 < F64(least_reach))
   if swings.is_empty() and stayed_in { return :never_wide }
   if swings.size < swings_to_sleep { return :few_swings }
-  hardly_stepped = (performance.last_step() else 0).abs() < small_step
-  if hardly_stepped and performance.pull.twist.abs() < fair_twist { return :more_twist }
+  if hardly_stepped(performance) and performance.pull.twist.abs() < fair_twist {
+    return :more_twist
+  }
+
   :another_step
+}
+
+fn hardly_stepped(performance: Performance) -> Bool {
+  if performance.last_step() is some(step) { return step.abs() < small_step }
+
+  // The curtain may have fallen on the second arm, whose step shows before it's finished.
+  swings = performance.audience.swings
+  for i in 1..swings.size {
+    if turn(swings[i - 1].heading, swings[i].heading).abs() >= small_step { return false }
+  }
+
+  true
 }

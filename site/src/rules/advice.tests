@@ -13,3 +13,13 @@ test "in tune, a pull well down and a little aside swings enough at any twist" (
   performance.advance(60 * 240)
   expect advice_after(performance) is :more_twist | :another_step
 }
+
+test "a swing that has stepped into an unfinished arm isn't said to have hardly stepped" {
+  tuning = Tuning { weight: 120, length: 359, stiffness: 101 }
+  var performance =
+    Performance(:full_house, tuning, Pull { down: 46, aside: 4, bearing: 0, twist: 11 })
+  performance.advance(60 * 240)
+  swings = performance.audience.swings
+  expect performance.last_step() is none and turn(swings[0].heading, swings[4].heading).abs() > 30
+  expect advice_after(performance) == :another_step
+}

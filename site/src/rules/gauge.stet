@@ -11,6 +11,9 @@ pub type Heading = Int where 0 <= it < 180
 // One whole trip, out to one side and out to the other. `reach` is in millimeters.
 pub data Swing { heading: Heading, reach: Int }
 
+// How many meters out a finished half went, and the swing that was counted as it ended.
+pub data Tip { distance: F64, swing: Swing? }
+
 // The watch's path on one side of the middle, and the farthest place on it.
 type Half { path: List<Vec2<F64>> = [], tip: Vec2<F64> = Vec2.zero() }
 
@@ -20,6 +23,9 @@ pub type Gauge {
 
   // The side before it, if that could be the first half of a swing.
   first_half: Half? = none,
+
+  // There's one for each half so far, whether or not it counted.
+  pub readonly tips: List<Tip> = [],
 }
   claim if @first_half is some(first) { first.tip.length() * 1000.0 >= 70.0 }
 
@@ -34,7 +40,7 @@ spec fn ends_half(place: Vec2<F64>, tip: Vec2<F64>) -> Bool {
 }
 
 pub fn Gauge.new() -> Gauge {
-  claim result.first_half is none and result.half.path.is_empty()
+  claim result.first_half is none and result.half.path.is_empty() and result.tips.is_empty()
   claim identical(result.half.tip, Vec2.zero())
 
   Gauge {}
@@ -68,6 +74,13 @@ pub fn Gauge.follow(edit self, place: Vec2<F64>) -> Swing? {
       and identical(@half.tip, if place.length() > tip.length() { place } else { tip })
   }
 
+  // Each half leaves its tip as it ends, however small or round it was.
+  claim if is_past_middle(place, tip) {
+    identical(@tips, old @tips + [Tip { distance: tip.length(), swing: result }])
+  } else {
+    identical(@tips, old @tips)
+  }
+
   if place.dot(@half.tip) >= 0.0 {
     @half.path.push(place)
     if place.length() > @half.tip.length() { @half.tip = place }
@@ -76,8 +89,16 @@ pub fn Gauge.follow(edit self, place: Vec2<F64>) -> Swing? {
 
   // The watch has just passed the middle, so that side is finished.
   half = replace(edit @half, Half { path: [place], tip: place })
+  distance = half.tip.length()
+  swing = @pair_up(half, place)
+  @tips.push(Tip { distance, swing })
+  swing
+}
+
+// A finished half may end a swing, or else be kept as the start of one.
+fn Gauge.pair_up(edit self, take half: Half, passing: Vec2<F64>) -> Swing? {
   first_half = @first_half.take()
-  if not is_half_swing(half.tip, place) { return none }
+  if not is_half_swing(half.tip, passing) { return none }
   if first_half is some(first) and keep_to_one_line(first, half) {
     return swing_between(first.tip, half.tip)
   }
@@ -142,6 +163,7 @@ pub proof fn a_small_path_has_no_swing(path: [Vec2<F64>]) {
   claim swings_along(path) == 0
   claim gauge_after(path).half.tip.length() <= 0.0699
   claim gauge_after(path).half.path.size <= path.size and gauge_after(path).first_half is none
+  claim gauge_after(path).tips.size <= path.size
 
   if path.size > 0 { a_small_path_has_no_swing(path[..path.size - 1]) }
 }
@@ -153,6 +175,7 @@ pub proof fn a_round_path_has_no_swing(path: [Vec2<F64>], farthest: F64) {
   claim swings_along(path) == 0
   claim gauge_after(path).half.tip.length() <= farthest
   claim gauge_after(path).half.path.size <= path.size and gauge_after(path).first_half is none
+  claim gauge_after(path).tips.size <= path.size
 
   if path.last() is some(place) {
     earlier = path[..path.size - 1]

@@ -107,7 +107,7 @@ pub fn Performance.sleepers(self) -> Int {
 }
 
 // How far the star last stepped, in degrees counterclockwise.
-pub fn Performance.last_step(self) -> Int? { star.last_step(@audience.swings) }
+pub fn Performance.last_step(self) -> Int? { star.last_step(star.arms(@gauge.tips)) }
 
 // The trail as it will be a little later, which is long enough for the first few arms of a star.
 pub fn Performance.sketch(self) -> List<Mark> {

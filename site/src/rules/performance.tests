@@ -120,6 +120,16 @@ test "in tune, the swing steps round the room by even turns" {
   }
 }
 
+test "after a hard pull, the step is from 60 to 70 degrees at every tick from 8 seconds on" {
+  var performance =
+    Performance(:overture, in_tune, Pull { down: 120, aside: 100, bearing: 0, twist: 53 })
+  performance.advance(8 * ticks_per_second)
+  while performance.verdict() is none {
+    performance.advance(1)
+    expect performance.last_step() is some(-70..=-60)
+  }
+}
+
 // README.md's rule for the step. `tips` says how far out each finished half went, and each swing
 // comes with the index of the half that it was counted at the end of.
 fn plain_step(tips: [F64], swings: [(Int, Swing)]) -> Int? {

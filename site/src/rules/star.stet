@@ -1,31 +1,41 @@
-// Finds the arms of the star among the measured swings.
-import ./gauge { Heading, Swing, turn }
+// Finds the arms of the star, by how far out each half swing goes.
+import ./gauge { Heading, Swing, Tip, turn }
 
-// Swings that differ by more degrees than this can't be in the same arm.
-const widest_arm = 12
+// Each time that the bounce turns into a swing, the tips move out and then back in. That's one arm,
+// and its line is that of its widest swing, if it has any. This leaves out the unfinished arm.
+pub fn arms(tips: [Tip]) -> List<Heading?> {
+  var lines = List<Heading?>(), widest: Swing? = none
+  for i, tip in tips {
+    // An arm's end only shows one half later, so a swing that's counted then is in the next arm.
+    if i >= 2
+        and tips[i - 2].distance > tips[i - 1].distance
+        and tips[i - 1].distance < tip.distance {
+      lines.push(widest.take()?.heading)
+    }
 
-// Each time that the bounce turns into a swing, the swings grow and then shrink. That's one arm,
-// and its line is that of its widest swing.
-pub fn arms(swings: [Swing]) -> List<Heading> {
-  var headings = List<Heading>()
-  for i, swing in swings {
-    is_shrinking =
-      i > 0 and are_in_line(swings[i - 1], swing) and swings[i - 1].reach >= swing.reach
-    is_growing =
-      swings.get(i + 1) is some(next) and are_in_line(swing, next) and next.reach > swing.reach
-    if not is_shrinking and not is_growing { headings.push(swing.heading) }
+    swing = tip.swing else continue
+    if widest is some(earlier) and earlier.reach >= swing.reach { continue }
+    widest = swing
   }
 
-  headings
+  lines
 }
 
-fn are_in_line(one: Swing, other: Swing) -> Bool {
-  turn(one.heading, other.heading).abs() <= widest_arm
+// The turn between the latest two arms in a row that have lines, in degrees counterclockwise.
+pub fn last_step(lines: [Heading?]) -> Int? {
+  claim (result is none) == every i in 1..lines.size { not ends_step(lines, i) }
+  claim every i in 1..lines.size {
+    is_latest = every later in i + 1..lines.size { not ends_step(lines, later) }
+    if is_latest and (lines[i - 1], lines[i]) is (some(from), some(to)) { result == turn(from, to) }
+  }
+
+  for i in reverse 1..lines.size {
+    if (lines[i - 1], lines[i]) is (some(from), some(to)) { return turn(from, to) }
+  }
+
+  none
 }
 
-// How far the swing stepped to reach its latest arm, in degrees counterclockwise.
-pub fn last_step(swings: [Swing]) -> Int? {
-  headings = arms(swings)
-  if headings.size < 2 { return none }
-  turn(headings[headings.size - 2], headings[headings.size - 1])
+spec fn ends_step(lines: [Heading?], arm: Int) -> Bool {
+  lines.get(arm - 1) is some(some(_)) and lines.get(arm) is some(some(_))
 }

@@ -1,28 +1,53 @@
-fn swings_of(measures: [(Heading, Int)]) -> List<Swing> {
-  measures.map(((heading, reach)) => Swing { heading, reach })
+// A half that went this many millimeters out, and finished no swing.
+fn half(distance: Int) -> Tip { Tip { distance: F64(distance) / 1000.0, swing: none } }
+
+// One that finished a swing along that line, which reached as far as it did.
+fn swing(distance: Int, heading: Heading) -> Tip {
+  Tip { ..half(distance), swing: Swing { heading, reach: distance } }
 }
 
-test "each arm takes the line of its widest swing" {
-  swings = swings_of([(12, 90), (10, 160), (9, 120), (156, 80), (154, 150), (153, 110)])
-  expect arms(swings) == [10, 154] and last_step(swings) == -36
+test "each arm takes the line of its widest swing, however far apart its swings are" {
+  first = [swing(90, 30), swing(160, 10), swing(120, 170), half(20)]
+  second = [swing(80, 156), swing(150, 154), swing(110, 153), half(30), half(40)]
+  expect arms(first[..] + second) == [some(10), some(154)]
 }
 
-test "arms that are nearly in line are told apart by the bounce between them" {
-  expect last_step(swings_of([(0, 90), (0, 160), (0, 120), (4, 90), (4, 150)])) == 4
+test "of two swings with the same reach, the earlier gives the line" {
+  expect arms([swing(120, 5), half(130), swing(120, 9), half(20), half(30)]) == [some(5)]
 }
 
-test "an arm may be a single swing" {
-  expect arms(swings_of([(0, 90), (40, 85), (80, 80)])) == [0, 40, 80]
+test "an arm isn't finished until the half after its nearest tip has ended" {
+  expect arms([swing(90, 40), half(20)]).is_empty()
+  expect arms([swing(90, 40), half(20), half(21)]) == [some(40)]
 }
 
-test "swings are in the same arm up to twelve degrees apart, even round the end of the scale" {
-  expect arms(swings_of([(175, 120), (7, 90)])) == [175]
-  expect arms(swings_of([(175, 120), (8, 90)])) == [175, 8]
+test "a swing that ends with the nearest tip is in the old arm, and one just after is in the new" {
+  expect arms([half(100), swing(80, 40), half(90)]) == [some(40)]
+  expect arms([half(100), half(80), swing(90, 40), half(20), half(30)]) == [none, some(40)]
 }
 
-test "a plain swing that dies away has one arm, and takes no step" {
-  swings = swings_of([(30, 120), (30, 120), (30, 119), (30, 118)])
-  expect arms(swings) == [30] and last_step(swings) is none
+test "a tip has to be nearer than both of its neighbors, so the first ends no arm, nor does a tie" {
+  expect arms([half(20), swing(90, 40), half(100)]).is_empty()
+  expect arms([swing(90, 40), half(20), half(20), half(90)]).is_empty()
 }
 
-expect arms([]).is_empty() and last_step([]) is none
+test "a plain swing that dies away never finishes its arm" {
+  expect arms([half(121), swing(120, 30), half(119), swing(118, 30)]).is_empty()
+}
+
+test last_step {
+  []                                   => none
+  [some(10)]                           => none
+  [some(10), some(154)]                => some(-36)
+  [some(0), some(40), some(44)]        => some(4)
+
+  // No step is taken across an arm that has no line, and the one before it still shows.
+  [some(0), none, some(80)]            => none
+  [some(0), some(40), none, some(120)] => some(40)
+  [some(0), some(40), none, some(120), some(0)] => some(60)
+
+  // A step past a right angle reads as a smaller one the other way.
+  [some(100), some(1)]                 => some(81)
+}
+
+expect arms([]).is_empty()
