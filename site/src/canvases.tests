@@ -71,6 +71,32 @@ test "the watch is drawn where it's held" {
   expect color(tab, "stage", on_dial).b > 150
 }
 
+// The glove and its cuff are the only pale things near the top of the stage.
+fn is_glove(tab: BrowserTab, point: Vec2<F64>) -> Bool { color(tab, "stage", point).b > 140 }
+
+// The glove shows above where the chain hangs from, and none of it touches the stage's top edge.
+fn shows_whole_hand(tab: BrowserTab, hanging_length: F64) -> Bool {
+  (camera, hand) = (balcony(tab), vec3(0.0, 0.0, hanging_length))
+  (pinch, centimeter) = (camera.project(hand), camera.scale_at(hand) / 100.0)
+  palm = pinch + vec2(7.0, -5.0) * centimeter
+  top_edge = List.filled_by(22, i => vec2(pinch.x + F64(i - 5) * centimeter, 0.0))
+  palm.y > 0.0 and is_glove(tab, palm) and not top_edge.any(point => is_glove(tab, point))
+}
+
+test "the whole hand shows as Act IV starts, and with the chain at its longest" {
+  set_time_limit(120s)
+  tab = open_theatre()
+  tab.click("Act IV: Full House")
+  wait(500ms)
+  expect shows_whole_hand(tab, 0.541)
+  for (label, setting) in [("Weight", "120"), ("Chain length", "360"), ("Stiffness", "50")] {
+    tab.type(label, setting)
+  }
+
+  wait(500ms)
+  expect shows_whole_hand(tab, 0.6)
+}
+
 test "a face has an arc for each swing that has crossed its view" {
   tab = open_theatre()
   wait(7s)
