@@ -60,6 +60,9 @@ fn draw_dial(pen: Pen, seconds: F64) {
   disc(pen, "#9a6b26", 0.0, 0.0, 0.08)
 }
 
+// The glove and its cuff rise less than this many meters above the pinch.
+pub const hand_height = 0.115
+
 // A gloved hand reaches in from the upper right, and pinches the chain at `pinch`.
 pub fn draw_hand(pen: Pen, pinch: Vec2<F64>, scale: F64) {
   placed(pen, pinch, scale * 0.01, () => {
