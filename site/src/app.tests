@@ -44,7 +44,10 @@ test "the help opens and closes without stopping the show" {
   tab.click("How it works")
   expect tab.has_text(css("dialog"), "reaches 7 cm each way")
   expect tab.has_text(css("dialog"), "to within 20°, and 5 such swings put them to sleep")
-  expect tab.has_text(css("dialog"), "two ends, so a step past 90° reads as a smaller one the other way")
+  expect tab.has_text(
+    css("dialog"),
+    "two ends, so a step past 90° reads as a smaller one the other way",
+  )
   tab.press("escape")
   expect tab.count(css("dialog")) == 0 and tab.is_visible("Catch the watch")
 }

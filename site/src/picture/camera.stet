@@ -10,9 +10,12 @@ const distance = 2.4
 const tilt_sine = 0.5
 const tilt_cosine = 0.866
 
-// How many meters of the stage have to fit across the canvas, and down it.
+// How many meters of the stage have to fit across the canvas, and above and below the resting
+// watch. That takes in the hand on the longest chain, and the nearest stool.
 const scene_width = 0.95
-const scene_height = 1.02
+const scene_above = 0.735
+const scene_below = 0.475
+const scene_height = scene_above + scene_below
 
 // The size of the canvas, in the page's pixels.
 pub data Camera { width: F64, height: F64 }
@@ -21,7 +24,9 @@ pub fn on_floor(place: Vec2<F64>) -> Vec3<F64> { Vec3.of(place, floor_z) }
 
 fn Camera.zoom(self) -> F64 { min(@width / scene_width, @height / scene_height) }
 
-fn Camera.middle(self) -> Vec2<F64> { vec2(@width / 2.0, @height / 2.0 + 0.02 * @zoom()) }
+fn Camera.middle(self) -> Vec2<F64> {
+  vec2(@width / 2.0, (@height + (scene_above - scene_below) * @zoom()) / 2.0)
+}
 
 // Pixels to the meter, for something at that place.
 pub fn Camera.scale_at(self, place: Vec3<F64>) -> F64 {
