@@ -1,0 +1,71 @@
+// These measure what's laid over the stage, against where the camera puts what's on it.
+import test_tabs { BoundingBox, BrowserTab, css, wait }
+import vectors { Vec2, vec2 }
+import ./helpers { open_theatre }
+import ./picture/camera { Camera, on_floor }
+import ./rules/acts { Act }
+import ./rules/pull { direction }
+
+with test_tabs
+
+fn open_at_verdict(act: Act, settings: [(Str, Str)], headline: Str) -> BrowserTab {
+  tab = open_theatre()
+  tab.click(wording.full_title(act))
+  tab.click("Reset")
+  for (label, setting) in settings { tab.type(label, setting) }
+  tab.click("Fast forward")
+  tab.click("Let go")
+  while tab.count(css(".review")) == 0 { wait(2s) }
+  wait(1s)
+  expect tab.texts(css(".review h2")) == [headline]
+  tab
+}
+
+// Where each face is on the screen, with room for a hat or a nod, and then the star's rug.
+fn faces_and_star(tab: BrowserTab, act: Act) -> List<BoundingBox> {
+  stage = tab.bounding_box(css("#stage"))
+  camera = Camera { width: stage.width, height: stage.height }
+  var boxes = act.seats().map(seat => {
+    stool = on_floor(direction(seat) * 0.385)
+    head = camera.scale_at(stool) * 0.033
+    box_round(stage, camera.project(stool) - vec2(0.0, 3.7 * head), vec2(1.4, 1.4) * head)
+  })
+
+  rug = on_floor(vec2(0.0, -0.03))
+  boxes.push(box_round(stage, camera.project(rug), vec2(0.31, 0.19) * camera.scale_at(rug)))
+  boxes
+}
+
+fn box_round(stage: BoundingBox, middle: Vec2<F64>, reach: Vec2<F64>) -> BoundingBox {
+  corner = vec2(stage.x, stage.y) + middle - reach
+  BoundingBox { x: corner.x, y: corner.y, width: 2.0 * reach.x, height: 2.0 * reach.y }
+}
+
+fn expect_all_in_sight(tab: BrowserTab, act: Act, width: Int, height: Int) {
+  tab.resize(width, height)
+  pictured = faces_and_star(tab, act)
+  laid_over = tab.bounding_boxes(css(".review, .score b, .buttons button"))
+  expect laid_over.size == 5
+  for box in pictured + laid_over {
+    expect box.x >= 0.0 and box.x + box.width <= F64(width)
+    expect box.y >= 0.0 and box.y + box.height <= F64(height)
+  }
+
+  for i, box in laid_over {
+    expect not pictured.any(other => box.overlaps(other))
+    expect not laid_over[..i].any(other => box.overlaps(other))
+  }
+}
+
+test "on a phone that's on its side, a verdict hides nothing, and the buttons are on the screen" {
+  set_time_limit(120s)
+  hardest: List<(Str, Str)> = [("Down", "120"), ("Aside", "150")]
+  (act, settings, headline) = each(
+    (Act.overture, hardest[..0], "An ovation!"),
+    (Act.wrong_chain, hardest[..], "No applause"),
+    (Act.critic, (hardest + [("Direction", "90"), ("Twist", "0")])[..], "The critic is snoring"),
+  )
+  tab = open_at_verdict(act, settings, headline)
+  expect_all_in_sight(tab, act, 760, 360)
+  expect_all_in_sight(tab, act, 844, 390)
+}
