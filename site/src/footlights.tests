@@ -69,3 +69,23 @@ test "on a phone that's on its side, a verdict hides nothing, and the buttons ar
   expect_all_in_sight(tab, act, 760, 360)
   expect_all_in_sight(tab, act, 844, 390)
 }
+
+// Each is as tall as its verdict gets, and has the most seats that it can.
+table wordiest(verdict: Verdict) -> (Act, List<(Str, Str)>) {
+  :ovation       => (:heirloom, [("Chain length", "300"), ("Stiffness", "115"), ("Down", "95"), ("Twist", "61")])
+  :no_applause   => (:full_house, [("Down", "120"), ("Aside", "150"), ("Twist", "53")])
+  :critic_asleep => (:critic, [("Down", "120"), ("Aside", "150"), ("Direction", "90"), ("Twist", "0")])
+  :out_of_time   => (:full_house, [("Stiffness", "90"), ("Down", "0"), ("Aside", "150"), ("Twist", "100")])
+}
+
+test "no verdict hides anything, even at its longest, on any size of phone that's on its side" {
+  set_time_limit(120s)
+  verdict = each(Verdict.all)
+  (act, settings) = wordiest(verdict)
+  tab = open_at_verdict(act, settings, wording.headline(verdict))
+  for (width, height) in [
+    (568, 320), (640, 360), (667, 375), (760, 300), (760, 360), (844, 390), (956, 440),
+  ] {
+    expect_all_in_sight(tab, act, width, height)
+  }
+}
