@@ -69,9 +69,10 @@ figure { margin: 0 }
 /* On a tablet, the stage goes across the top. */
 @media (max-width: 64rem) {
   .theatre {
+    --stage-height: clamp(20rem, min(115vw, 100svh - 6rem), 40rem);
     grid-template:
       "marquee marquee" auto
-      "stage   stage" clamp(20rem, min(115vw, 100svh - 6rem), 40rem)
+      "stage   stage" var(--stage-height)
       "props   wings" auto / minmax(0, 1fr) minmax(0, 1fr);
     height: auto;
   }
@@ -106,4 +107,18 @@ figure { margin: 0 }
   }
 
   .props * { scroll-margin-top: var(--stage-height) }
+}
+
+/* On a phone that's on its side, the stage takes just the rest of the first screen. */
+@media (max-width: 64rem) and (max-height: 30rem) and (min-aspect-ratio: 3 / 2) {
+  .theatre { --stage-height: calc(100svh - 5.75rem) }
+  .stage canvas { height: 100% }
+
+  /* Where they fit, the acts go beside the title, which leaves more for the stage. */
+  @media (min-width: 45rem) {
+    .theatre { --stage-height: calc(100svh - 3.375rem) }
+    .marquee { flex-wrap: nowrap }
+    .marquee nav { order: 0 }
+    h1 { font-size: 1.2rem }
+  }
 }

@@ -202,7 +202,7 @@ test "on a phone that's on its side, a press just beside On to Act I leaves the 
   tab.resize(760, 360)
   button = tab.bounding_box("On to Act I")
   stage = tab.bounding_box(css(".stage"))
-  tab.point_at(css(".stage"), stage.width / 2.0, button.y - stage.y - 5.0)
+  tab.point_at(css(".stage"), button.x + button.width / 2.0 - stage.x, button.y - stage.y - 5.0)
   tab.pointer_down()
   tab.pointer_up()
   expect tab.is_visible("On to Act I")
@@ -215,7 +215,7 @@ test "no press on the verdict reaches the stage, on any screen" {
     tab.resize(width, height)
 
     // These are the card's top, middle and bottom, and a spot to the left of its button.
-    for (across, down) in [(0.5, 0.05), (0.5, 0.45), (0.5, 0.95), (0.2, 0.75)] {
+    for (across, down) in [(0.5, 0.05), (0.5, 0.45), (0.5, 0.95), (0.1, 0.75)] {
       (card, stage) = (tab.bounding_box(css(".review")), tab.bounding_box(css(".stage")))
       x = card.x + card.width * across - stage.x
       tab.point_at(css(".stage"), x, card.y + card.height * down - stage.y)

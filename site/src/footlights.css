@@ -47,3 +47,10 @@ p { margin: 0 }
   .review h2 { margin: 0; font-size: 1.3rem }
   .review button { margin-top: 0.4rem }
 }
+
+/* On a phone that's on its side, it stands beside the ring, which is 3/4 of the stage's height across. */
+@media (max-width: 64rem) and (max-height: 30rem) and (min-aspect-ratio: 3 / 2) {
+  .review { position: absolute; inset: 0 0 auto auto; width: calc(50% - 0.39 * var(--stage-height)); padding: 0.4rem 0.5rem 0.6rem }
+  .review h2 { margin: 0; font-size: 1.3rem }
+  .review p { font-size: 0.85rem; line-height: 1.3 }
+}
