@@ -194,6 +194,23 @@ test "saved times that can't be read are passed over" {
   expect score(tab) == ["0 of 14 asleep", "60 s left"] and tab.count(css(".best")) == 0
 }
 
+test "a saved time below zero is no best time, and the other acts keep theirs" {
+  set_time_limit(120s)
+  tab = open_theatre()
+  tab.store(:local, "records", `{"tenths":{"wrong_chain":-5,"heirloom":400}}`)
+  tab.reload()
+  tab.click("Act II: The Heirloom")
+  expect tab.texts(css(".best")) == ["Your best: 40.0 s"]
+  tab.click("Act I: The Wrong Chain")
+  expect tab.texts(css(".best")).is_empty()
+  expect tab.count(css("nav svg")) == 1 and tab.count(css("nav [aria-pressed=true] svg")) == 0
+  tab.click("Fast forward")
+  play(tab, [("Weight", "80"), ("Stiffness", "80"), ("Chain length", "291")], 10s)
+  expect tab.texts(css(".best")) == ["Your best: 34.5 s"] and tab.count(css("nav svg")) == 2
+  tab.click("Act II: The Heirloom")
+  expect tab.texts(css(".best")) == ["Your best: 40.0 s"]
+}
+
 test "Reset puts back the watch and the pull that the act began with" {
   tab = open_hurried("Act I: The Wrong Chain")
   play(tab, [("Weight", "100"), ("Twist", "-5")], 1s)
