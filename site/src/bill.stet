@@ -11,9 +11,30 @@ import ./wording
 data Records { tenths: Map<Text, Int> = Map() }
 Records is Json
 
+fn Records.best(self, act: Act) -> Int? {
+  claim match @tenths.get(act.name) {
+    some(saved) if saved >= 1 => result == saved
+    else => result is none
+  }
+
+  @tenths.get(act.name)
+}
+
+fn Records.add(edit self, act: Act, tenths: Int) {
+  // A real time is kept unless there's a quicker one, and no other act's is touched.
+  spec before = (old self).best(act)
+  claim if tenths > 0 {
+    @best(act) == if before is some(best) and 0 < best < tenths { best } else { tenths }
+  }
+
+  claim every other: Act { other == act or @best(other) == (old self).best(other) }
+
+  @tenths[act.name] = min(@tenths.get(act.name) else tenths, tenths)
+}
+
 live records = storage.slot("records", Records {})
 
-pub fn best_tenths(act: Act) -> Int? { @records.value.tenths.get(act.name) }
+pub fn best_tenths(act: Act) -> Int? { @records.value.best(act) }
 
 // The overture plays itself, so it earns nothing.
 pub fn record_ovation(performance: Performance) {
@@ -21,7 +42,7 @@ pub fn record_ovation(performance: Performance) {
 
   (act, tenths) = (performance.act, performance.tenths())
   if act == :overture { return }
-  @records.change(it => it.tenths[act.name] = min(it.tenths.get(act.name) else tenths, tenths))
+  @records.change(it => it.add(act, tenths))
 }
 
 pub view Acts() {
