@@ -33,6 +33,7 @@ The brief is SPEC.md. These rules fill in where it's silent:
 - The fifth such swing puts them to sleep. They needn't be in a row, and drowsiness doesn't wear off.
 - The chain is a spring that can be squeezed as well as stretched, so it never goes slack, and pushes on the watch at the top of a big bounce. The air takes about 0.8% of the energy each second.
 - An ovation needs the meter to say "In tune", in every act and the overture. Out of tune, a hard pull can still put everyone to sleep. The act then ends at that moment with "No applause", which sets no best time, earns no star and has no "On to" button. Best times from before this rule are kept.
+- A saved best time of zero or less counts as none, for that act alone.
 - The curtain falls after 90 seconds, or 100 in Act III and 60 in Act IV. A win on the last tick is a win, and the critic's nap loses the act even if the others are asleep too.
 - On a phone that's on its side, the verdict stands beside the ring. Every face, the star, the score and the stage's buttons show without scrolling.
 - The stage has room for the hypnotist's whole hand at every tuning, and the view doesn't move as the tuning changes.
@@ -46,7 +47,7 @@ The brief is SPEC.md. These rules fill in where it's silent:
 - **Who sees them.** The watch on stage is always the one that was let go, moved once for each tick and by nothing else. It's measured after each move, with no gap. Each swing that's found is shown to the audience once, and no other is.
 - **Sleep.** A volunteer's drowsiness is exactly the number of measured swings that have crossed their view, up to five, and they're asleep just when that has reached five. A swing within 45° of someone's own line of sight does nothing to them, and no swing wakes anyone. Each try starts with everyone wide awake, and nobody changes seats.
 - **Verdicts.** It's an ovation exactly when the watch is in tune, everyone but the critic is asleep, and he isn't. The same out of tune is "No applause". It's the critic's nap exactly when he's asleep. Otherwise the curtain falls just as the act's time runs out, and never with time on the clock. Once there's a verdict, the performance stops. The score counts the sleepers other than the critic, and only Act III has one. Where the seats are, which is his, and how long each act is are only tested.
-- **Best times.** Nothing but an ovation saves one.
+- **Best times.** Nothing but an ovation saves one. A saved time of zero or less counts as none, and any other is read as it is. Adding a time keeps the quicker of the two, and leaves the other acts' alone.
 - **Time.** A frame plays all of its time, and a longer one than a quarter of a second plays just that quarter. Fast forward plays four times as much. What's short of a tick is carried over. That the page plays each frame once, and so waits while it's hidden, is only tested.
 - **The advice at the curtain** is to tune the watch just when it's out of tune. It says that the watch never swung wide only if the whole trail is within 7 cm of the middle, and that too few swings counted only if there were under five. It never asks for more twist after a single swing, or at full twist. The rest of the choice, and its wording, are only tested.
 - **The meter's advice** is "in tune" just for a reading from 1.98 to 2.02. Working out the reading and showing it are only tested.

@@ -11,25 +11,27 @@ import ./wording
 data Records { tenths: Map<Text, Int> = Map() }
 Records is Json
 
+// A saved time may have been edited by hand, and one of zero or less counts as none.
 fn Records.best(self, act: Act) -> Int? {
   claim match @tenths.get(act.name) {
     some(saved) if saved >= 1 => result == saved
     else => result is none
   }
 
-  @tenths.get(act.name)
+  tenths = try @tenths.get(act.name)
+  if tenths > 0 { tenths } else { none }
 }
 
 fn Records.add(edit self, act: Act, tenths: Int) {
   // A real time is kept unless there's a quicker one, and no other act's is touched.
   spec before = (old self).best(act)
   claim if tenths > 0 {
-    @best(act) == if before is some(best) and 0 < best < tenths { best } else { tenths }
+    @best(act) == if before is some(best) and best < tenths { best } else { tenths }
   }
 
   claim every other: Act { other == act or @best(other) == (old self).best(other) }
 
-  @tenths[act.name] = min(@tenths.get(act.name) else tenths, tenths)
+  @tenths[act.name] = min(@best(act) else tenths, tenths)
 }
 
 live records = storage.slot("records", Records {})
