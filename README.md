@@ -33,6 +33,7 @@ The brief is SPEC.md. These rules fill in where it's silent:
 - The fifth such swing puts them to sleep. They needn't be in a row, and drowsiness doesn't wear off.
 - The chain is a spring that can be squeezed as well as stretched, so it never goes slack, and pushes on the watch at the top of a big bounce. The air takes about 0.8% of the energy each second.
 - An ovation needs the meter to say "In tune", in every act and the overture. Out of tune, a hard pull can still put everyone to sleep. The act then ends at that moment with "No applause", which sets no best time, earns no star and has no "On to" button. Best times from before this rule are kept.
+- With sound on, each counted swing rings its line's note once, and the chord rings once each time the score rises. With it off, nothing starts to ring.
 - A saved best time of zero or less counts as none, for that act alone.
 - The curtain falls after 90 seconds, or 100 in Act III and 60 in Act IV. A win on the last tick is a win, and the critic's nap loses the act even if the others are asleep too.
 - On a phone that's on its side, the verdict stands beside the ring. Every face, the star, the score and the stage's buttons show without scrolling.
@@ -66,9 +67,10 @@ Left alone, the watch never gains energy. That's proved, but only because each s
 - After every event in the page's tests, what's played matches the bill and the sliders, the heirloom has its own weight, and a held watch's act is at its start. Those are the three `tested claim`s in theatre.stet.
 - The controls, dragging and figures, including a control that's used in the middle of a drag, and a press on the verdict. An ovation does set a best time, and the quickest is kept, even when several tabs play at once.
 - Each verdict is measured against the faces, the star, the score and the buttons, on sideways phones from 568 by 320 to 956 by 440.
+- Which notes and chords ring, and that none does while the sound is off.
 - The trails, chalk, lamps, eyes and hand are read back from the canvases' pixels. The hand and the stools fit the stage at random tunings and sizes.
 
-The tests turn the sound on, but nothing checks what's heard.
+The tests hear each note that the page starts, through the port in speaker.stet. The browser's playing of those notes is run, but nothing listens to it.
 
 ## The code
 

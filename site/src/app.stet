@@ -7,6 +7,9 @@ import ./footlights
 import ./help
 import ./readouts
 import ./sound
+import ./speaker { Speaker, WebAudio }
+
+with Speaker = WebAudio {}
 
 // Nothing but an ovation sets a best time.
 claim never uses Storage.set except [bill.record_ovation]

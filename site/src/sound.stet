@@ -1,7 +1,7 @@
 // A music box, which plays a note for each swing and a low chord as someone drops off.
-import browser
 import icons { Icon }
 import ./rules/gauge { Heading }
+import ./speaker { Speaker }
 import ./theatre
 
 // A pentatonic scale in hertz, so that the arms of any star sound well together.
@@ -9,9 +9,6 @@ const scale = [440.0, 523.25, 587.33, 659.25, 783.99, 880.0]
 const lullaby_chord = [110.0, 164.81, 261.63]
 
 var is_on = false
-
-// A browser allows sound only after a click, so this is made when it's first turned on.
-var audio: AudioContext? = none
 
 live swing_count = theatre.performance.audience.swings.size
 live sleepers = theatre.performance.sleepers()
@@ -37,21 +34,10 @@ task play_sleepers {
 
 fn ring(frequency: F64, seconds: F64) {
   if not @is_on { return }
-  context = @audio else return
-  now = context.current_time
-  tone = OscillatorNode(context, frequency: frequency, type: :triangle)
-  volume = GainNode(context, gain: 0.0)
-  volume.gain.set_value_at_time(0.0, now)
-  volume.gain.linear_ramp_to_value_at_time(0.1, now + 0.02)
-  volume.gain.exponential_ramp_to_value_at_time(0.001, now + seconds)
-  tone.connect(volume)
-  volume.connect(context.destination)
-  tone.start(now)
-  tone.stop(now + seconds)
+  Speaker.play(frequency, seconds)
 }
 
 fn toggle() {
-  if @audio is none and window.supports("AudioContext") { @audio = AudioContext() }
   @is_on = not @is_on
   ring(scale[0], 0.6)
 }

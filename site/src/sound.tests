@@ -11,3 +11,68 @@ test "sound is off until it's asked for, and the show goes on with it" with test
   wait(32s)
   expect tab.attribute("Sound", "aria-pressed") == "true" and tab.is_visible("An ovation!")
 }
+
+data Listener {}
+
+Listener is Speaker {
+  fn play(self, _frequency: F64, _seconds: F64) {}
+}
+
+// The frequency of every note that has been started.
+fn heard() -> List<F64> { Speaker.play.calls.map(call => call.args.frequency) }
+
+test "each swing rings its note and each rise in the score a chord, until the sound is turned off"
+    with test_tabs, Speaker = Listener {} {
+  set_time_limit(120s)
+  tab = open_theatre()
+  tab.click("Sound")
+  expect heard() == [440.0]
+
+  // The arms are at 143, 72, 0, 108 and 36 degrees, and the score rises to 2, 6 and 10.
+  wait(32s)
+  chord: List<F64> = [110.0, 164.81, 261.63]
+  overture = [783.99, 783.99, 783.99, 587.33, 587.33, 587.33, 440.0, 440.0][..]
+    + chord
+    + [440.0, 659.25, 659.25]
+    + chord
+    + [659.25, 523.25, 523.25]
+    + chord
+  expect tab.is_visible("An ovation!") and heard()[1..] == overture
+  tab.click("Wake them")
+  wait(1s)
+  expect heard()[1..] == overture
+  tab.click("Sound")
+  tab.click("Let go")
+  wait(32s)
+  expect tab.is_visible("An ovation!") and heard()[1..] == overture
+}
+
+test "a lone sleeper gets a chord, and the critic gets none" with test_tabs, Speaker = Listener {} {
+  set_time_limit(120s)
+  tab = open_theatre()
+  tab.click("Act III: The Critic")
+  for (label, setting) in [
+    ("Weight", "80"), ("Chain length", "300"), ("Stiffness", "80"), ("Direction", "75"),
+    ("Twist", "20"),
+  ] {
+    tab.type(label, setting)
+  }
+
+  tab.click("Sound")
+  tab.click("Fast forward")
+  tab.click("Let go")
+  wait(15s)
+  expect tab.is_visible("The critic is snoring") and tab.is_visible("1 of 6")
+  expect heard().filter(frequency => frequency < 440.0) == lullaby_chord
+}
+
+test "nothing rings before the sound is turned on, or is saved up for then"
+    with test_tabs, Speaker = Listener {} {
+  tab = open_theatre()
+  tab.click("Fast forward")
+  wait(9s)
+  expect tab.is_visible("An ovation!") and heard().is_empty()
+  tab.click("Sound")
+  wait(1s)
+  expect heard() == [440.0]
+}
