@@ -1,4 +1,4 @@
-import test_tabs { wait }
+import test_tabs { BrowserTab, css, wait }
 import ./helpers { open_theatre }
 
 expect [0, 36, 72, 108, 144, 179].map(heading => note_for(Heading(heading))) == scale
@@ -75,4 +75,26 @@ test "nothing rings before the sound is turned on, or is saved up for then"
   tab.click("Sound")
   wait(1s)
   expect heard() == [440.0]
+}
+
+// A short, stiff chain that's pulled hard swings in well under the second that each frame plays.
+fn let_go_quick_watch(tab: BrowserTab) {
+  for (label, setting) in [
+    ("Weight", "50"), ("Chain length", "248"), ("Stiffness", "125"), ("Down", "81"),
+    ("Aside", "94"), ("Twist", "47"),
+  ] {
+    tab.type(label, setting)
+  }
+
+  tab.click("Let go")
+}
+
+test "two swings in one slow frame ring a note each" with test_tabs, Speaker = Listener {} {
+  set_time_limit(120s)
+  tab = open_theatre()
+  tab.click("Fast forward")
+  tab.click("Sound")
+  let_go_quick_watch(tab)
+  wait(8s)
+  expect tab.texts(css("dd"))[0] == "{heard()[1..].count(frequency => frequency >= 440.0)}"
 }
