@@ -1,5 +1,8 @@
 import test_tabs { BrowserTab, css, wait }
 import ./helpers { open_theatre }
+import ./rules/performance { Performance }
+import ./rules/pull { Pull }
+import ./rules/tuning { Tuning }
 
 expect [0, 36, 72, 108, 144, 179].map(heading => note_for(Heading(heading))) == scale
 
@@ -97,4 +100,27 @@ test "two swings in one slow frame ring a note each" with test_tabs, Speaker = L
   let_go_quick_watch(tab)
   wait(8s)
   expect tab.texts(css("dd"))[0] == "{heard()[1..].count(frequency => frequency >= 440.0)}"
+}
+
+test "the notes are those of the swings so far, at any frame rate and on a second try"
+    with test_tabs, Speaker = Listener {} {
+  set_time_limit(120s)
+  tab = open_theatre()
+  tab.click("Fast forward")
+  tab.click("Sound")
+  var performance = Performance(
+    :overture,
+    Tuning { weight: 50, length: 248, stiffness: 125 },
+    Pull { down: 81, aside: 94, bearing: 0, twist: 47 },
+  )
+  performance.advance(90 * 240)
+  var expected: List<F64> = [440.0]
+  for rate in [2, 4, 5, 12] {
+    tab.set_frame_rate(rate)
+    let_go_quick_watch(tab)
+    wait(3s)
+    count = tab.texts(css("dd"))[0].to_int() else panic("the swings aren't counted")
+    expected += performance.audience.swings[..count].map(swing => note_for(swing.heading))
+    expect count >= 4 and heard().filter(frequency => frequency >= 440.0) == expected
+  }
 }
