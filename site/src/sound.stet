@@ -10,6 +10,9 @@ const lullaby_chord = [110.0, 164.81, 261.63]
 
 var is_on = false
 
+// How many of this try's swings have had their turn to ring, even if the sound was off.
+var swings_rung = 0
+
 live swing_count = theatre.performance.audience.swings.size
 live sleepers = theatre.performance.sleepers()
 
@@ -19,9 +22,12 @@ fn note_for(heading: Heading) -> F64 { scale[heading * scale.size / 180] }
 task play_swings {
   restart on @swing_count
 
-  if theatre.performance.audience.swings.last() is some(swing) {
-    ring(note_for(swing.heading), 1.4)
+  // A slow frame can hold more than one swing.
+  for i in @swings_rung..@swing_count {
+    ring(note_for(theatre.performance.audience.swings[i].heading), 1.4)
   }
+
+  @swings_rung = @swing_count
 }
 
 task play_sleepers {

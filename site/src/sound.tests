@@ -82,6 +82,7 @@ test "nothing rings before the sound is turned on, or is saved up for then"
 
 // A short, stiff chain that's pulled hard swings in well under the second that each frame plays.
 fn let_go_quick_watch(tab: BrowserTab) {
+  tab.click("Reset")
   for (label, setting) in [
     ("Weight", "50"), ("Chain length", "248"), ("Stiffness", "125"), ("Down", "81"),
     ("Aside", "94"), ("Twist", "47"),
