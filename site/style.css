@@ -63,6 +63,9 @@ h2, legend { margin: 0 0 0.4rem; padding: 0; font: 600 1.1rem var(--font-heading
 .help p { margin: 0 0 0.8rem; line-height: 1.45; color: inherit }
 .help b { color: var(--gold) }
 
+/* The button takes the focus, and would otherwise scroll a short screen past the start of the help. */
+.help .way-out { position: sticky; bottom: 0; background: #1d101d; box-shadow: 0 0.6rem 0 1rem #1d101d }
+
 figure { margin: 0 }
 #overhead { display: block; width: 100%; aspect-ratio: 1 }
 

@@ -52,6 +52,16 @@ test "the help opens and closes without stopping the show" {
   expect tab.count(css("dialog")) == 0 and tab.is_visible("Catch the watch")
 }
 
+test "on a short screen, the help opens at its start" {
+  tab = open_theatre()
+  (width, height) = each((390, 640), (760, 360))
+  tab.resize(width, height)
+  tab.click("How it works")
+  wait(1s)
+  expect tab.bounding_box(css("dialog h2")).y > tab.bounding_box(css("dialog")).y
+  expect tab.is_focused("Back to the show")
+}
+
 test "the help and the first act's story say that only a watch in tune is applauded" {
   tab = open_theatre()
   tab.click("Act I: The Wrong Chain")

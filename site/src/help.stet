@@ -39,7 +39,9 @@ pub view Help() {
         "Drag the watch on the stage to pull it down and across, or in the view from the rafters "
         "to aim it. The sliders do the same, and take the arrow keys for fine changes."
       </p>
-      <button class="primary" on.click={@is_open = false}>"Back to the show"</button>
+      <div class="way-out">
+        <button class="primary" on.click={@is_open = false}>"Back to the show"</button>
+      </div>
     </dialog.Dialog>
   }
 }
