@@ -22,20 +22,24 @@ Catching the watch or moving a slider starts the act again, with everyone awake.
 
 ## The rules
 
+One question is open:
+
+- **Should the advice at the curtain go by Last step?** Today it does, so that the two never disagree. Last step's rule therefore decides between "give it more twist" and "try another twist", for a watch in tune with under 20% twist. It doesn't affect when the curtain falls.
+
 The brief is SPEC.md. These rules fill in where it's silent:
 
 - A *swing* is a whole trip there and back, measured from the watch's path. Its line runs through the middle, in the direction from one tip to the other. It counts if it reaches 7 cm along that line on both sides, and never strays from the line by more than a quarter of its length, so it's at most half as wide as it's long. A quarter turn after each tip, the watch also has to be at most half as far out as that tip.
 - Where the path bends from one arm of the star into the next, the corner is no swing. Its second half can still begin one.
 - An *arm* of the star goes by how far each half swing's tip is from the middle, whether or not that half counts. It's finished at a tip that's nearer than both the one before and the one after. That's known when the one after ends, and a swing that's counted just then belongs to the new arm. An arm's line is that of its counted swing with the greatest reach, the earliest on a tie. With no counted swing, it has no line.
 - *Last step* is the turn between the latest two finished arms in a row that both have lines, and "–" until there are two. It's the shorter turn, since a line has two ends, so a step past 90° reads as a smaller one the other way.
-- The advice at the curtain says that the swing "hardly stepped" only if Last step is under 10°. With no Last step yet, each counted swing has to be under 10° from the one before.
 - A swing runs *across someone's view* if its line is within 20° of square to the line from their seat to the middle.
 - The fifth such swing puts them to sleep. They needn't be in a row, and drowsiness doesn't wear off.
 - The chain is a spring that can be squeezed as well as stretched, so it never goes slack, and pushes on the watch at the top of a big bounce. The air takes about 0.8% of the energy each second.
 - An ovation needs the meter to say "In tune", in every act and the overture. Out of tune, a hard pull can still put everyone to sleep. The act then ends at that moment with "No applause", which sets no best time, earns no star and has no "On to" button. Best times from before this rule are kept.
-- With sound on, each counted swing rings its line's note once, and the chord rings once each time the score rises. With it off, nothing starts to ring.
-- A saved best time of zero or less counts as none, for that act alone.
 - The curtain falls after 90 seconds, or 100 in Act III and 60 in Act IV. A win on the last tick is a win, and the critic's nap loses the act even if the others are asleep too.
+- The advice at the curtain says that the swing "hardly stepped" only if Last step is under 10°. With no Last step yet, each counted swing has to be under 10° from the one before.
+- A saved best time of zero or less counts as none, for that act alone.
+- With sound on, each counted swing rings its line's note once, and the chord rings once each time the score rises. With it off, nothing starts to ring.
 - On a phone that's on its side, the verdict stands beside the ring. Every face, the star, the score and the stage's buttons show without scrolling.
 - The stage has room for the hypnotist's whole hand at every tuning, and the view doesn't move as the tuning changes.
 - The view from the rafters is 60 cm across, so the very widest swings leave it for a moment.
@@ -65,7 +69,7 @@ Left alone, the watch never gains energy. That's proved, but only because each s
 - The trail's marks and the chalk.
 - Each act can be won, and none but the overture wins as it starts. A hard pull can put each one's house to sleep untuned. The frame rate makes no difference to how it ends.
 - After every event in the page's tests, what's played matches the bill and the sliders, the heirloom has its own weight, and a held watch's act is at its start. Those are the three `tested claim`s in theatre.stet.
-- The controls, dragging and figures, including a control that's used in the middle of a drag, and a press on the verdict. An ovation does set a best time, and the quickest is kept, even when several tabs play at once.
+- The controls, dragging and figures, including a control that's used in the middle of a drag, and a press on the verdict. An ovation saves its own time for its own act, and the quickest is kept, even when several tabs play at once.
 - Each verdict is measured against the faces, the star, the score and the buttons, on sideways phones from 568 by 320 to 956 by 440.
 - Which notes and chords ring, and that none does while the sound is off.
 - The trails, chalk, lamps, eyes and hand are read back from the canvases' pixels. The hand and the stools fit the stage at random tunings and sizes.
