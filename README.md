@@ -11,20 +11,16 @@ It's a web page written in Stet. Stet's pages are experimental, and this one has
 
 ## How to play
 
-The overture plays itself. In each of the four acts that follow, put every volunteer to sleep with one pull before the curtain falls.
+The overture plays itself. In each of the five acts that follow, put every volunteer to sleep with one pull before the curtain falls. In Act V, that pull also has to draw the star that you pick.
 
 - **Tune** the weight, the chain's length and its stiffness until the meter reads 2. Only a watch in tune is applauded.
 - **Pull** the watch by dragging it. On the stage it moves down and across, and from the rafters it moves round the room. Escape cancels a drag. The sliders do the same from a keyboard, and a drag goes on from whatever they set while it lasts.
 - **Twist** is a sideways flick as you let go. It sets how far the swing steps each time.
 - While the watch is held, **chalk** shows the first 20 seconds of the trail.
 
-Catching the watch or moving a slider starts the act again, with everyone awake. Your best time for each act is kept in the browser.
+Catching the watch or moving a slider starts the act again, with everyone awake. Your best time for each act and each request is kept in the browser, and **Set up my best** brings back its settings.
 
 ## The rules
-
-One question is open:
-
-- **Should the advice at the curtain go by Last step?** Today it does, so that the two never disagree. Last step's rule therefore decides between "give it more twist" and "try another twist", for a watch in tune with under 20% twist. It doesn't affect when the curtain falls.
 
 The brief is SPEC.md. These rules fill in where it's silent:
 
@@ -37,13 +33,31 @@ The brief is SPEC.md. These rules fill in where it's silent:
 - The chain is a spring that can be squeezed as well as stretched, so it never goes slack, and pushes on the watch at the top of a big bounce. The air takes about 0.8% of the energy each second.
 - An ovation needs the meter to say "In tune", in every act and the overture. Out of tune, a hard pull can still put everyone to sleep. The act then ends at that moment with "No applause", which sets no best time, earns no star and has no "On to" button. Best times from before this rule are kept.
 - The curtain falls after 90 seconds, or 100 in Act III and 60 in Act IV. A win on the last tick is a win, and the critic's nap loses the act even if the others are asleep too.
-- The advice at the curtain says that the swing "hardly stepped" only if Last step is under 10°. With no Last step yet, each counted swing has to be under 10° from the one before.
-- A saved best time of zero or less counts as none, for that act alone.
-- With sound on, each counted swing rings its line's note once, and the chord rings once each time the score rises. With it off, nothing starts to ring.
+- Before Act V, the advice at the curtain says that the swing "hardly stepped" only if Last step is under 10°. With no Last step yet, each counted swing has to be under 10° from the one before.
+- With sound on, each counted swing rings its line's note once, and the chord rings once each time the number asleep rises. With it off, nothing starts to ring.
 - On a phone that's on its side, the verdict stands beside the ring. Every face, the star, the score and the stage's buttons show without scrolling.
 - The stage has room for the hypnotist's whole hand at every tuning, and the view doesn't move as the tuning changes.
 - The view from the rafters is 60 cm across, so the very widest swings leave it for a moment.
 - An act waits while its tab is hidden. A gap between frames counts as a quarter of a second at most, so below four frames a second the act slows down.
+
+### Act V
+
+- The request is a star of 6, 8, 10 or 12 points, with that many volunteers. The act starts at 6 points whenever you come to it from another, with the overture's settings but no twist. Picking another request catches the watch and keeps the sliders. Picking the same one changes nothing, and "Reset" keeps the request.
+- A finished arm is *clean* if it has a line, and the tip that finishes it is no farther from the middle than a third of the arm's greatest counted reach. That reach is to the nearest millimeter, and lines are to the nearest degree.
+- A star has half as many *spokes* as points, which are evenly spaced lines through the middle.
+- A *run* is one or more clean arms in a row, each within 5° of a different spoke. The first arm's line sets the spokes. Any arm may begin a run, even one inside another run. Exactly a third and exactly 5° both pass.
+- The star *closes* when a run has filled every spoke, and the very next arm is clean and within 5° of the run's first line. It then stays closed for that try.
+- The score counts the lines of the longest run that ends with the latest finished arm, until it says "Star closed". The rafters show that run's spokes, with the filled ones lit, and none if there's no run. From the moment that a star closes, they show its spokes, whatever comes after.
+- The act goes on until everyone is asleep and the star is closed, in either order. That's an ovation in tune, and "No applause" out of tune.
+- The curtain says whether the star closed, and then gives the first advice that applies: to tune the watch, to turn a closed star, to pull so that an arm is clean if none was, or else the step to aim for.
+
+### Best times
+
+- Each request has its own best time, and the picker marks those that are won. The bill stars Act V once all four are. The overture earns none.
+- A best time keeps its seven settings. "Set up my best" puts them on the sliders with the watch held, and letting go then wins in exactly that time.
+- On equal times, to the tenth of a second, the earlier settings stay. A time that has no settings has no button, until it's equalled or beaten.
+- Saved settings that the act's sliders couldn't give count as none, and their time stays.
+- A saved time of zero or less counts as none, for that act alone.
 
 ### Proved
 
