@@ -107,7 +107,9 @@ pub fn Performance.sleepers(self) -> Int {
 }
 
 // How far the star last stepped, in degrees counterclockwise.
-pub fn Performance.last_step(self) -> Int? { star.last_step(star.arms(@gauge.tips)) }
+pub fn Performance.last_step(self) -> Int? {
+  star.last_step(star.arms(@gauge.tips).map(arm => arm.line()))
+}
 
 // The trail as it will be a little later, which is long enough for the first few arms of a star.
 pub fn Performance.sketch(self) -> List<Mark> {

@@ -1,16 +1,35 @@
 // Finds the arms of the star, by how far out each half swing goes.
 import ./gauge { Heading, Swing, Tip, turn }
 
+// `last_tip` is how many meters from the middle the tip that finished it was.
+pub data Arm { widest: Swing?, last_tip: F64 }
+
+pub fn Arm.line(self) -> Heading? { @widest?.heading }
+
+// A clean arm comes back in to a third of its reach, or nearer. Any other gives none.
+pub fn Arm.clean_line(self) -> Heading? {
+  claim match @widest {
+    some(swing) if @last_tip <= F64(swing.reach) / 3000.0 => result == swing.heading
+    else => result is none
+  }
+
+  swing = try @widest
+
+  // One division turns millimeters into a third in meters, so exactly a third isn't lost to
+  // rounding.
+  if @last_tip <= F64(swing.reach) / 3000.0 { swing.heading } else { none }
+}
+
 // Each time that the bounce turns into a swing, the tips move out and then back in. That's one arm,
 // and its line is that of its widest swing, if it has any. This leaves out the unfinished arm.
-pub fn arms(tips: [Tip]) -> List<Heading?> {
-  var lines = List<Heading?>(), widest: Swing? = none
+pub fn arms(tips: [Tip]) -> List<Arm> {
+  var finished = List<Arm>(), widest: Swing? = none
   for i, tip in tips {
     // An arm's end only shows one half later, so a swing that's counted then is in the next arm.
     if i >= 2
         and tips[i - 2].distance > tips[i - 1].distance
         and tips[i - 1].distance < tip.distance {
-      lines.push(widest.take()?.heading)
+      finished.push(Arm { widest: widest.take(), last_tip: tips[i - 1].distance })
     }
 
     swing = tip.swing else continue
@@ -18,7 +37,7 @@ pub fn arms(tips: [Tip]) -> List<Heading?> {
     widest = swing
   }
 
-  lines
+  finished
 }
 
 // The turn between the latest two arms in a row that have lines, in degrees counterclockwise.

@@ -6,33 +6,55 @@ fn swing(distance: Int, heading: Heading) -> Tip {
   Tip { ..half(distance), swing: Swing { heading, reach: distance } }
 }
 
+fn lines(tips: [Tip]) -> List<Heading?> { arms(tips).map(arm => arm.line()) }
+
+fn clean_lines(tips: [Tip]) -> List<Heading?> { arms(tips).map(arm => arm.clean_line()) }
+
 test "each arm takes the line of its widest swing, however far apart its swings are" {
   first = [swing(90, 30), swing(160, 10), swing(120, 170), half(20)]
   second = [swing(80, 156), swing(150, 154), swing(110, 153), half(30), half(40)]
-  expect arms(first[..] + second) == [some(10), some(154)]
+  expect lines(first[..] + second) == [some(10), some(154)]
 }
 
 test "of two swings with the same reach, the earlier gives the line" {
-  expect arms([swing(120, 5), half(130), swing(120, 9), half(20), half(30)]) == [some(5)]
+  expect lines([swing(120, 5), half(130), swing(120, 9), half(20), half(30)]) == [some(5)]
 }
 
 test "an arm isn't finished until the half after its nearest tip has ended" {
-  expect arms([swing(90, 40), half(20)]).is_empty()
-  expect arms([swing(90, 40), half(20), half(21)]) == [some(40)]
+  expect lines([swing(90, 40), half(20)]).is_empty()
+  expect lines([swing(90, 40), half(20), half(21)]) == [some(40)]
 }
 
 test "a swing that ends with the nearest tip is in the old arm, and one just after is in the new" {
-  expect arms([half(100), swing(80, 40), half(90)]) == [some(40)]
-  expect arms([half(100), half(80), swing(90, 40), half(20), half(30)]) == [none, some(40)]
+  expect lines([half(100), swing(80, 40), half(90)]) == [some(40)]
+  expect lines([half(100), half(80), swing(90, 40), half(20), half(30)]) == [none, some(40)]
 }
 
 test "a tip has to be nearer than both of its neighbors, so the first ends no arm, nor does a tie" {
-  expect arms([half(20), swing(90, 40), half(100)]).is_empty()
-  expect arms([swing(90, 40), half(20), half(20), half(90)]).is_empty()
+  expect lines([half(20), swing(90, 40), half(100)]).is_empty()
+  expect lines([swing(90, 40), half(20), half(20), half(90)]).is_empty()
 }
 
 test "a plain swing that dies away never finishes its arm" {
-  expect arms([half(121), swing(120, 30), half(119), swing(118, 30)]).is_empty()
+  expect lines([half(121), swing(120, 30), half(119), swing(118, 30)]).is_empty()
+}
+
+test "an arm that ends at exactly a third of its reach is clean, and a hair farther isn't" {
+  for third in 24..=100 {
+    (out, end) = (swing(3 * third, 40), half(third))
+    expect clean_lines([out, end, half(200)]) == [some(40)]
+    expect clean_lines([out, Tip { ..end, distance: end.distance + 1e-9 }, half(200)]) == [none]
+  }
+}
+
+test "an arm is judged by its greatest counted reach, and by the tip that finishes it" {
+  expect clean_lines([swing(90, 30), swing(150, 40), swing(80, 50), half(50), half(60)])
+    == [some(40)]
+  expect clean_lines([half(10), swing(90, 40), half(150), half(50), half(60)]) == [none]
+}
+
+test "an arm with no line isn't clean, however near the middle it ends" {
+  expect clean_lines([half(150), half(0), swing(90, 40)]) == [none]
 }
 
 test last_step {
@@ -50,4 +72,4 @@ test last_step {
   [some(100), some(1)]                 => some(81)
 }
 
-expect arms([]).is_empty()
+expect lines([]).is_empty()
