@@ -2,7 +2,7 @@
 import icons { Icon }
 import json { Json }
 import storage
-import ./rules/acts { Act }
+import ./rules/acts { Act, billed }
 import ./rules/performance { Performance }
 import ./theatre
 import ./wording
@@ -49,15 +49,15 @@ pub fn record_ovation(performance: Performance) {
 
 pub view Acts() {
   <nav class="bill" aria-label="Acts">
-    for act in Act.all {
+    for act in billed {
       <button
         class="plain"
         aria-label={wording.full_title(act)}
-        aria-pressed={act == theatre.act}
+        aria-pressed={act.versions().has(theatre.act)}
         on.click={theatre.choose(act)}
       >
         if act == :overture { {act.title} } else { <b>{act.number}</b><span>{act.title}</span> }
-        if best_tenths(act) is not none { <Icon name={icons.star}/> }
+        if act.versions().all(version => best_tenths(version) is not none) { <Icon name={icons.star}/> }
       </button>
     }
   </nav>

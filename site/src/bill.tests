@@ -218,3 +218,15 @@ test "Reset puts back the watch and the pull that the act began with" {
   expect figures(tab) == ["60 g", "32.0 cm", "13.7 N/m", "6.5 cm", "5.0 cm", "0°", "53%"]
   expect tab.is_visible("Let go")
 }
+
+test "Act IV's ovation leads on to Act V, which the bill lists once" {
+  set_time_limit(120s)
+  tab = open_hurried("Act IV: Full House")
+  in_tune = [("Weight", "80"), ("Chain length", "240"), ("Stiffness", "100")]
+  play(tab, in_tune[..] + [("Down", "90"), ("Aside", "50"), ("Direction", "90"), ("Twist", "60")], 15s)
+  tab.click("On to Act V")
+  expect tab.texts(css("nav b")) == ["I", "II", "III", "IV", "V"]
+  expect tab.attribute("Act V: By Request", "aria-pressed") == "true"
+  expect figures(tab) == ["80 g", "30.0 cm", "7.8 N/m", "9.5 cm", "3.0 cm", "0°", "0%"]
+  expect score(tab)[0] == "0 of 6 asleep" and tab.is_visible("90 s left")
+}

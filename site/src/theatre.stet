@@ -64,7 +64,7 @@ pub fn let_go() {
 }
 
 pub fn choose(wanted: Act) {
-  if wanted == @act { return }
+  if wanted.versions().has(@act) { return }
   @act = wanted
   @droops = List.filled(wanted.seat_count, 0.0)
   reset()

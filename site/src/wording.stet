@@ -3,6 +3,7 @@ import ./rules/acts { Act }
 import ./rules/advice { Advice, advice_after }
 import ./rules/gauge { Heading }
 import ./rules/performance { Performance, Verdict }
+import ./rules/request { Request }
 import ./rules/tuning { Pitch }
 
 pub fn centimeters(millimeters: Int) -> Text { "{(F64(millimeters) / 10.0).to_fixed(1)} cm" }
@@ -35,13 +36,28 @@ pub fn full_title(act: Act) -> Text {
   if act == :overture { act.title } else { "Act {act.number}: {act.title}" }
 }
 
-pub fn story(act: Act) -> Str {
+// These are the steps that visit every spoke before they come back to the first.
+table steps_for(request: Request) -> Str {
+  :six    => "60°"
+  :eight  => "45°"
+  :ten    => "36° or 72°"
+  :twelve => "30°"
+}
+
+pub fn story(act: Act) -> Text {
+  request = act.request() else return premise(act)
+  "{premise(act)} {next_try(:step_for(request))}"
+}
+
+fn premise(act: Act) -> Str {
   match act {
     :overture => "The hypnotist has been sold an elastic chain. Watch its bounce turn into a swing, and come back in a new direction. Five swings across a volunteer's view put them to sleep."
     :wrong_chain => "Your turn. This watch does nothing but bob. Change its weight and chain until it bounces twice for every swing, then let go. Put all six to sleep with one pull. Only a watch in tune is applauded."
     :heirloom => "The duchess has lent you her watch, so its weight stays as it is. Tune the chain, then add some twist, or the swing will never step round the room."
     :critic => "The critic, in the top hat, has to stay awake to write his review. Send the other six to sleep, and aim the star so that its arms mostly miss his view."
     :full_house => "Fourteen volunteers, and one minute until the curtain. A short chain and a wide pull make the bounce and the swing trade places sooner."
+    :six_points | :eight_points | :ten_points | :twelve_points =>
+      "The house asks for a star. Close it with clean arms, and put everyone to sleep."
   }
 }
 
@@ -53,22 +69,37 @@ pub table headline(verdict: Verdict) -> Str {
 }
 
 pub fn review(verdict: Verdict, performance: Performance) -> Text {
-  wanted = performance.act.sleepers_wanted()
-  awake = wanted - performance.sleepers()
-  all_asleep = "All {wanted} were asleep in {seconds(performance.tenths())}"
   match verdict {
-    :ovation => "{all_asleep}."
-    :no_applause => "{all_asleep}, but the watch was out of tune. Tune it to 2 bounces a swing."
+    :ovation => "{feat(performance)}."
+    :no_applause =>
+      "{feat(performance)}, but the watch was out of tune. Tune it to 2 bounces a swing."
     :critic_asleep => "There goes the review. Try another direction, so the star reaches him last."
-    :out_of_time =>
-      "{awake.with_noun("is", "are")} still awake. {next_try(advice_after(performance))}"
+    :out_of_time => "{shortfall(performance)}. {next_try(advice_after(performance))}"
   }
 }
 
-table next_try(advice: Advice) -> Str {
-  :out_of_tune  => "Tune the watch to 2 bounces a swing."
-  :never_wide   => "It never swung wide. Pull it well down and a little aside."
-  :few_swings   => "Too few swings were both narrow and long. Pull it well down and a little aside."
-  :more_twist   => "The swing hardly stepped, so give it more twist."
-  :another_step => "Try another twist to change the step, or a wider pull to step sooner."
+fn feat(performance: Performance) -> Text {
+  time = seconds(performance.tenths())
+  match performance.act.request() {
+    some(request) => "A star of {request.points} points, and all asleep, in {time}"
+    none => "All {performance.act.sleepers_wanted()} were asleep in {time}"
+  }
+}
+
+fn shortfall(performance: Performance) -> Text {
+  awake = performance.act.sleepers_wanted() - performance.sleepers()
+  still_awake = "{awake.with_noun("is", "are")} still awake"
+  star = performance.requested_star() else return still_awake
+  if star.is_closed { "The star closed, but {still_awake}" } else { "The star didn't close" }
+}
+
+table next_try(advice: Advice) -> Text {
+  :out_of_tune       => "Tune the watch to 2 bounces a swing."
+  :never_wide        => "It never swung wide. Pull it well down and a little aside."
+  :few_swings        => "Too few swings were both narrow and long. Pull it well down and a little aside."
+  :more_twist        => "The swing hardly stepped, so give it more twist."
+  :another_step      => "Try another twist to change the step, or a wider pull to step sooner."
+  :turn_the_star     => "Change Direction to turn it."
+  :no_clean_arm      => "No arm was clean. Pull it well down and only a little aside."
+  :step_for(request) => "Aim for a step of {steps_for(request)}."
 }

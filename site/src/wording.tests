@@ -1,5 +1,5 @@
-import ./rules/pull { Pull }
-import ./rules/tuning { Tuning }
+import ./rules/pull { Aside, Bearing, Pull, Twist }
+import ./rules/tuning { ChainMillimeters, Tuning }
 
 const in_tune = Tuning { weight: 80, length: 300, stiffness: 80 }
 
@@ -42,4 +42,68 @@ test "a pull that made just one swing is told to pull harder, and not to twist m
 test "a pull with full twist isn't told to give it more" {
   expect review_at_the_curtain(Pull { down: 100, aside: 1, bearing: 0, twist: each(100, -100) })
     .ends_with("still awake. Try another twist to change the step, or a wider pull to step sooner.")
+}
+
+fn ending(act: Act, tuning: Tuning, pull: Pull) -> Text {
+  var performance = Performance(act, tuning, pull)
+  performance.advance(90 * 240)
+  verdict = performance.verdict() else panic("the act is still going")
+  "{headline(verdict)} {review(verdict, performance)}"
+}
+
+fn by_request(act: Act, twist: Twist, bearing: Bearing, aside: Aside) -> Text {
+  ending(act, in_tune, Pull { down: 95, aside, bearing, twist })
+}
+
+test by_request {
+  :six_points, 0, 0, 30     => "Curtain! The star didn't close. Aim for a step of 60°."
+  :ten_points, 61, 0, 30    => "An ovation! A star of 10 points, and all asleep, in 40.7 s."
+  :ten_points, -61, 0, 30   => "An ovation! A star of 10 points, and all asleep, in 40.7 s."
+  :ten_points, 62, 0, 30    => "An ovation! A star of 10 points, and all asleep, in 43.8 s."
+  :ten_points, 59, 0, 30    => "An ovation! A star of 10 points, and all asleep, in 71.7 s."
+  :ten_points, 63, 0, 30    => "Curtain! The star didn't close. Aim for a step of 36° or 72°."
+  :six_points, 48, 0, 30    => "An ovation! A star of 6 points, and all asleep, in 37.8 s."
+  :six_points, 48, 30, 30   => "Curtain! The star closed, but 6 are still awake. Change Direction to turn it."
+  :eight_points, 34, 0, 30  => "Curtain! The star closed, but 4 are still awake. Change Direction to turn it."
+  :eight_points, 34, 10, 30 => "An ovation! A star of 8 points, and all asleep, in 54.3 s."
+  :eight_points, 0, 0, 30   => "Curtain! The star didn't close. Aim for a step of 45°."
+  :twelve_points, 22, 0, 30 => "An ovation! A star of 12 points, and all asleep, in 51.8 s."
+  :twelve_points, 48, 0, 30 => "Curtain! The star didn't close. Aim for a step of 30°."
+  :six_points, 49, 0, 55    => "An ovation! A star of 6 points, and all asleep, in 28.3 s."
+  :six_points, 49, 0, 60    => "An ovation! A star of 6 points, and all asleep, in 52.0 s."
+
+  // A plain bounce finishes no arm at all.
+  :six_points, 48, 0, 0     => "Curtain! The star didn't close. No arm was clean. Pull it well down and only a little aside."
+}
+
+test "a scribble is told that no arm was clean, unless it's out of tune too" {
+  hardest = Pull { down: 120, aside: 150, bearing: 0, twist: 48 }
+  expect ending(:six_points, Tuning { weight: 80, length: 240, stiffness: 100 }, hardest)
+    == "Curtain! The star didn't close. No arm was clean. Pull it well down and only a little aside."
+  expect ending(:six_points, Tuning { weight: 80, length: 240, stiffness: 90 }, hardest)
+    == "Curtain! The star didn't close. Tune the watch to 2 bounces a swing."
+}
+
+fn six_points_on_chain(length: ChainMillimeters, bearing: Bearing) -> Text {
+  ending(
+    :six_points,
+    Tuning { ..in_tune, length },
+    Pull { down: 95, aside: 30, bearing, twist: 54 },
+  )
+}
+
+test six_points_on_chain {
+  291, 0  => "An ovation! A star of 6 points, and all asleep, in 35.8 s."
+  290, 0  => "No applause A star of 6 points, and all asleep, in 35.8 s, but the watch was out of tune. Tune it to 2 bounces a swing."
+  290, 30 => "Curtain! The star closed, but 2 are still awake. Tune the watch to 2 bounces a swing."
+}
+
+test "Act V's story gives the step for its request" {
+  (act, step) = each(
+    (Act.six_points, "60°"),
+    (Act.eight_points, "45°"),
+    (Act.ten_points, "36° or 72°"),
+    (Act.twelve_points, "30°"),
+  )
+  expect story(act).ends_with("Aim for a step of {step}.")
 }

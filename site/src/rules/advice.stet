@@ -2,6 +2,7 @@
 import ./audience { swings_to_sleep }
 import ./gauge { least_reach, turn }
 import ./performance { Performance }
+import ./request { Request }
 
 // A step of fewer degrees than this hardly goes round the room.
 const small_step = 10
@@ -9,7 +10,15 @@ const small_step = 10
 // If a twist of this many percent makes only a small step, it isn't the twist that's lacking.
 const fair_twist = 20
 
-pub type Advice = out_of_tune | never_wide | few_swings | more_twist | another_step
+pub type Advice =
+  | out_of_tune
+  | never_wide
+  | few_swings
+  | more_twist
+  | another_step
+  | turn_the_star
+  | no_clean_arm
+  | step_for(Request)
 
 pub fn advice_after(performance: Performance) -> Advice {
   claim (result == :out_of_tune) == (performance.watch.tuning.pitch() != :in_tune)
@@ -26,8 +35,14 @@ pub fn advice_after(performance: Performance) -> Advice {
     performance.audience.swings.size >= 2 and performance.pull.twist.abs() < 100
   }
 
-  swings = performance.audience.swings
   if performance.watch.tuning.pitch() != :in_tune { return :out_of_tune }
+  if performance.act.request() is some(request) {
+    if not performance.owes_a_star() { return :turn_the_star }
+    if performance.clean_lines().all(line => line is none) { return :no_clean_arm }
+    return :step_for(request)
+  }
+
+  swings = performance.audience.swings
   stayed_in = performance.trail.all(mark => mark.place.length() * 1000.0 < F64(least_reach))
   if swings.is_empty() and stayed_in { return :never_wide }
   if swings.size < swings_to_sleep { return :few_swings }

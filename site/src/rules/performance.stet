@@ -2,8 +2,9 @@
 import vectors { Vec2 }
 import ./acts { Act }
 import ./audience { Audience }
-import ./gauge { Gauge, Swing, followed }
+import ./gauge { Gauge, Heading, Swing, followed }
 import ./pull { Pull }
+import ./request { Star }
 import ./star
 import ./tuning { Tuning }
 import ./watch { Watch, ticked, ticks_per_second }
@@ -111,6 +112,18 @@ pub fn Performance.last_step(self) -> Int? {
   star.last_step(star.arms(@gauge.tips).map(arm => arm.line()))
 }
 
+// The line of each finished arm, or none for one that isn't clean.
+pub fn Performance.clean_lines(self) -> List<Heading?> {
+  star.arms(@gauge.tips).map(arm => arm.clean_line())
+}
+
+// How far the star that was asked for has got. It's none in an act that asks for no star.
+pub fn Performance.requested_star(self) -> Star? { (try @act.request()).star(@clean_lines()) }
+
+pub fn Performance.owes_a_star(self) -> Bool {
+  @requested_star() is some(drawn) and not drawn.is_closed
+}
+
 // The trail as it will be a little later, which is long enough for the first few arms of a star.
 pub fn Performance.sketch(self) -> List<Mark> {
   var rehearsal = copy self
@@ -125,13 +138,14 @@ pub fn Performance.verdict(self) -> Verdict? {
     volunteer.is_asleep() != @act.is_critic(volunteer.seat)
   }
 
-  claim (result == some(:ovation)) == (are_just_the_others_asleep and is_in_tune)
-  claim (result == some(:no_applause)) == (are_just_the_others_asleep and not is_in_tune)
+  spec is_done = are_just_the_others_asleep and not @owes_a_star()
+  claim (result == some(:ovation)) == (is_done and is_in_tune)
+  claim (result == some(:no_applause)) == (is_done and not is_in_tune)
 
   // The tuning has no say in when the act ends.
   claim (result is none)
     == (@ticks < @act.seconds * ticks_per_second
-      and not are_just_the_others_asleep
+      and not is_done
       and not @audience.volunteers.any(one => one.is_asleep() and @act.is_critic(one.seat)))
 
   claim (result == some(:critic_asleep)) == any volunteer in @audience.volunteers {
@@ -142,14 +156,15 @@ pub fn Performance.verdict(self) -> Verdict? {
   claim if result is none { @ticks < @act.seconds * ticks_per_second }
   claim if result == some(:out_of_time) { @ticks == @act.seconds * ticks_per_second }
 
-  // The curtain never falls with time on the clock, or on a house that's all asleep.
+  // The curtain never falls with time on the clock, or on a house that's all asleep and has
+  // any star that it asked for.
   claim if result == some(:out_of_time) {
-    @seconds_left() == 0 and @sleepers() < @act.sleepers_wanted()
+    @seconds_left() == 0 and (@sleepers() < @act.sleepers_wanted() or @owes_a_star())
   }
 
   volunteers = @audience.volunteers
   if volunteers.any(one => one.is_asleep() and @act.is_critic(one.seat)) { return :critic_asleep }
-  if volunteers.all(one => one.is_asleep() or @act.is_critic(one.seat)) {
+  if volunteers.all(one => one.is_asleep() or @act.is_critic(one.seat)) and not @owes_a_star() {
     return if @watch.tuning.pitch() == :in_tune { :ovation } else { :no_applause }
   }
 

@@ -1,6 +1,7 @@
 import ./tuning { ChainMillimeters, Grams }
 
 const in_tune = Tuning { weight: 80, length: 300, stiffness: 80 }
+const untuned_acts: List<Act> = [:wrong_chain, :heirloom, :critic, :full_house]
 
 fn played(act: Act, tuning: Tuning, pull: Pull) -> Performance {
   var performance = Performance(act, tuning, pull)
@@ -24,7 +25,7 @@ test "the first act asks for nothing but the tuning" {
   expect played(:wrong_chain, tuning, Act.wrong_chain.first_pull()).verdict() == some(:ovation)
 }
 
-// Each act starts far out of tune.
+// Acts I to IV start far out of tune.
 test "the hardest pull can put any act's house to sleep untuned, but gets no applause" {
   (act, reading, twist, tenths) = each(
     (Act.wrong_chain, 291, 53, 269),
@@ -45,13 +46,13 @@ test "the overture gets no applause out of tune either" {
 }
 
 test "out of tune, a middling pull leaves someone awake, even with full twist" {
-  (act, twist) = (each(Act.all[1..]), each(0, 30, 60, 100))
+  (act, twist) = (each(untuned_acts), each(0, 30, 60, 100))
   middling = Pull { ..act.first_pull(), down: 80, aside: 50, twist: pull.Twist(twist) }
   expect played(act, act.first_tuning(), middling).verdict() is some(:out_of_time | :critic_asleep)
 }
 
 test "out of tune, a pull that's only 3 cm aside leaves someone awake, however deep it is" {
-  act = each(Act.all[1..])
+  act = each(untuned_acts)
   narrow = Pull { ..act.first_pull(), down: each(60, 120), aside: 30, twist: each(30, 100) }
   expect played(act, act.first_tuning(), narrow).verdict() is some(:out_of_time | :critic_asleep)
 }
@@ -83,6 +84,10 @@ test "the curtain falls on the last tick of each act's time, and not before" {
     (Act.heirloom, 90),
     (Act.critic, 100),
     (Act.full_house, 60),
+    (Act.six_points, 90),
+    (Act.eight_points, 90),
+    (Act.ten_points, 90),
+    (Act.twelve_points, 90),
   )
   var performance = Performance(act, in_tune, Pull { down: 50, aside: 0, bearing: 0, twist: 0 })
   performance.advance(seconds * 240 - 1)
@@ -223,4 +228,69 @@ test "the sketch is the first twenty seconds of the trail that follows" {
   pull = Act.overture.first_pull()
   sketch = Performance(:overture, in_tune, pull).sketch()
   expect sketch == played(:overture, in_tune, pull).trail[..961]
+}
+
+fn twisted(twist: pull.Twist) -> Pull { Pull { ..Act.six_points.first_pull(), twist } }
+
+fn filled_lines(performance: Performance) -> Int {
+  (performance.requested_star() else panic("this act asks for no star")).filled()
+}
+
+// The fewest and the most lines that the score shows, from that second until the curtain.
+fn lines_until_curtain(act: Act, tuning: Tuning, pull: Pull, from: Int) -> (Int?, Int?) {
+  var performance = Performance(act, tuning, pull), counts = List<Int>()
+  performance.advance(from * ticks_per_second)
+  while performance.verdict() is none {
+    counts.push(filled_lines(performance))
+    performance.advance(24)
+  }
+
+  expect performance.verdict() == some(:out_of_time)
+  (counts.min(), counts.max())
+}
+
+test "with no twist, every arm falls on one line" {
+  expect lines_until_curtain(:six_points, in_tune, twisted(0), 8) == (some(1), some(1))
+}
+
+test "the wrong star doesn't count" {
+  expect lines_until_curtain(:twelve_points, in_tune, twisted(48), 0).1 == 3
+  expect lines_until_curtain(:six_points, in_tune, twisted(22), 0).1 == 1
+}
+
+test "a scribble puts everyone to sleep, and fills no line" {
+  tuning = Tuning { weight: 80, length: 240, stiffness: 100 }
+  pull = Pull { down: 120, aside: 150, bearing: 0, twist: 48 }
+  var performance = Performance(:six_points, tuning, pull)
+  performance.advance(17 * ticks_per_second)
+  expect performance.sleepers() == 6 and performance.verdict() is none
+  expect lines_until_curtain(:six_points, tuning, pull, 0).1 == 0
+}
+
+test "a star that only just closes waits for the last sleepers" {
+  var performance = Performance(:ten_points, in_tune, twisted(62))
+  while performance.owes_a_star() and performance.verdict() is none { performance.advance(1) }
+  expect performance.clean_lines() == [144, 71, 178, 105, 32, 139].map(line => Heading.of(line))
+  expect performance.tenths() == 407 and performance.verdict() is none
+}
+
+test "a later arm can begin the run that closes" {
+  performance = played(:ten_points, in_tune, twisted(59))
+  lines = performance.clean_lines()
+  expect lines.size == 10 and performance.requested_star()?.spokes.first()?.line == lines[4]
+}
+
+test "6 cm aside, the fourth and sixth arms just miss being clean" {
+  lines = played(:six_points, in_tune, Pull { ..twisted(49), aside: 60 }).clean_lines()
+  expect lines[..7].map(line => line is not none) == [true, true, true, false, true, false, true]
+}
+
+test "a star that closes on the last tick wins, and one that's still open doesn't" {
+  var performance = played(:ten_points, in_tune, twisted(61))
+  var just_before = Performance(:ten_points, in_tune, twisted(61))
+  just_before.advance(performance.ticks - 1)
+  performance.ticks = 90 * ticks_per_second
+  just_before.ticks = 90 * ticks_per_second
+  expect performance.verdict() == some(:ovation)
+  expect just_before.sleepers() == 10 and just_before.verdict() == some(:out_of_time)
 }
