@@ -70,6 +70,13 @@ test "the help and the first act's story say that only a watch in tune is applau
   expect tab.has_text(css("dialog"), "Only a watch in tune is applauded.")
 }
 
+test "the help explains clean arms and closing" {
+  tab = open_theatre()
+  tab.click("How it works")
+  expect tab.has_text(css("dialog"), "an arm is clean if it has a swing that counts")
+  expect tab.has_text(css("dialog"), "The star closes if the very next arm is clean")
+}
+
 test "it stands up to being used at random" {
   set_time_limit(120s)
   open_theatre().run_random_steps(80)

@@ -13,10 +13,26 @@
   white-space: nowrap;
 }
 
-.bill button:hover { color: var(--ivory) }
-.bill button[aria-pressed="true"] { background: #4d1424; color: var(--ivory) }
+.requests { display: flex; gap: 0.2rem; margin-top: 0.4rem }
+
+.requests button {
+  display: flex;
+  flex: auto;
+  gap: 0.15rem;
+  align-items: center;
+  justify-content: center;
+  min-height: 2.25rem;
+  border: 1px solid var(--rule);
+  border-radius: 0.4rem;
+  font-size: 0.75rem;
+  color: var(--dim);
+  white-space: nowrap;
+}
+
+:is(.bill, .requests) button:hover { color: var(--ivory) }
+:is(.bill, .requests) button[aria-pressed="true"] { background: #4d1424; color: var(--ivory) }
 .bill b { color: var(--gold) }
-.bill :global(svg) { width: 0.85rem; height: 0.85rem; color: var(--gold); fill: var(--gold) }
+:is(.bill, .requests) :global(svg) { width: 0.85rem; height: 0.85rem; color: var(--gold); fill: var(--gold) }
 
 .heading { display: flex; align-items: baseline; justify-content: space-between }
 .heading button { font-size: 0.8rem; color: var(--dim) }

@@ -57,7 +57,9 @@ pub view Acts() {
         on.click={theatre.choose(act)}
       >
         if act == :overture { {act.title} } else { <b>{act.number}</b><span>{act.title}</span> }
-        if act.versions().all(version => best_tenths(version) is not none) { <Icon name={icons.star}/> }
+        if act.versions().all(version => best_tenths(version) is not none) {
+          <Icon name={icons.star}/>
+        }
       </button>
     }
   </nav>
@@ -70,8 +72,27 @@ pub view Notes() {
       <button class="link" on.click={theatre.reset()}>"Reset"</button>
     </div>
     <p>{wording.story(theatre.act)}</p>
+    if theatre.act.request() is not none { <Requests/> }
     if best_tenths(theatre.act) is some(best) {
       <p class="best">"Your best: {wording.seconds(best)}"</p>
     }
   </section>
+}
+
+view Requests() {
+  <div class="requests" role="group" aria-label="Request">
+    for act in theatre.act.versions() {
+      request = act.request() else continue
+      is_won = best_tenths(act) is not none
+      <button
+        class="plain"
+        aria-pressed={act == theatre.act}
+        aria-description={if is_won { "Won" } else { none }}
+        on.click={theatre.pick_request(act)}
+      >
+        "{request.points} points"
+        if is_won { <Icon name={icons.star}/> }
+      </button>
+    }
+  </div>
 }

@@ -223,10 +223,105 @@ test "Act IV's ovation leads on to Act V, which the bill lists once" {
   set_time_limit(120s)
   tab = open_hurried("Act IV: Full House")
   in_tune = [("Weight", "80"), ("Chain length", "240"), ("Stiffness", "100")]
-  play(tab, in_tune[..] + [("Down", "90"), ("Aside", "50"), ("Direction", "90"), ("Twist", "60")], 15s)
+  play(
+    tab,
+    in_tune[..] + [("Down", "90"), ("Aside", "50"), ("Direction", "90"), ("Twist", "60")],
+    15s,
+  )
   tab.click("On to Act V")
   expect tab.texts(css("nav b")) == ["I", "II", "III", "IV", "V"]
   expect tab.attribute("Act V: By Request", "aria-pressed") == "true"
   expect figures(tab) == ["80 g", "30.0 cm", "7.8 N/m", "9.5 cm", "3.0 cm", "0°", "0%"]
   expect score(tab)[0] == "0 of 6 asleep" and tab.is_visible("90 s left")
+}
+
+fn picked(tab: BrowserTab) -> List<Text> { tab.texts(css(".requests [aria-pressed=true]")) }
+
+fn won_requests(tab: BrowserTab) -> List<Text> { tab.texts(css(".requests button:has(svg)")) }
+
+test "another request catches the watch and keeps the sliders, and Reset keeps the request" {
+  tab = open_hurried("Act V: By Request")
+  expect tab.texts(css(".requests button")) == ["6 points", "8 points", "10 points", "12 points"]
+  play(tab, [("Weight", "81"), ("Twist", "48")], 2s)
+  tab.click("6 points")
+  expect picked(tab) == ["6 points"] and not drowsy(tab).is_empty()
+  tab.click("12 points")
+  expect score(tab) == ["0 of 12 asleep", "90 s left", "0 of 6 lines"] and drowsy(tab).is_empty()
+  expect figures(tab) == ["81 g", "30.0 cm", "7.8 N/m", "9.5 cm", "3.0 cm", "0°", "48%"]
+  expect tab.is_visible("Let go") and tab.has_text(css(".notes"), "Aim for a step of 30°.")
+  tab.click("Act V: By Request")
+  expect picked(tab) == ["12 points"] and figures(tab)[6] == "48%"
+  expect tab.attribute("Act V: By Request", "aria-pressed") == "true"
+  tab.click("Reset")
+  expect picked(tab) == ["12 points"]
+  expect figures(tab) == ["80 g", "30.0 cm", "7.8 N/m", "9.5 cm", "3.0 cm", "0°", "0%"]
+  tab.click("Act IV: Full House")
+  expect picked(tab).is_empty() and score(tab).size == 2
+  tab.click("Act V: By Request")
+  expect picked(tab) == ["6 points"]
+}
+
+test "as Act V starts, it fills one line and no more" {
+  set_time_limit(120s)
+  tab = open_hurried("Act V: By Request")
+  play(tab, [], 1_250ms)
+  expect score(tab)[1..] == ["85 s left", "0 of 3 lines"]
+  wait(750ms)
+  expect score(tab)[1..] == ["82 s left", "1 of 3 lines"]
+  wait(21s)
+  expect score(tab)[1..] == ["0 s left", "1 of 3 lines"]
+  expect verdict(tab) == ["Curtain!", "The star didn't close. Aim for a step of 60°."]
+}
+
+test "the watch swings on over a sleeping house until the star closes" {
+  set_time_limit(120s)
+  tab = open_hurried("Act V: By Request")
+  tab.click("10 points")
+  play(tab, [("Twist", "61")], 7_750ms)
+  expect score(tab) == ["10 of 10 asleep", "59 s left", "4 of 5 lines"]
+  expect tab.is_visible("Catch the watch")
+  wait(1s)
+  expect score(tab) == ["10 of 10 asleep", "55 s left", "5 of 5 lines"]
+  wait(2s)
+  expect verdict(tab) == ["An ovation!", "A star of 10 points, and all asleep, in 40.7 s."]
+  expect score(tab)[2] == "Star closed" and tab.count(css(".review button")) == 0
+}
+
+test "a star that has closed waits for the house to sleep" {
+  set_time_limit(120s)
+  tab = open_hurried("Act V: By Request")
+  play(tab, [("Twist", "48")], 7s)
+  expect score(tab)[1..] == ["62 s left", "Star closed"] and verdict(tab).is_empty()
+  wait(3s)
+  expect verdict(tab) == ["An ovation!", "A star of 6 points, and all asleep, in 37.8 s."]
+}
+
+test "a star that's out of tune saves nothing" {
+  set_time_limit(120s)
+  tab = open_hurried("Act V: By Request")
+  play(tab, [("Chain length", "290"), ("Twist", "54")], 10s)
+  expect verdict(tab)[0] == "No applause" and tab.stored(:local, "records") is none
+  play(tab, [("Chain length", "291")], 10s)
+  expect verdict(tab)[0] == "An ovation!" and tab.texts(css(".best")) == ["Your best: 35.8 s"]
+}
+
+test "each request has its own best, and the bill stars Act V once all four are won" {
+  set_time_limit(120s)
+  tab = open_hurried("Act V: By Request")
+  var won = List<Text>()
+  for (request, twist, direction, best) in [
+    ("6 points", "48", "0", "37.8"),
+    ("12 points", "22", "0", "51.8"),
+    ("8 points", "34", "10", "54.3"),
+    ("10 points", "61", "0", "40.7"),
+  ] {
+    tab.click(request)
+    expect tab.count(css(".best, nav svg")) == 0
+    play(tab, [("Twist", twist), ("Direction", direction)], 14s)
+    won.push(request)
+    expect tab.texts(css(".best")) == ["Your best: {best} s"]
+    expect won_requests(tab).sorted() == won.sorted()
+  }
+
+  expect tab.count(css("nav svg")) == 1 and tab.count(css("nav [aria-pressed=true] svg")) == 1
 }

@@ -3,6 +3,7 @@ import icons { Icon }
 import widgets/dialog
 import ./rules/audience { leeway, swings_to_sleep }
 import ./rules/gauge { least_reach }
+import ./rules/request { spoke_leeway }
 
 pub view Help() {
   var is_open = false
@@ -33,6 +34,13 @@ pub view Help() {
         "who see it go from side to side, to within {leeway}°, and {swings_to_sleep} such swings "
         "put them to sleep. The rafters show the latest swing's line, and who saw it cross. Catching the "
         "watch or moving a slider wakes everyone."
+      </p>
+      <p>
+        <b>"A star by request. "</b>
+        "In Act V, an arm is clean if it has a swing that counts, and then shrinks to a third of its "
+        "widest reach. A star has half as many spokes as points, and any clean arm can set them. Fill "
+        "each spoke once with clean arms in a row, to within {spoke_leeway}°. The star closes if the "
+        "very next arm is clean, and comes back to within {spoke_leeway}° of the first."
       </p>
       <p>
         <b>"Pulling. "</b>

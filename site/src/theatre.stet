@@ -65,9 +65,20 @@ pub fn let_go() {
 
 pub fn choose(wanted: Act) {
   if wanted.versions().has(@act) { return }
+  seat_house(wanted)
+  reset()
+}
+
+// Another request keeps the sliders as they are.
+pub fn pick_request(wanted: Act) {
+  if wanted == @act { return }
+  seat_house(wanted)
+  hold()
+}
+
+fn seat_house(wanted: Act) {
   @act = wanted
   @droops = List.filled(wanted.seat_count, 0.0)
-  reset()
 }
 
 pub fn reset() {
