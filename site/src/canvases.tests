@@ -140,6 +140,41 @@ test "the latest swing's line is dashed, and those who saw it cross are lit" {
   expect dashed == [143] and lit == [36, 72, 216]
 }
 
+// The faint lines and the lit ones near the rug's edge, where the trail doesn't reach.
+fn spokes(tab: BrowserTab) -> (List<Int>, List<Int>) {
+  var faint = List<Int>(), lit = List<Int>()
+  for line in 0..180 by 18 {
+    red = [line, line + 180].map(end => {
+      color(tab, "overhead", from_above(tab, direction(end) * 19.5)).r
+    })
+
+    if red.all(it => it > 200) {
+      lit.push(line)
+    } else if red.any(it => it > 35) {
+      faint.push(line)
+    }
+  }
+
+  (faint, lit)
+}
+
+test "the rafters show the run's spokes, and light each as it's filled" {
+  set_time_limit(120s)
+  tab = open_theatre()
+  for button in ["Act V: By Request", "10 points", "Fast forward"] { tab.click(button) }
+  tab.type("Twist", "61")
+  tab.click("Let go")
+  wait(500ms)
+  expect spokes(tab) == ([], [])
+  wait(7_250ms)
+  expect tab.is_visible("59 s left") and spokes(tab) == ([36], [0, 72, 108, 144])
+  wait(4s)
+  expect tab.is_visible("An ovation!") and spokes(tab) == ([], [0, 36, 72, 108, 144])
+  tab.type("Aside", "0")
+  wait(500ms)
+  expect spokes(tab) == ([], [])
+}
+
 // The color of whoever is in that seat, this many head radii to the right of their stool and above
 // it.
 fn sitter_color(tab: BrowserTab, seat: Int, right: F64, up: F64) -> TestColor {

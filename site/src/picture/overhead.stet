@@ -5,6 +5,7 @@ import vectors { Vec2 }
 import ../rules/audience { runs_across, swings_to_sleep }
 import ../rules/gauge { Heading }
 import ../rules/pull { direction }
+import ../rules/request { Spoke }
 import ./brush { Pen, arc, disc, gold, ivory, line, placed, ring }
 import ./camera { Plan }
 import ./cast
@@ -22,6 +23,10 @@ pub fn draw(pen: Pen, plan: Plan, scene: Scene) {
   middle = plan.project(Vec2.zero())
   disc(pen, "#120d29", middle.x, middle.y, rug_radius * plan.scale())
   ring(pen, "#7c5f3c", 1.0, middle.x, middle.y, rug_radius * plan.scale())
+  if scene.performance.requested_star() is some(star) {
+    for spoke in star.spokes { draw_spoke(pen, plan, spoke) }
+  }
+
   heading = scene.performance.audience.swings.last()?.heading
   if heading is some(latest) { draw_heading(pen, plan, scene, latest) }
   trail.draw_chalk(pen, scene.sketch, place => plan.project(place))
@@ -32,6 +37,14 @@ pub fn draw(pen: Pen, plan: Plan, scene: Scene) {
   disc(pen, "#8d5f1f", watch.x, watch.y, 8.0)
   disc(pen, gold, watch.x, watch.y, 7.0)
   disc(pen, ivory, watch.x, watch.y, 4.5)
+}
+
+// The trail covers much of a filled spoke, so it has a lamp at each end too.
+fn draw_spoke(pen: Pen, plan: Plan, spoke: Spoke) {
+  ends = [1.0, -1.0].map(side => plan.project(direction(spoke.line) * (side * rug_radius)))
+  if not spoke.is_filled { return line(pen, "rgb(233 189 98 / 0.3)", 1.5, ends) }
+  line(pen, gold, 2.5, ends)
+  for end in ends { disc(pen, gold, end.x, end.y, 4.0) }
 }
 
 // The line of the latest swing is dashed, and those whose view it crossed are lit.
