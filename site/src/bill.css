@@ -34,8 +34,8 @@
 .bill b { color: var(--gold) }
 :is(.bill, .requests) :global(svg) { width: 0.85rem; height: 0.85rem; color: var(--gold); fill: var(--gold) }
 
-.heading { display: flex; align-items: baseline; justify-content: space-between }
-.heading button { font-size: 0.8rem; color: var(--dim) }
+.heading, .record { display: flex; align-items: baseline; justify-content: space-between }
+:is(.heading, .record) button { font-size: 0.8rem; color: var(--dim) }
 .notes p { margin: 0; font-size: 0.88rem; line-height: 1.4 }
 .notes .best { margin-top: 0.3rem; color: var(--gold) }
 

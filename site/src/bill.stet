@@ -1,14 +1,21 @@
-// The list of acts, the notes on the current one, and the best time for each.
+// The list of acts, the notes on the current one, and the best time for each, with its settings.
 import icons { Icon }
 import json { Json }
 import storage
 import ./rules/acts { Act, billed }
 import ./rules/performance { Performance }
+import ./rules/pull { Pull }
+import ./rules/tuning { Tuning }
 import ./theatre
 import ./wording
 
-// The quickest ovation for each act in tenths of a second, by the act's name.
-data Records { tenths: Map<Text, Int> = Map() }
+data Settings { tuning: Tuning, pull: Pull }
+Settings is Json { is_saved = true }
+
+// The quickest ovation for each act in tenths of a second, and its Settings, by the act's name.
+// They share a slot, so that one tab's time can't end up with another's settings. The settings are
+// only read when they're wanted, so that bad ones can't make the times unreadable.
+data Records { tenths: Map<Text, Int> = Map(), settings: Map<Text, json.RawJson> = Map() }
 Records is Json
 
 // A saved time may have been edited by hand, and one of zero or less counts as none.
@@ -22,7 +29,21 @@ fn Records.best(self, act: Act) -> Int? {
   if tenths > 0 { tenths } else { none }
 }
 
-fn Records.add(edit self, act: Act, tenths: Int) {
+fn Records.best_settings(self, act: Act) -> Settings? {
+  // Nothing is offered without a time, in the overture, or with another weight for the heirloom.
+  claim if result is some(offered) {
+    @best(act) is not none
+      and act != :overture
+      and (act != :heirloom or offered.tuning.weight == 115)
+  }
+
+  if act == :overture or @best(act) is none { return none }
+  saved = try json.try_decode<Settings>((try @settings.get(act.name)).text())
+  if act.has_fixed_weight() and saved.tuning.weight != act.first_tuning().weight { return none }
+  saved
+}
+
+fn Records.add(edit self, act: Act, tenths: Int, settings: Settings) {
   // A real time is kept unless there's a quicker one, and no other act's is touched.
   spec before = (old self).best(act)
   claim if tenths > 0 {
@@ -31,7 +52,12 @@ fn Records.add(edit self, act: Act, tenths: Int) {
 
   claim every other: Act { other == act or @best(other) == (old self).best(other) }
 
-  @tenths[act.name] = min(@best(act) else tenths, tenths)
+  if @best(act) is some(best) {
+    if best < tenths or (best == tenths and @best_settings(act) is not none) { return }
+  }
+
+  @tenths[act.name] = tenths
+  @settings[act.name] = json.encode_raw(settings)
 }
 
 live records = storage.slot("records", Records {})
@@ -44,7 +70,8 @@ pub fn record_ovation(performance: Performance) {
 
   (act, tenths) = (performance.act, performance.tenths())
   if act == :overture { return }
-  @records.change(it => it.add(act, tenths))
+  settings = Settings { tuning: performance.watch.tuning, pull: performance.pull }
+  @records.change(it => it.add(act, tenths, settings))
 }
 
 pub view Acts() {
@@ -74,7 +101,14 @@ pub view Notes() {
     <p>{wording.story(theatre.act)}</p>
     if theatre.act.request() is not none { <Requests/> }
     if best_tenths(theatre.act) is some(best) {
-      <p class="best">"Your best: {wording.seconds(best)}"</p>
+      <div class="record">
+        <p class="best">"Your best: {wording.seconds(best)}"</p>
+        if @records.value.best_settings(theatre.act) is some(settings) {
+          <button class="link" on.click={theatre.set_up(settings.tuning, settings.pull)}>
+            "Set up my best"
+          </button>
+        }
+      </div>
     }
   </section>
 }

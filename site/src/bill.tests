@@ -1,3 +1,4 @@
+import json
 import test_tabs { BrowserTab, css, wait }
 import ./helpers { drowsy, figures, open_theatre }
 
@@ -18,6 +19,13 @@ fn play(tab: BrowserTab, settings: [(Str, Str)], time: Duration) {
   for (label, setting) in settings { tab.type(label, setting) }
   tab.click("Let go")
   wait(time)
+}
+
+fn replay_best(tab: BrowserTab, time: Duration) -> List<Text> {
+  tab.click("Set up my best")
+  expect verdict(tab).is_empty()
+  play(tab, [], time)
+  verdict(tab)
 }
 
 test "the overture ends in an ovation, which leads to the first act" {
@@ -137,7 +145,7 @@ test "a quicker ovation replaces the best time" {
 }
 
 test "tabs that play at the same time keep the best time for each act between them" {
-  set_time_limit(120s)
+  set_time_limit(240s)
   quick = open_hurried("Act I: The Wrong Chain")
   slow = open_hurried("Act I: The Wrong Chain")
   other = open_hurried("Act II: The Heirloom")
@@ -151,6 +159,11 @@ test "tabs that play at the same time keep the best time for each act between th
     quick.click(act)
     expect quick.texts(css(".best")) == ["Your best: {best} s"]
   }
+
+  // The slower tab saved last, and gets the quicker one's settings.
+  expect replay_best(slow, 8s) == ["An ovation!", "All 6 were asleep in 28.9 s."]
+  quick.click("Fast forward")
+  expect replay_best(quick, 8s) == ["An ovation!", "All 10 were asleep in 29.9 s."]
 }
 
 test "the heirloom's weight can't be changed, and without a twist it tires just four" {
@@ -324,4 +337,96 @@ test "each request has its own best, and the bill stars Act V once all four are 
   }
 
   expect tab.count(css("nav svg")) == 1 and tab.count(css("nav [aria-pressed=true] svg")) == 1
+}
+
+test "a time that was saved without settings gets them when it's equalled, but not from a slower win" {
+  set_time_limit(120s)
+  tab = open_hurried("Act I: The Wrong Chain")
+  tab.store(:local, "records", `{"tenths":{"wrong_chain":345}}`)
+  play(tab, [("Chain length", "300"), ("Stiffness", "60")], 10s)
+  expect verdict(tab)[1] == "All 6 were asleep in 35.9 s."
+  expect tab.texts(css(".record > *")) == ["Your best: 34.5 s"]
+  play(tab, [("Weight", "80"), ("Chain length", "291"), ("Stiffness", "80")], 10s)
+  expect tab.texts(css(".record > *")) == ["Your best: 34.5 s", "Set up my best"]
+  tab.click("Reset")
+  tab.click("Let go")
+  tab.click("Set up my best")
+  expect figures(tab) == ["80 g", "29.1 cm", "7.8 N/m", "6.5 cm", "5.0 cm", "0°", "53%"]
+  expect tab.is_visible("Let go")
+}
+
+test "on equal times the earlier settings stay, and win in that time after a reload" {
+  set_time_limit(120s)
+  tab = open_hurried("Act V: By Request")
+  won: List<Text> = ["An ovation!", "A star of 6 points, and all asleep, in 37.8 s."]
+  for setting in [("Twist", "48"), ("Direction", "10")] {
+    play(tab, [setting], 10s)
+    expect verdict(tab) == won
+  }
+
+  tab.reload()
+  tab.click("Act V: By Request")
+  tab.click("Fast forward")
+  expect replay_best(tab, 10s) == won and figures(tab)[5..] == ["0°", "48%"]
+  tab.click("8 points")
+  expect tab.count(css(".record")) == 0
+}
+
+fn saved_heirloom(settings: Str) -> Text {
+  `{"tenths":{"heirloom":400},"settings":{"heirloom":` + settings + "}}"
+}
+
+const heirloom_settings = `{"tuning":{"weight":115,"length":300,"stiffness":115},"pull":{"down":95,"aside":30,"bearing":0,"twist":61}}`
+
+test "a best for the heirloom that has another weight shows its time and no button" {
+  tab = open_hurried("Act II: The Heirloom")
+  tab.store(:local, "records", saved_heirloom(heirloom_settings))
+  expect tab.texts(css(".record > *")) == ["Your best: 40.0 s", "Set up my best"]
+  tab.store(
+    :local,
+    "records",
+    saved_heirloom(heirloom_settings.replace(`"weight":115`, `"weight":80`)),
+  )
+  expect tab.texts(css(".record > *")) == ["Your best: 40.0 s"]
+}
+
+test "settings that no slider could give count as none, and an equal time replaces them" {
+  (right, wrong) = each(
+    (`"weight":115`, `"weight":80`),
+    (`"length":300`, `"length":361`),
+    (`"stiffness":115`, `"stiffness":49`),
+    (`"down":95`, `"down":95.5`),
+    (`"aside":30`, `"aside":-1`),
+    (`"bearing":0`, `"bearing":360`),
+    (`"twist":61`, `"twist":1e99`),
+    (`"twist":61`, `"twist":"lots"`),
+    (`,"twist":61`, ""),
+    (heirloom_settings, "null"),
+    (heirloom_settings, "[1]"),
+  )
+  var saved = json.decode<Records>(saved_heirloom(heirloom_settings.replace(right, wrong)))
+  expect saved.best(:heirloom) == 400 and saved.best_settings(:heirloom) is none
+  settings = json.decode<Settings>(heirloom_settings)
+  saved.add(:heirloom, 400, settings)
+  expect saved.best_settings(:heirloom) == settings
+}
+
+type Tenths = Int where 1 <= it <= 3
+
+test "each act keeps the settings of its first quickest win, through saving and loading" (
+  wins: List<(Act, Tenths, Settings)>,
+) {
+  var saved = Records {}, made = List<(Act, Int, Settings)>()
+  for (act, tenths, any_settings) in wins {
+    var settings = copy any_settings
+    if act == :heirloom { settings.tuning.weight = 115 }
+    saved.add(act, tenths, settings)
+    saved = json.decode<Records>(json.encode(saved))
+    made.push((act, tenths, settings))
+  }
+
+  for act in Act.all[1..] {
+    best = made.filter(win => win.0 == act).sorted_by(win => win.1).first()
+    expect saved.best(act) == best?.1 and saved.best_settings(act) == best?.2
+  }
 }

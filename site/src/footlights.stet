@@ -10,7 +10,8 @@ pub view Footlights() {
     <div class="score">
       <p><b>"{theatre.performance.sleepers()} of {theatre.act.sleepers_wanted()}"</b>" asleep"</p>
       <p role="timer"><b>"{theatre.performance.seconds_left()} s"</b>" left"</p>
-      if theatre.performance.requested_star() is some(star) and theatre.act.request() is some(request) {
+      if theatre.performance.requested_star() is some(star)
+          and theatre.act.request() is some(request) {
         if star.is_closed {
           <p><b>"Star closed"</b></p>
         } else {

@@ -81,9 +81,11 @@ fn seat_house(wanted: Act) {
   @droops = List.filled(wanted.seat_count, 0.0)
 }
 
-pub fn reset() {
-  @tuning = @act.first_tuning()
-  @pull = @act.first_pull()
+pub fn reset() { set_up(@act.first_tuning(), @act.first_pull()) }
+
+pub fn set_up(wanted_tuning: Tuning, wanted_pull: Pull) {
+  @tuning = wanted_tuning
+  @pull = wanted_pull
   hold()
 }
 

@@ -2,6 +2,7 @@
 //
 // Places are measured from where the watch hangs at rest: x runs to the right, y runs to the back
 // of the stage, and z runs up.
+import json { Json }
 import math { tau }
 import vectors { Vec2, Vec3, vec2, vec3 }
 import ./tuning { Tuning }
@@ -20,6 +21,7 @@ pub type Bearing = Int where 0 <= it < 360
 pub type Twist = Int where -100 <= it <= 100
 
 pub data Pull { down: Down, aside: Aside, bearing: Bearing, twist: Twist }
+pub Pull is Json
 
 pub fn direction(degrees: Int) -> Vec2<F64> {
   radians = F64(degrees).to_radians()

@@ -1,4 +1,5 @@
 // The watch's weight and its chain, which decide how fast it bounces and how fast it swings.
+import json { Json }
 import math { tau }
 
 // In meters a second, each second. The physics is in meters, kilograms and seconds throughout.
@@ -11,6 +12,7 @@ pub type ChainMillimeters = Int where 240 <= it <= 360
 pub type Stiffness = Int where 50 <= it <= 150
 
 pub data Tuning { weight: Grams, length: ChainMillimeters, stiffness: Stiffness }
+pub Tuning is Json
 
 pub fn Tuning.mass(self) -> F64 { F64(@weight) / 1000.0 }
 
