@@ -1,5 +1,6 @@
 import test_tabs { css, open_blank_tab, wait }
 import ./helpers { drowsy, open_theatre }
+import ./rules/acts { Act }
 
 with test_tabs
 
@@ -29,6 +30,36 @@ test "it fits a phone, a tablet and a small laptop" {
   tab.resize(width, height)
   expect not tab.overflows_horizontally(css("html"))
   expect not tab.bounding_box(css("#cue")).overlaps(tab.bounding_box("Fast forward"))
+}
+
+test "with everything won, the whole bill and all four requests fit on any screen" {
+  set_time_limit(120s)
+  tab = open_theatre()
+  times = Act.all[1..].map(act => "\"{act.name}\":900").join(",")
+  tab.store(:local, "records", `{"tenths":{` + times + "}}")
+  for button in ["Act V: By Request", "Fast forward"] { tab.click(button) }
+  tab.type("Twist", "48")
+  tab.click("Let go")
+  wait(10s)
+  expect tab.count(css("nav svg, .requests svg")) == 9 and tab.is_visible("Set up my best")
+  for (width, height) in [
+    (1280, 800), (1265, 800), (1030, 640), (390, 800), (320, 568), (760, 360), (720, 360),
+    (568, 320),
+  ] {
+    tab.resize(width, height)
+    for part in ["html", ".marquee", "nav", ".props", ".requests"] {
+      expect not tab.overflows_horizontally(css(part))
+    }
+
+    boxes = tab.bounding_boxes(css("h1, .marquee button, .notes button, .notes p"))
+    for i, box in boxes {
+      expect box.x >= 0.0 and box.x + box.width <= F64(width)
+      expect not boxes[..i].any(other => box.overlaps(other))
+    }
+
+    // On a wide screen, the bill stays on the title's line.
+    if width > 1024 { expect tab.bounding_box(css(".marquee")).height < 60.0 }
+  }
 }
 
 test "on a phone, the stage stays in sight while the last slider is set" {

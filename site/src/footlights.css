@@ -15,6 +15,7 @@ button[aria-pressed="true"] { background: var(--ivory); color: #231420 }
 
 p { margin: 0 }
 .score { font: 1rem / 1.25 var(--font-heading); color: #e6cfd0 }
+.score p { width: fit-content }
 .score b { font-size: 1.4rem; font-variant-numeric: lining-nums tabular-nums; color: var(--ivory) }
 
 .buttons { display: flex; gap: 0.4rem }
@@ -46,6 +47,11 @@ p { margin: 0 }
   .review { position: absolute; inset: -0.4rem -0.4rem auto; max-width: none; padding: 0.4rem 0.8rem 0.6rem; background: #160916 }
   .review h2 { margin: 0; font-size: 1.3rem }
   .review button { margin-top: 0.4rem }
+}
+
+/* If it's upright, a third line of score would show under the verdict, and push the hint onto the ring. */
+@media (max-width: 40rem) and ((height > 30rem) or (aspect-ratio < 3 / 2)) {
+  .lines { position: absolute; top: 0; right: 0 }
 }
 
 /* On a phone that's on its side, it stands beside the ring, which is 3/4 of the stage's height across. */

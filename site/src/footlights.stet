@@ -10,14 +10,7 @@ pub view Footlights() {
     <div class="score">
       <p><b>"{theatre.performance.sleepers()} of {theatre.act.sleepers_wanted()}"</b>" asleep"</p>
       <p role="timer"><b>"{theatre.performance.seconds_left()} s"</b>" left"</p>
-      if theatre.performance.requested_star() is some(star)
-          and theatre.act.request() is some(request) {
-        if star.is_closed {
-          <p><b>"Star closed"</b></p>
-        } else {
-          <p><b>"{star.filled()} of {request.spoke_count}"</b>" lines"</p>
-        }
-      }
+      <Lines/>
     </div>
     <div class="message" role="status">
       if theatre.verdict is some(verdict) {
@@ -30,6 +23,19 @@ pub view Footlights() {
     </div>
     <div class="buttons"><Cue/><FastForward/></div>
   </div>
+}
+
+view Lines() {
+  request = theatre.act.request() else return
+  star = theatre.performance.requested_star() else return
+
+  <p class="lines">
+    if star.is_closed {
+      <b>"Star closed"</b>
+    } else {
+      <b>"{star.filled()} of {request.spoke_count}"</b>" lines"
+    }
+  </p>
 }
 
 view Cue() {

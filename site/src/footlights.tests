@@ -8,9 +8,14 @@ import ./rules/pull { direction }
 
 with test_tabs
 
+const sideways_phones = [
+  (568, 320), (640, 360), (667, 375), (760, 300), (760, 360), (844, 390), (956, 440),
+]
+
 fn open_at_verdict(act: Act, settings: [(Str, Str)], headline: Str) -> BrowserTab {
   tab = open_theatre()
   tab.click(wording.full_title(act))
+  if act.request() is some(request) { tab.click("{request.points} points") }
   tab.click("Reset")
   for (label, setting) in settings { tab.type(label, setting) }
   tab.click("Fast forward")
@@ -44,8 +49,8 @@ fn box_round(stage: BoundingBox, middle: Vec2<F64>, reach: Vec2<F64>) -> Boundin
 fn expect_all_in_sight(tab: BrowserTab, act: Act, width: Int, height: Int) {
   tab.resize(width, height)
   pictured = faces_and_star(tab, act)
-  laid_over = tab.bounding_boxes(css(".review, .score b, .buttons button"))
-  expect laid_over.size == 5
+  laid_over = tab.bounding_boxes(css(".review, .score p, .buttons button"))
+  expect laid_over.size == if act.request() is none { 5 } else { 6 }
   for box in pictured + laid_over {
     expect box.x >= 0.0 and box.x + box.width <= F64(width)
     expect box.y >= 0.0 and box.y + box.height <= F64(height)
@@ -72,7 +77,7 @@ test "on a phone that's on its side, a verdict hides nothing, and the buttons ar
 
 // Each is as tall as its verdict gets, and has the most seats that it can.
 table wordiest(verdict: Verdict) -> (Act, List<(Str, Str)>) {
-  :ovation       => (:heirloom, [("Chain length", "300"), ("Stiffness", "115"), ("Down", "95"), ("Twist", "61")])
+  :ovation       => (:full_house, [("Weight", "80"), ("Chain length", "240"), ("Stiffness", "100"), ("Down", "90"), ("Aside", "50"), ("Direction", "90"), ("Twist", "60")])
   :no_applause   => (:full_house, [("Down", "120"), ("Aside", "150"), ("Twist", "53")])
   :critic_asleep => (:critic, [("Down", "120"), ("Aside", "150"), ("Direction", "90"), ("Twist", "0")])
   :out_of_time   => (:full_house, [("Stiffness", "90"), ("Down", "0"), ("Aside", "150"), ("Twist", "100")])
@@ -83,9 +88,44 @@ test "no verdict hides anything, even at its longest, on any size of phone that'
   verdict = each(Verdict.all)
   (act, settings) = wordiest(verdict)
   tab = open_at_verdict(act, settings, wording.headline(verdict))
-  for (width, height) in [
-    (568, 320), (640, 360), (667, 375), (760, 300), (760, 360), (844, 390), (956, 440),
-  ] {
-    expect_all_in_sight(tab, act, width, height)
+  for (width, height) in sideways_phones { expect_all_in_sight(tab, act, width, height) }
+}
+
+test "each of Act V's verdicts hides nothing on a sideways phone, and just the score on an upright one" {
+  set_time_limit(120s)
+  scribble: List<(Str, Str)> = [
+    ("Chain length", "240"), ("Stiffness", "100"), ("Down", "120"), ("Aside", "150"),
+    ("Twist", "48"),
+  ]
+  endings: List<(Act, List<(Str, Str)>, Str)> = [
+    (:twelve_points, [("Twist", "22")], "An ovation!"),
+    (:six_points, [("Chain length", "290"), ("Twist", "54")], "No applause"),
+    (:ten_points, [("Twist", "63")], "Curtain!"),
+    (:eight_points, [("Twist", "34")], "Curtain!"),
+    (:twelve_points, scribble, "Curtain!"),
+  ]
+  (act, settings, headline) = each(endings)
+  tab = open_at_verdict(act, settings, headline)
+  for (width, height) in sideways_phones { expect_all_in_sight(tab, act, width, height) }
+  tab.resize(390, 800)
+  card = tab.bounding_box(css(".review"))
+  for line in tab.bounding_boxes(css(".score p")) {
+    expect card.y <= line.y and line.y + line.height <= card.y + card.height
+  }
+
+  expect not faces_and_star(tab, act).any(box => box.overlaps(card))
+}
+
+test "while Act V waits, its score and the hint keep off the faces, the buttons and each other" {
+  tab = open_theatre()
+  for button in ["Act V: By Request", "12 points"] { tab.click(button) }
+  for (width, height) in [(1280, 800), (390, 800), (760, 360), (568, 320)] {
+    tab.resize(width, height)
+    words = tab.bounding_boxes(css(".score p, .hint"))
+    others = faces_and_star(tab, :twelve_points) + tab.bounding_boxes(css(".buttons button"))
+    expect words.size == 4
+    for i, box in words {
+      expect not (others + words[..i]).any(other => box.overlaps(other))
+    }
   }
 }
