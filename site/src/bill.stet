@@ -52,6 +52,17 @@ fn Records.add(edit self, act: Act, tenths: Int, settings: Settings) {
 
   claim every other: Act { other == act or @best(other) == (old self).best(other) }
 
+  // A quicker time brings its own settings, and an equal one does so only if there were none.
+  spec were_set = (old self).best_settings(act)
+  spec is_kept =
+    before is some(best) and (best < tenths or (best == tenths and were_set is not none))
+  spec is_allowed = act != :overture and (act != :heirloom or settings.tuning.weight == 115)
+  claim if is_kept { identical(self, old self) }
+  claim if not is_kept and is_allowed and tenths > 0 { @best_settings(act) == settings }
+  claim every other: Act {
+    other == act or @best_settings(other) == (old self).best_settings(other)
+  }
+
   if @best(act) is some(best) {
     if best < tenths or (best == tenths and @best_settings(act) is not none) { return }
   }

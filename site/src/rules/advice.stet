@@ -35,6 +35,16 @@ pub fn advice_after(performance: Performance) -> Advice {
     performance.audience.swings.size >= 2 and performance.pull.twist.abs() < 100
   }
 
+  // Act V has advice of its own, and the first of it that applies.
+  claim match performance.act.request() {
+    none => result is not (:turn_the_star | :no_clean_arm | :step_for(_))
+    some(_) if result == :out_of_tune => true
+    some(_) if not performance.owes_a_star() => result == :turn_the_star
+    some(request) if performance.clean_lines().any(line => line is not none) =>
+      result == :step_for(request)
+    else => result == :no_clean_arm
+  }
+
   if performance.watch.tuning.pitch() != :in_tune { return :out_of_tune }
   if performance.act.request() is some(request) {
     if not performance.owes_a_star() { return :turn_the_star }

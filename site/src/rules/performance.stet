@@ -4,7 +4,7 @@ import ./acts { Act }
 import ./audience { Audience }
 import ./gauge { Gauge, Heading, Swing, followed }
 import ./pull { Pull }
-import ./request { Star }
+import ./request { Star, has_closed }
 import ./star
 import ./tuning { Tuning }
 import ./watch { Watch, ticked, ticks_per_second }
@@ -121,6 +121,9 @@ pub fn Performance.clean_lines(self) -> List<Heading?> {
 pub fn Performance.requested_star(self) -> Star? { (try @act.request()).star(@clean_lines()) }
 
 pub fn Performance.owes_a_star(self) -> Bool {
+  // Only Act V asks for a star, and it has as many points as there are volunteers.
+  claim result == (@act.number == "V" and not has_closed(@act.seat_count, @clean_lines()))
+
   @requested_star() is some(drawn) and not drawn.is_closed
 }
 

@@ -22,17 +22,81 @@ pub data Star { spokes: List<Spoke>, is_closed: Bool }
 
 pub fn Star.filled(self) -> Int { @spokes.count(spoke => spoke.is_filled) }
 
+// The arm is clean, and within 5 degrees of that spoke, counting from 0 at the first arm's line.
+spec fn is_on_spoke(points: Int, first: Heading?, arm: Heading?, spoke: Int) -> Bool {
+  (first, arm) is (some(from), some(line))
+    and (line - from - spoke * (360 / points) + 5).floor_mod(180) <= 10
+}
+
+// There's an arm or more, and each is on a different spoke.
+spec fn makes_run(points: Int, arms: [Heading?]) -> Bool {
+  arms.size >= 1 and every i in 0..arms.size {
+    any spoke in 0..points / 2 {
+      is_on_spoke(points, arms[0], arms[i], spoke)
+        and every earlier in 0..i { not is_on_spoke(points, arms[0], arms[earlier], spoke) }
+    }
+  }
+}
+
+// The arms just before `last` are a run with one for each spoke, and it's back on their first line.
+spec fn closes_at(points: Int, lines: [Heading?], last: Int) -> Bool {
+  start = last - points / 2
+  0 <= start < last < lines.size
+    and makes_run(points, lines[start..last])
+    and is_on_spoke(points, lines[start], lines[last], 0)
+}
+
+pub spec fn has_closed(points: Int, lines: [Heading?]) -> Bool {
+  any last in 0..lines.size { closes_at(points, lines, last) }
+}
+
+// These are all of the run's spokes, and just those that it has an arm on are filled.
+spec fn shows_run(points: Int, spokes: [Spoke], run: [Heading?]) -> Bool {
+  run.first() is some(some(first)) and spokes.size == points / 2 and every i, spoke in spokes {
+    spoke.line == (first + i * (360 / points)) % 180
+      and spoke.is_filled == any arm in run { is_on_spoke(points, first, arm, i) }
+  }
+}
+
 pub fn Request.star(self, lines: [Heading?]) -> Star {
+  claim result.is_closed == has_closed(@points, lines)
+
+  // The first run to close is the one that's shown.
+  claim every last in 0..lines.size {
+    if closes_at(@points, lines, last)
+        and every earlier in 0..last { not closes_at(@points, lines, earlier) } {
+      shows_run(@points, result.spokes, lines[last - @points / 2..last])
+    }
+  }
+
+  // A star never closes with a spoke missing.
+  claim if result.is_closed {
+    every spoke in result.spokes { spoke.is_filled }
+  }
+
+  // Until then it's the longest run that ends with the latest arm, if there's one.
+  claim if not result.is_closed {
+    every start in 0..lines.size {
+      if makes_run(@points, lines[start..])
+          and every earlier in 0..start { not makes_run(@points, lines[earlier..]) } {
+        shows_run(@points, result.spokes, lines[start..])
+      }
+    }
+  }
+
+  claim if not result.is_closed and lines.last() is not some(some(_)) { result.spokes.is_empty() }
+
   count = @spoke_count
   for last in count..lines.size {
     run = lines[last - count..last]
-    if run[0] is some(first) and fills(lines[last], first) and @is_run(run) {
+    if run[0] is some(first) and @spoke_under(first, lines[last]) == 0 and @is_run(run) {
+      proof a_full_run_fills_every_spoke(self, run)
       return Star { spokes: @spokes_of(run), is_closed: true }
     }
   }
 
   // A run's later arms needn't be a run themselves, so each start is tried.
-  for start in max(lines.size - count, 0)..lines.size {
+  for start in 0..lines.size {
     run = lines[start..]
     if @is_run(run) { return Star { spokes: @spokes_of(run), is_closed: false } }
   }
@@ -41,21 +105,68 @@ pub fn Request.star(self, lines: [Heading?]) -> Star {
 }
 
 fn Request.is_run(self, lines: [Heading?]) -> Bool {
+  claim result == makes_run(@points, lines)
+
   some(some(first)) = lines.first() else return false
-  spokes = @spoke_lines(first)
-  lines.all(line => spokes.any(spoke => fills(line, spoke)))
-    and spokes.all(spoke => lines.count(line => fills(line, spoke)) <= 1)
+  for i, line in lines {
+    spoke = @spoke_under(first, line) else return false
+    if lines[..i].any(earlier => @spoke_under(first, earlier) == spoke) { return false }
+  }
+
+  true
 }
 
 fn Request.spokes_of(self, run: [Heading?]) -> List<Spoke> {
+  claim shows_run(@points, result, run)
+
   some(some(first)) = run.first() else panic("a run begins with a clean arm")
-  @spoke_lines(first).map(line => Spoke { line, is_filled: run.any(arm => fills(arm, line)) })
+  List.filled_by(@spoke_count, spoke => Spoke {
+    line: @spoke_line(first, spoke),
+    is_filled: run.any(line => @spoke_under(first, line) == spoke),
+  })
 }
 
-fn Request.spoke_lines(self, first: Heading) -> List<Heading> {
-  List.filled_by(@spoke_count, i => Heading((first + i * @degrees_apart) % 180))
+// The spokes are numbered from 0, counterclockwise from the first arm's line.
+fn Request.spoke_line(self, first: Heading, spoke: Int) -> Heading {
+  (first + spoke * @degrees_apart).floor_mod(180)
 }
 
-fn fills(line: Heading?, spoke: Heading) -> Bool {
-  line is some(heading) and turn(spoke, heading).abs() <= spoke_leeway
+fn Request.spoke_under(self, first: Heading, arm: Heading?) -> Int? {
+  claim if result is some(spoke) { 0 <= spoke < @points / 2 }
+  claim every spoke in 0..@points / 2 {
+    (result == spoke) == is_on_spoke(@points, first, arm, spoke)
+  }
+
+  line = try arm
+  for spoke in 0..@spoke_count {
+    if turn(@spoke_line(first, spoke), line).abs() <= spoke_leeway { return spoke }
+  }
+
+  none
+}
+
+// No later arms can open a star that has closed.
+pub proof fn a_star_stays_closed(request: Request, lines: [Heading?], count: Int) {
+  require 0 <= count <= lines.size
+  claim if has_closed(request.points, lines[..count]) { has_closed(request.points, lines) }
+}
+
+// With as many arms as spokes, and no two on the same one, no spoke is left over.
+proof fn a_full_run_fills_every_spoke(request: Request, run: [Heading?]) {
+  require run.size == request.spoke_count and makes_run(request.points, run)
+  claim every spoke in 0..run.size {
+    any arm in run { is_on_spoke(request.points, run[0], arm, spoke) }
+  }
+
+  some(first) = run[0] else return
+  spokes = run.map(arm => request.spoke_under(first, arm) else -1)
+  prove every i in 0..run.size {
+    0 <= spokes[i] < run.size and is_on_spoke(request.points, first, run[i], spokes[i])
+  }
+
+  prove every i in 0..run.size {
+    every earlier in 0..i { spokes[earlier] != spokes[i] }
+  }
+
+  pigeonhole_in_range(spokes, spoke => spoke, 0, run.size)
 }
