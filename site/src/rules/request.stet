@@ -160,13 +160,6 @@ proof fn a_full_run_fills_every_spoke(request: Request, run: [Heading?]) {
 
   some(first) = run[0] else return
   spokes = run.map(arm => request.spoke_under(first, arm) else -1)
-  prove every i in 0..run.size {
-    0 <= spokes[i] < run.size and is_on_spoke(request.points, first, run[i], spokes[i])
-  }
-
-  prove every i in 0..run.size {
-    every earlier in 0..i { spokes[earlier] != spokes[i] }
-  }
 
   pigeonhole_in_range(spokes, spoke => spoke, 0, run.size)
 }
