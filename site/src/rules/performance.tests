@@ -135,22 +135,31 @@ test "after a hard pull, the step is from 60 to 70 degrees at every tick from 8 
   }
 }
 
-// README.md's rule for the step. `tips` says how far out each finished half went, and each swing
-// comes with the index of the half that it was counted at the end of.
-fn plain_step(tips: [F64], swings: [(Int, Swing)]) -> Int? {
+// README.md's rule for the arms, as each one's widest swing and the tip that finished it. `tips`
+// says how far out each finished half went, and each swing comes with the index of the half that it
+// was counted at the end of.
+fn plain_arms(tips: [F64], swings: [(Int, Swing)]) -> List<(Swing?, F64)> {
   var starts: List<Int> = [0]
   for i in 1..tips.size - 1 {
     if tips[i] < tips[i - 1] and tips[i] < tips[i + 1] { starts.push(i + 1) }
   }
 
-  lines = List.filled_by(starts.size - 1, arm => {
+  List.filled_by(starts.size - 1, arm => {
     own = swings.filter(((half, _)) => starts[arm] <= half < starts[arm + 1])
-    own
-      .sorted_by(((half, swing)) => (-swing.reach, half))
-      .first()
-      .map(((_, swing)) => swing.heading)
+    widest = own.sorted_by(((half, swing)) => (-swing.reach, half)).first()
+    (widest.map(((_, swing)) => swing), tips[starts[arm + 1] - 1])
   })
+}
 
+fn plain_clean_lines(tips: [F64], swings: [(Int, Swing)]) -> List<Heading?> {
+  plain_arms(tips, swings).map(((widest, meters)) => {
+    swing = try widest
+    if 3.0 * (meters * 1000.0) > F64(swing.reach) { none } else { some(swing.heading) }
+  })
+}
+
+fn plain_step(tips: [F64], swings: [(Int, Swing)]) -> Int? {
+  lines = plain_arms(tips, swings).map(((widest, _)) => widest?.heading)
   for arm in reverse 1..lines.size {
     if (lines[arm - 1], lines[arm]) is (some(from), some(to)) {
       clockwise = (from - to).floor_mod(180)
@@ -161,7 +170,7 @@ fn plain_step(tips: [F64], swings: [(Int, Swing)]) -> Int? {
   none
 }
 
-test "the last step is always the turn between two finished arms of the watch's own path" (
+test "the last step and the clean arms always go by the finished arms of the watch's own path" (
   tuning: Tuning,
   pull: Pull,
 ) {
@@ -181,6 +190,7 @@ test "the last step is always the turn between two finished arms of the watch's 
     }
 
     expect performance.last_step() == plain_step(tips, swings)
+    expect performance.clean_lines() == plain_clean_lines(tips, swings)
   }
 }
 
