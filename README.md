@@ -35,7 +35,7 @@ The brief is SPEC.md. These rules fill in where it's silent:
 - The curtain falls after 90 seconds, or 100 in Act III and 60 in Act IV. A win on the last tick is a win, and the critic's nap loses the act even if the others are asleep too.
 - Before Act V, the advice at the curtain says that the swing "hardly stepped" only if Last step is under 10°. With no Last step yet, each counted swing has to be under 10° from the one before.
 - With sound on, each counted swing rings its line's note once, and the chord rings once each time the number asleep rises. With it off, nothing starts to ring.
-- On a phone that's on its side, the verdict stands beside the ring. Every face, the star, the score and the stage's buttons show without scrolling.
+- On a phone that's on its side, the verdict stands beside the ring. Every face, the star, the score and the stage's buttons show without scrolling. On an upright one, the verdict takes the score's place.
 - The stage has room for the hypnotist's whole hand at every tuning, and the view doesn't move as the tuning changes.
 - The view from the rafters is 60 cm across, so the very widest swings leave it for a moment.
 - An act waits while its tab is hidden. A gap between frames counts as a quarter of a second at most, so below four frames a second the act slows down.
@@ -65,10 +65,11 @@ The brief is SPEC.md. These rules fill in where it's silent:
 - **The step.** Each half's tip is recorded as it ends, with the swing that was counted then. Given the arms' lines, Last step is the shorter turn between the latest two in a row, and there's none just when there's no such pair. Cutting the tips into arms, and choosing each one's line, are only tested.
 - **Who sees them.** The watch on stage is always the one that was let go, moved once for each tick and by nothing else. It's measured after each move, with no gap. Each swing that's found is shown to the audience once, and no other is.
 - **Sleep.** A volunteer's drowsiness is exactly the number of measured swings that have crossed their view, up to five, and they're asleep just when that has reached five. A swing within 45° of someone's own line of sight does nothing to them, and no swing wakes anyone. Each try starts with everyone wide awake, and nobody changes seats.
-- **Verdicts.** It's an ovation exactly when the watch is in tune, everyone but the critic is asleep, and he isn't. The same out of tune is "No applause". It's the critic's nap exactly when he's asleep. Otherwise the curtain falls just as the act's time runs out, and never with time on the clock. Once there's a verdict, the performance stops. The score counts the sleepers other than the critic, and only Act III has one. Where the seats are, which is his, and how long each act is are only tested.
-- **Best times.** Nothing but an ovation saves one. A saved time of zero or less counts as none, and any other is read as it is. Adding a time keeps the quicker of the two, and leaves the other acts' alone.
+- **The star.** Given an arm's widest swing and the tip that finished it, it's clean exactly as above. Given the clean arms, the star is closed exactly when a run and its next arm have closed it, never with a spoke missing, and no later arm opens it. Its spokes, and which are filled, are those of the first run to close, or until then of the longest that ends with the latest arm. Finding each arm's widest swing and last tip, counting the filled spokes for the score, and drawing them are only tested.
+- **Verdicts.** It's an ovation exactly when the watch is in tune, everyone but the critic is asleep, he isn't, and in Act V the star of as many points as there are volunteers is closed. No other act waits for a star. The same out of tune is "No applause". It's the critic's nap exactly when he's asleep. Otherwise the curtain falls just as the act's time runs out, and never with time on the clock. Once there's a verdict, the performance stops. The score counts the sleepers other than the critic, and only Act III has one. Where the seats are, which is his, and how long each act is are only tested.
+- **Best times.** Nothing but an ovation saves one. A saved time of zero or less counts as none, and any other is read as it is. Adding a time keeps the quicker of the two, and leaves the other acts' times and settings alone. A quicker time brings its own settings, and so does an equal one if there were none. Otherwise nothing changes. No settings are offered without a time, in the overture, or with another weight for the heirloom. That an ovation hands over its own time and settings, and that they win in that time again, are only tested.
 - **Time.** A frame plays all of its time, and a longer one than a quarter of a second plays just that quarter. Fast forward plays four times as much. What's short of a tick is carried over. That the page plays each frame once, and so waits while it's hidden, is only tested.
-- **The advice at the curtain** is to tune the watch just when it's out of tune. It says that the watch never swung wide only if the whole trail is within 7 cm of the middle, and that too few swings counted only if there were under five. It never asks for more twist after a single swing, or at full twist. The rest of the choice, and its wording, are only tested.
+- **The advice at the curtain** is to tune the watch just when it's out of tune. It says that the watch never swung wide only if the whole trail is within 7 cm of the middle, and that too few swings counted only if there were under five. It never asks for more twist after a single swing, or at full twist. In Act V it's the first of that act's four that applies, and no other act gets the last three. The rest of the choice, and its wording, are only tested.
 - **The meter's advice** is "in tune" just for a reading from 1.98 to 2.02. Working out the reading and showing it are only tested.
 
 ### Checked on every step
@@ -79,14 +80,15 @@ Left alone, the watch never gains energy. That's proved, but only because each s
 
 - The motion agrees with a separate, plain model of Newton's laws, and a full twist sends the watch round in a circle. In tune it trades bounce for sway and steps by even turns. Far out of tune a gentle pull stays a bounce, though a hard one doesn't.
 - In real plays, each counted swing goes 7 cm each way along the line that's reported, and keeps near it.
-- Last step agrees with a plain model of its rule, all through the first 30 seconds of random plays.
+- Last step and the clean arms agree with a plain model of their rules, all through the first 30 seconds of random plays.
 - The trail's marks and the chalk.
-- Each act can be won, and none but the overture wins as it starts. A hard pull can put each one's house to sleep untuned. The frame rate makes no difference to how it ends.
+- Each act and each request can be won, and none but the overture wins as it starts. A hard pull can put the house to sleep untuned in Acts I to IV. The frame rate makes no difference to how it ends.
 - After every event in the page's tests, what's played matches the bill and the sliders, the heirloom has its own weight, and a held watch's act is at its start. Those are the three `tested claim`s in theatre.stet.
 - The controls, dragging and figures, including a control that's used in the middle of a drag, and a press on the verdict. An ovation saves its own time for its own act, and the quickest is kept, even when several tabs play at once.
-- Each verdict is measured against the faces, the star, the score and the buttons, on sideways phones from 568 by 320 to 956 by 440.
+- Setting up a best and letting go wins in that time, after a reload and in another tab. Saved settings that are out of range or malformed count as none, and their time stays. The picker, its marks and the bill's stars.
+- Each verdict is measured against the faces, the star, the score and the buttons, on sideways phones from 568 by 320 to 956 by 440. The bill and the requests fit, with every star, from 320 to 1280 across.
 - Which notes and chords ring, and that none does while the sound is off.
-- The trails, chalk, lamps, eyes and hand are read back from the canvases' pixels. The hand and the stools fit the stage at random tunings and sizes.
+- The trails, chalk, spokes, lamps, eyes and hand are read back from the canvases' pixels. The hand and the stools fit the stage at random tunings and sizes.
 
 The tests hear each note that the page starts, through the port in speaker.stet. The browser's playing of those notes is run, but nothing listens to it.
 
@@ -94,9 +96,9 @@ The tests hear each note that the page starts, through the port in speaker.stet.
 
 | In site/src | |
 |-|-|
-| rules/ | The physics, the measuring of swings, the audience, the acts, their pace and the advice. It has no vars or views, and all the proved claims but those on best times. |
+| rules/ | The physics, the measuring of swings, the requested star, the audience, the acts, their pace and the advice. It has no vars or views, and all the proved claims but those on best times. |
 | picture/ | The cameras, and the painting of the two canvases. |
 | theatre.stet, dragging.stet | The state, the frame loop and the pointer. |
 | app.stet and the rest | The views, their wording and the sound. |
 
-Of Stet's parts, the page uses the look, the icons and the dialog. It leaves extra/gestures, which pans and zooms a whole picture where this drags one thing in it, and widgets/toasts, since a verdict has to stay until the next try. It leaves widgets/shortcuts too, as its only key is Escape.
+Of Stet's parts, the page uses the look, the icons and the dialog. It leaves extra/gestures, which pans and zooms a whole picture where this drags one thing in it, and widgets/toasts, since a verdict has to stay until the next try. It leaves widgets/shortcuts too, as its only key is Escape, and widgets/tabs, since a request has no panel of its own, and is picked as an act is.
