@@ -16,6 +16,7 @@ The overture plays itself. In each of the five acts that follow, put every volun
 - **Tune** the weight, the chain's length and its stiffness until the meter reads 2. Only a watch in tune is applauded.
 - **Pull** the watch by dragging it. On the stage it moves down and across, and from the rafters it moves round the room. Escape cancels a drag. The sliders do the same from a keyboard, and a drag goes on from whatever they set while it lasts.
 - **Twist** is a sideways flick as you let go. It sets how far the swing steps each time.
+- **Air**, in the overture alone, makes the air thinner or thicker.
 - While the watch is held, **chalk** shows the first 20 seconds of the trail.
 
 Catching the watch or moving a slider starts the act again, with everyone awake. Your best time for each act and each request is kept in the browser, and **Set up my best** brings back its settings.
@@ -30,7 +31,7 @@ The brief is SPEC.md. These rules fill in where it's silent:
 - *Last step* is the turn between the latest two finished arms in a row that both have lines, and "–" until there are two. It's the shorter turn, since a line has two ends, so a step past 90° reads as a smaller one the other way.
 - A swing runs *across someone's view* if its line is within 20° of square to the line from their seat to the middle.
 - The fifth such swing puts them to sleep. They needn't be in a row, and drowsiness doesn't wear off.
-- The chain is a spring that can be squeezed as well as stretched, so it never goes slack, and pushes on the watch at the top of a big bounce. The air takes about 0.8% of the energy each second.
+- The chain is a spring that can be squeezed as well as stretched, so it never goes slack, and pushes on the watch at the top of a big bounce.
 - An ovation needs the meter to say "In tune", in every act and the overture. Out of tune, a hard pull can still put everyone to sleep. The act then ends at that moment with "No applause", which sets no best time, earns no star and has no "On to" button. Best times from before this rule are kept.
 - The curtain falls after 90 seconds, or 100 in Act III and 60 in Act IV. A win on the last tick is a win, and the critic's nap loses the act even if the others are asleep too.
 - Before Act V, the advice at the curtain says that the swing "hardly stepped" only if Last step is under 10°. With no Last step yet, each counted swing has to be under 10° from the one before.
@@ -40,6 +41,13 @@ The brief is SPEC.md. These rules fill in where it's silent:
 - The view from the rafters is 60 cm across, so the very widest swings leave it for a moment.
 - An act waits while its tab is hidden. A gap between frames counts as a quarter of a second at most, so below four frames a second the act slows down.
 
+### The air
+
+- The usual air takes about 0.8% of the energy each second. The overture's Air slider runs from 0.0% to 5.0% in steps of 0.1, and the drag is in proportion to it. At 0.0% the watch swings on undiminished until the verdict, and still never gains energy.
+- The chalk, the trail, the chart and "Lost to air" follow it, and the meter doesn't. Dragging the watch leaves it alone, and so does cancelling a drag.
+- It isn't saved. "Reset", a reload and coming back from another act each put it back to 0.8%.
+- Acts I to V always have the usual air, so no best time depends on the slider.
+
 ### Act V
 
 - The request is a star of 6, 8, 10 or 12 points, with that many volunteers. The act starts at 6 points whenever you come to it from another, with the overture's settings but no twist. Picking another request catches the watch and keeps the sliders. Picking the same one changes nothing, and "Reset" keeps the request.
@@ -48,6 +56,7 @@ The brief is SPEC.md. These rules fill in where it's silent:
 - A *run* is one or more clean arms in a row, each within 5° of a different spoke. The first arm's line sets the spokes. Any arm may begin a run, even one inside another run. Exactly a third and exactly 5° both pass.
 - The star *closes* when a run has filled every spoke, and the very next arm is clean and within 5° of the run's first line. It then stays closed for that try.
 - The score counts the lines of the longest run that ends with the latest finished arm, until it says "Star closed". The rafters show that run's spokes, with the filled ones lit, and none if there's no run. From the moment that a star closes, they show its spokes, whatever comes after.
+- While the watch is swinging, every spoke is filled and the star hasn't closed, a hint on the stage says that one more clean arm closes it.
 - The act goes on until everyone is asleep and the star is closed, in either order. That's an ovation in tune, and "No applause" out of tune.
 - The curtain says whether the star closed, and then gives the first advice that applies: to tune the watch, to turn a closed star, to pull so that an arm is clean if none was, or else the step to aim for.
 
