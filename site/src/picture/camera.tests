@@ -1,6 +1,6 @@
 import ../rules/pull { Bearing, Pull, direction }
 import ../rules/tuning { Tuning }
-import ../rules/watch { Watch, ticks_per_second }
+import ../rules/watch { Watch, ticks_per_second, usual_air }
 import ./pocket_watch
 
 test "a place is found again from its point, at any size" (pull: Pull) {
@@ -34,8 +34,9 @@ test "the hand and every stool are on the canvas, at any tuning and any size" (
 
 test "the hardest pull keeps the watch off the floor and short of the hand" {
   tuning = Tuning { weight: each(50, 120), length: each(240, 360), stiffness: each(50, 150) }
-  var watch = Watch(tuning, Pull { down: 120, aside: 150, bearing: 0, twist: each(0, 100) })
-  for _ in 0..20 * ticks_per_second {
+  hardest = Pull { down: 120, aside: 150, bearing: 0, twist: each(0, 100) }
+  var watch = Watch(tuning, hardest, air: each(usual_air, 0))
+  for _ in 0..90 * ticks_per_second {
     watch.tick()
     to_hand = vec3(0.0, 0.0, tuning.hanging_length()) - watch.position
     expect watch.position.z - floor_z > pocket_watch.radius(tuning)

@@ -6,8 +6,13 @@ import ./tuning { Tuning, gravity }
 pub const ticks_per_second = 240
 const tick_seconds = 1.0 / F64(ticks_per_second)
 
-// The share of its speed that the air takes from the watch each second.
-const air_drag = 0.008
+// How many thousandths of its speed the air takes from the watch each second. It takes about the
+// same share of the energy.
+pub type Air = Int where 0 <= it <= 50
+pub const usual_air: Air = 8
+
+// The shares of its motion that a watch may give up to make good a rounding error, least first.
+const trims = [1e-14, 1e-12, 1e-10, 1e-8]
 
 // Each pass gains about three digits, so this many leave nothing but rounding.
 const solver_passes = 6
@@ -15,26 +20,45 @@ const solver_passes = 6
 // Other files can't write these fields, so `tick` is the only way that a watch can move.
 pub type Watch {
   pub readonly tuning: Tuning,
+  pub readonly air: Air,
   pub readonly position: Vec3<F64>,
   pub readonly velocity: Vec3<F64>,
 }
 
-pub fn Watch.new(tuning: Tuning, pull: Pull) -> Watch {
-  Watch { tuning, position: pull.position(), velocity: pull.velocity(tuning) }
+pub fn Watch.new(tuning: Tuning, pull: Pull, air: Air = usual_air) -> Watch {
+  Watch { tuning, air, position: pull.position(), velocity: pull.velocity(tuning) }
 }
 
 pub fn Watch.tick(edit self) {
   claim not (@energy() > old @energy())
-  claim @tuning == old @tuning
+  claim @tuning == old @tuning and @air == old @air
 
-  // A step that gains nothing is always taken, and any other leaves the watch as it was.
+  // A step that gains nothing is always taken as it is. Any other is trimmed by a hair, and only
+  // one that no trim can mend leaves the watch as it was.
   spec step = (old self).stepped()
-  claim identical(self, if step.energy() <= old @energy() { step } else { old self })
+  claim if step.energy() <= old @energy() {
+    identical(self, step)
+  } else if trims.any(share => step.trimmed(share).energy() <= old @energy()) {
+    any share in trims { 0.0 < share <= 1e-8 and identical(self, step.trimmed(share)) }
+  } else {
+    identical(self, old self)
+  }
 
-  // The step itself only loses energy. Rounding could outweigh that loss once the watch has all
-  // but stopped, and then it stays where it is.
   next = @stepped()
-  if next.energy() <= @energy() { self = next }
+  if next.energy() <= @energy() {
+    self = next
+    return
+  }
+
+  // With no air to outweigh it, rounding often makes a step gain. Dropping that step would freeze
+  // the watch for good, since the next try is the same step.
+  for share in trims {
+    trimmed = next.trimmed(share)
+    if trimmed.energy() <= @energy() {
+      self = trimmed
+      return
+    }
+  }
 }
 
 // A claim can't call `tick` itself, since that edits its watch.
@@ -71,11 +95,17 @@ fn Watch.stretch_at(self, place: Vec3<F64>) -> F64 {
 }
 
 // The air acts at both ends of the step. A watch that turns round is at a standstill at only one of
-// them, so every step loses something.
+// them, so in any air at all, every step loses something.
 fn Watch.stepped(self) -> Watch { @slowed().coasted().slowed() }
 
 fn Watch.slowed(self) -> Watch {
-  Watch { ..self, velocity: @velocity * (1.0 - air_drag * tick_seconds / 2.0) }
+  drag = F64(@air) / 1000.0
+  Watch { ..self, velocity: @velocity * (1.0 - drag * tick_seconds / 2.0) }
+}
+
+// The watch is drawn in as well as slowed, since at a standstill it has no speed to give up.
+fn Watch.trimmed(self, share: F64) -> Watch {
+  Watch { ..self, position: @position * (1.0 - share), velocity: @velocity * (1.0 - share) }
 }
 
 // This is the discrete gradient method. The force over a step is chosen to do exactly the work that

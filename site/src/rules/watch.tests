@@ -7,8 +7,8 @@ const too_stiff = Tuning { weight: 80, length: 300, stiffness: 130 }
 const mostly_down = Pull { down: 80, aside: 15, bearing: 0, twist: 30 }
 
 // The watch at every tick.
-fn flight(tuning: Tuning, pull: Pull, seconds: Int) -> List<Watch> {
-  var watch = Watch(tuning, pull), moments = List<Watch>()
+fn flight(tuning: Tuning, pull: Pull, seconds: Int, air: Air = usual_air) -> List<Watch> {
+  var watch = Watch(tuning, pull, air: air), moments = List<Watch>()
   for _ in 0..seconds * ticks_per_second {
     moments.push(watch)
     watch.tick()
@@ -30,7 +30,7 @@ fn cycles(values: [F64]) -> Int {
 }
 
 // The same watch by Newton's laws and very small steps, sharing no code with the real one.
-fn plainly_after(tuning: Tuning, pull: Pull, seconds: Int) -> vectors.Vec3<F64> {
+fn plainly_after(tuning: Tuning, pull: Pull, drag: F64, seconds: Int) -> vectors.Vec3<F64> {
   (mass, rate) = (F64(tuning.weight) / 1000.0, F64(tuning.stiffness) * 0.0981)
   bare = F64(tuning.length) / 1000.0
   hand = vec3(0.0, 0.0, bare + mass * 9.81 / rate)
@@ -38,7 +38,7 @@ fn plainly_after(tuning: Tuning, pull: Pull, seconds: Int) -> vectors.Vec3<F64> 
   for _ in 0..seconds * 20_000 {
     up_chain = hand - position
     force = up_chain * (rate * (1.0 - bare / up_chain.length()))
-    velocity += (force / mass - vec3(0.0, 0.0, 9.81) - velocity * 0.008) / 20_000.0
+    velocity += (force / mass - vec3(0.0, 0.0, 9.81) - velocity * drag) / 20_000.0
     position += velocity / 20_000.0
   }
 
@@ -79,8 +79,25 @@ test "a watch's first energy is the work done to pull and flick it" (tuning: Tun
 test "the watch follows Newton's laws" (tuning: Tuning, pull: Pull) {
   var watch = Watch(tuning, pull)
   for _ in 0..ticks_per_second { watch.tick() }
-  expect (watch.position - plainly_after(tuning, pull, 1)).length() < 0.005
+  expect (watch.position - plainly_after(tuning, pull, 0.008, 1)).length() < 0.005
 }
+
+test "the watch follows Newton's laws in any air" (tuning: Tuning, pull: Pull, any_air: Air) {
+  air = each(any_air, 0, 50)
+  var watch = Watch(tuning, pull, air: air)
+  for _ in 0..ticks_per_second { watch.tick() }
+  expect (watch.position - plainly_after(tuning, pull, 0.001 * F64(air), 1)).length() < 0.005
+}
+
+test "each second, the air takes the share of a bounce's energy that it's set to" {
+  air = Air(each(0..=50))
+  moments = flight(in_tune, Pull { down: 80, aside: 0, bearing: 0, twist: 0 }, 21, air: air)
+  left = moments[20 * ticks_per_second].energy() / moments[0].energy()
+  expect left.is_near((-0.02 * F64(air)).exp(), 0.001)
+}
+
+// Saved bests replay only if the drag is the same to the last bit.
+expect F64(usual_air) / 1000.0 == 0.008
 
 // The smallest pull, of one millimeter, has several times the energy that this lets off.
 test "a moving watch loses energy without the check in tick" (tuning: Tuning, pull: Pull) {
@@ -98,6 +115,29 @@ test "no step is dropped in the longest act, with the sliders at their ends" {
     energy = watch.energy()
     watch.tick()
     expect watch.energy() < energy
+  }
+}
+
+// Rounding counts for most against the smallest pulls, and the solver's error against the hardest.
+test "in no air, the thinnest or the thickest, the watch never sticks before the curtain" {
+  set_time_limit(120s)
+  tuning = Tuning { weight: each(50, 120), length: each(240, 360), stiffness: each(50, 150) }
+  pull = each(
+    Pull { down: 1, aside: 0, bearing: 0, twist: 0 },
+    Pull { down: 0, aside: 1, bearing: 0, twist: 0 },
+    Pull { down: 120, aside: 0, bearing: 0, twist: 0 },
+    Pull { down: 120, aside: 150, bearing: 90, twist: 0 },
+    Pull { down: -60, aside: 150, bearing: 90, twist: 100 },
+  )
+  moments = flight(tuning, pull, 90, air: each(0, 1, 50))
+  for i in 1..moments.size { expect moments[i] != moments[i - 1] }
+}
+
+test "with no air, the watch keeps moving and keeps its energy" (tuning: Tuning, pull: Pull) {
+  moments = flight(tuning, pull, 90, air: 0)
+  for i in 1..moments.size {
+    expect moments[i] != moments[i - 1] or (pull.down, pull.aside) == (0, 0)
+    expect moments[0].energy() * 0.9999 - 1e-15 <= moments[i].energy() <= moments[i - 1].energy()
   }
 }
 
@@ -141,5 +181,6 @@ test "far out of tune, a hard pull still trades bounce for sway" {
 
 test "a watch that hangs still stays still" (tuning: Tuning) {
   still = Pull { down: 0, aside: 0, bearing: 0, twist: 0 }
-  expect flight(tuning, still, 1).all(watch => watch.position.length() < 1e-9)
+  expect flight(tuning, still, 1, air: each(usual_air, 0))
+    .all(watch => watch.position.length() < 1e-9)
 }
