@@ -65,9 +65,28 @@ test "with everything won, the whole bill and all four requests fit on any scree
 test "on a phone, the stage stays in sight while the last slider is set" {
   tab = open_theatre()
   tab.resize(390, 760)
-  tab.focus("Twist")
-  stage = tab.bounding_box(css(".stage"))
-  expect stage.y >= 0.0 and not stage.overlaps(tab.bounding_box("Twist"))
+  for label in ["Twist", "Air"] {
+    tab.focus(label)
+    stage = tab.bounding_box(css(".stage"))
+    expect stage.y >= 0.0 and not stage.overlaps(tab.bounding_box(label))
+  }
+}
+
+test "on a laptop, the overture's eight sliders all show without scrolling" {
+  tab = open_theatre()
+  sliders = tab.bounding_boxes(css(".slider"))
+  expect sliders.size == 8 and sliders.all(box => box.y >= 0.0 and box.y + box.height <= 800.0)
+}
+
+test "on a phone, Air can be reached, and nothing scrolls sideways" {
+  tab = open_theatre()
+  (width, height) = each((390, 800), (568, 320))
+  tab.resize(width, height)
+  tab.focus("Air")
+  box = tab.bounding_box("Air")
+  expect box.y >= 0.0 and box.y + box.height <= F64(height)
+  expect not box.overlaps(tab.bounding_box(css(".stage")))
+  for part in ["html", ".props"] { expect not tab.overflows_horizontally(css(part)) }
 }
 
 test "the help opens and closes without stopping the show" {
@@ -106,6 +125,13 @@ test "the help explains clean arms and closing" {
   tab.click("How it works")
   expect tab.has_text(css("dialog"), "an arm is clean if it has a swing that counts")
   expect tab.has_text(css("dialog"), "The star closes if the very next arm is clean")
+}
+
+test "the help explains the air" {
+  tab = open_theatre()
+  tab.click("How it works")
+  expect tab.has_text(css("dialog"), "about 0.8% of the watch's energy each second")
+  expect tab.has_text(css("dialog"), "the Air slider makes it thinner or thicker")
 }
 
 test "it stands up to being used at random" {

@@ -1,6 +1,7 @@
-// The sliders for the watch and the pull, and the meter that shows the tuning.
+// The sliders for the watch, the pull and the air, and the meter that shows the tuning.
 import ./rules/pull { Aside, Bearing, Down, Pull, Twist }
 import ./rules/tuning { ChainMillimeters, Grams, Stiffness, Tuning }
+import ./rules/watch { Air }
 import ./theatre
 import ./wording { centimeters }
 
@@ -79,6 +80,16 @@ pub view PullControls() {
       high={100}
       on.slide={theatre.set_pull(Pull { ..@pull, twist: Twist(value) })}
     />
+    if theatre.act.has_air_slider() {
+      <Slider
+        label="Air"
+        shown={wording.percentage(theatre.air)}
+        setting={theatre.air}
+        low={0}
+        high={50}
+        on.slide={theatre.set_air(Air(value))}
+      />
+    }
   </fieldset>
 }
 

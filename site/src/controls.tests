@@ -1,15 +1,17 @@
 import test_tabs { css, wait }
 import ./helpers { drowsy, figures, open_theatre }
+import ./rules/acts { billed }
 
 with test_tabs
 
 test "each slider sets its own figure, from one end to the other" {
   tab = open_theatre()
-  labels = ["Weight", "Chain length", "Stiffness", "Down", "Aside", "Direction", "Twist"]
+  labels = ["Weight", "Chain length", "Stiffness", "Down", "Aside", "Direction", "Twist", "Air"]
   for label in labels { tab.press_in(label, "home") }
-  expect figures(tab) == ["50 g", "24.0 cm", "4.9 N/m", "-6.0 cm", "0.0 cm", "0°", "-100%"]
+  expect figures(tab) == ["50 g", "24.0 cm", "4.9 N/m", "-6.0 cm", "0.0 cm", "0°", "-100%", "0.0%"]
   for label in labels { tab.press_in(label, "end") }
-  expect figures(tab) == ["120 g", "36.0 cm", "14.7 N/m", "12.0 cm", "15.0 cm", "359°", "100%"]
+  expect figures(tab)
+    == ["120 g", "36.0 cm", "14.7 N/m", "12.0 cm", "15.0 cm", "359°", "100%", "5.0%"]
 }
 
 test "the meter gives the bounces for each swing, and says which way to go" {
@@ -59,4 +61,46 @@ test "the meter's figure agrees with its advice at the very edge of the tune" {
   tab.type("Chain length", length)
   tab.type("Stiffness", stiffness)
   expect tab.texts(css(".meter b")) == [figure] and tab.has_text(css(".meter"), advice)
+}
+
+test "moving Air catches the watch and wakes everyone, and leaves the meter alone" {
+  set_time_limit(120s)
+  tab = open_theatre()
+  wait(22s)
+  expect tab.is_visible("2 of 10 asleep") and figures(tab)[7] == "0.8%"
+  for _ in 0..6 { tab.press_in("Air", "left") }
+  wait(1s)
+  expect figures(tab)[7] == "0.2%" and tab.attribute("Air", "aria-valuetext") == "0.2%"
+  expect tab.texts(css(".score p, #cue")) == ["0 of 10 asleep", "90 s left", "Let go"]
+  expect drowsy(tab).is_empty() and tab.is_visible("2.00 bounces a swing")
+  tab.click("Fast forward")
+  tab.click("Let go")
+  wait(8s)
+  expect tab.is_visible("All 10 were asleep in 28.6 s.")
+}
+
+test "Air goes back to 0.8% with Reset, a reload or another act, and only the overture has it" {
+  set_time_limit(120s)
+  tab = open_theatre()
+  tab.type("Air", "30")
+  tab.type("Twist", "60")
+  tab.click("Overture")
+  expect figures(tab)[7] == "3.0%"
+  tab.click("Reset")
+  expect figures(tab)[7] == "0.8%" and tab.value("Air") == "8"
+  tab.type("Air", "30")
+  tab.reload()
+  expect figures(tab)[7] == "0.8%"
+  for act in billed[1..] {
+    tab.type("Air", "30")
+    tab.click(wording.full_title(act))
+    expect figures(tab).size == 7 and not tab.is_visible("Air")
+    tab.click("Overture")
+    expect figures(tab)[7] == "0.8%" and tab.is_visible("Air")
+  }
+
+  tab.click("Fast forward")
+  tab.click("Let go")
+  wait(8s)
+  expect tab.is_visible("All 10 were asleep in 29.9 s.")
 }

@@ -8,7 +8,7 @@ with test_tabs
 // The overture's pull is 9.5 cm down and 3 cm to the right.
 const first_figures: List<Text> = ["9.5 cm", "3.0 cm", "0°", "61%"]
 
-fn pull_figures(tab: BrowserTab) -> List<Text> { figures(tab)[3..] }
+fn pull_figures(tab: BrowserTab) -> List<Text> { figures(tab)[3..7] }
 
 // The point on the stage's canvas of a place that's this many centimeters right and down.
 fn point_for(tab: BrowserTab, right: F64, down: F64) -> Vec2<F64> {
@@ -94,6 +94,16 @@ test "Escape puts the pull back, and the rest of the drag does nothing" {
   expect tab.is_visible("Let go") and pull_figures(tab) == first_figures
 }
 
+test "a drag leaves Air alone, and so does cancelling it" {
+  tab = open_held()
+  tab.type("Air", "30")
+  begin_drag(tab)
+  expect figures(tab)[3..] == ["4.0 cm", "6.0 cm", "180°", "61%", "3.0%"]
+  tab.press("escape")
+  tab.pointer_up()
+  expect figures(tab)[3..] == first_figures + ["3.0%"]
+}
+
 test "a second finger is ignored, and a touch that's interrupted puts the pull back" {
   tab = open_blank_tab()
   tab.add_touch_screen()
@@ -143,7 +153,7 @@ type Ending = lift | move_and_lift | escape
 test "what any control sets during a drag is kept, apart from where the pointer goes next" {
   set_time_limit(120s)
   tab = open_held()
-  for control in ["Weight", "Down", "Aside", "Direction", "Twist", "Act III: The Critic"] {
+  for control in ["Weight", "Down", "Aside", "Direction", "Twist", "Air", "Act III: The Critic"] {
     for ending in Ending.all {
       tab.click("Overture")
       tab.click("Reset")
@@ -164,7 +174,9 @@ test "what any control sets during a drag is kept, apart from where the pointer 
           tab.press("escape")
 
           // The drag is undone, unless the pull has been set since.
-          if control == "Weight" { expected = expected[..3] + first_figures }
+          if control is "Weight" | "Air" {
+            expected = expected[..3] + first_figures + expected[7..]
+          }
         }
       }
 

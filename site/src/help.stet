@@ -4,6 +4,8 @@ import widgets/dialog
 import ./rules/audience { leeway, swings_to_sleep }
 import ./rules/gauge { least_reach }
 import ./rules/request { spoke_leeway }
+import ./rules/watch { usual_air }
+import ./wording
 
 pub view Help() {
   var is_open = false
@@ -27,6 +29,11 @@ pub view Help() {
         "each time, and more twist makes a bigger step. “Last step” is the shorter turn between "
         "the lines of two finished arms. A line has two ends, so a step past 90° reads as a smaller "
         "one the other way: 100° clockwise ends on the same line as 80° counterclockwise."
+      </p>
+      <p>
+        <b>"The air. "</b>
+        "It takes about {wording.percentage(usual_air)} of the watch's energy each second, and in the "
+        "overture the Air slider makes it thinner or thicker."
       </p>
       <p>
         <b>"Sleep. "</b>

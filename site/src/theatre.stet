@@ -8,6 +8,7 @@ import ./rules/pace { FrameTime, Pace, frame_time, microseconds_per_second }
 import ./rules/performance { Mark, Performance }
 import ./rules/pull { Pull }
 import ./rules/tuning { Tuning }
+import ./rules/watch { Air, usual_air }
 
 // How quickly the picture catches up with a change that the rules make at once.
 const easing_seconds = 0.08
@@ -15,9 +16,10 @@ const easing_seconds = 0.08
 pub var act = Act.overture
 pub var tuning = Act.overture.first_tuning()
 pub var pull = Act.overture.first_pull()
+pub var air: Air = usual_air
 
 // While the watch is held, this is the performance that would follow, at its first moment.
-pub var performance = Performance(@act, @tuning, @pull)
+pub var performance = Performance(@act, @tuning, @pull, air: @air)
 
 // The overture starts by itself, unless the visitor has asked for less motion.
 pub var is_held = Window.matches_media("(prefers-reduced-motion: reduce)")
@@ -36,10 +38,11 @@ var pace = Pace()
 
 // What's played is what the bill and the sliders show, and the heirloom keeps its weight.
 tested claim @performance.act == @act and @performance.watch.tuning == @tuning
+tested claim @performance.watch.air == @air
 tested claim if @act.has_fixed_weight() { @tuning.weight == @act.first_tuning().weight }
 
 // Nothing happens to anyone while the watch is held.
-tested claim if @is_held { @performance == Performance(@act, @tuning, @pull) }
+tested claim if @is_held { @performance == Performance(@act, @tuning, @pull, air: @air) }
 
 // The scene is lent and not returned, which saves copying the trail at every frame.
 pub fn lend_scene(paint: fn(Scene)) {
@@ -55,7 +58,7 @@ pub fn lend_scene(paint: fn(Scene)) {
 // Takes the watch back to where it was pulled to, which wakes everyone.
 pub fn hold() {
   @is_held = true
-  @performance = Performance(@act, @tuning, @pull)
+  @performance = Performance(@act, @tuning, @pull, air: @air)
 }
 
 pub fn let_go() {
@@ -81,7 +84,10 @@ fn seat_house(wanted: Act) {
   @droops = List.filled(wanted.seat_count, 0.0)
 }
 
-pub fn reset() { set_up(@act.first_tuning(), @act.first_pull()) }
+pub fn reset() {
+  @air = usual_air
+  set_up(@act.first_tuning(), @act.first_pull())
+}
 
 pub fn set_up(wanted_tuning: Tuning, wanted_pull: Pull) {
   @tuning = wanted_tuning
@@ -98,6 +104,11 @@ pub fn tune(wanted: Tuning) {
 
 pub fn set_pull(wanted: Pull) {
   @pull = wanted
+  hold()
+}
+
+pub fn set_air(wanted: Air) {
+  @air = wanted
   hold()
 }
 

@@ -10,6 +10,8 @@ pub fn centimeters(millimeters: Int) -> Text { "{(F64(millimeters) / 10.0).to_fi
 
 pub fn hundredths(count: Int) -> Text { "{count / 100}.{(count % 100).zero_pad(2)}" }
 
+pub fn percentage(thousandths: Int) -> Text { "{thousandths / 10}.{thousandths % 10}%" }
+
 pub fn tuning_advice(pitch: Pitch, act: Act) -> Str {
   match (pitch, act.has_fixed_weight()) {
     (:in_tune, _) => "In tune. The bounce and the swing will trade places."

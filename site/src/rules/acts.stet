@@ -50,6 +50,8 @@ pub fn Act.sleepers_wanted(self) -> Int {
 
 pub fn Act.has_fixed_weight(self) -> Bool { self == :heirloom }
 
+pub fn Act.has_air_slider(self) -> Bool { self == :overture }
+
 pub fn Act.next(self) -> Act? { billed.get(Int(self) + 1) }
 
 pub table Act.first_tuning(self) -> Tuning {

@@ -7,7 +7,7 @@ import ./pull { Pull }
 import ./request { Star, has_closed }
 import ./star
 import ./tuning { Tuning }
-import ./watch { Watch, ticked, ticks_per_second }
+import ./watch { Air, Watch, ticked, ticks_per_second, usual_air }
 
 const sketch_seconds = 20
 const ticks_per_mark = 5
@@ -34,12 +34,15 @@ pub type Performance {
   claim 0 <= @ticks <= @act.seconds * ticks_per_second
   claim @audience.volunteers.map(volunteer => volunteer.seat) == @act.seats()
 
+  // Acts I to V always have the usual air, which every best time was set in.
+  claim @act == :overture or @watch.air == 8
+
   // The watch is left alone. It's the one that was let go, and has moved once for each tick.
-  claim identical(@watch, watch_after(Watch(@watch.tuning, @pull), @ticks))
+  claim identical(@watch, watch_after(Watch(@watch.tuning, @pull, air: @watch.air), @ticks))
 
   // The gauge has followed it all the way, and the audience has seen just what that found.
-  claim identical(@gauge, reading_at(Watch(@watch.tuning, @pull), @ticks).0)
-  claim @audience.swings == swings_after(Watch(@watch.tuning, @pull), @ticks)
+  claim identical(@gauge, reading_at(Watch(@watch.tuning, @pull, air: @watch.air), @ticks).0)
+  claim @audience.swings == swings_after(Watch(@watch.tuning, @pull, air: @watch.air), @ticks)
 
 spec fn watch_after(first: Watch, ticks: Int) -> Watch {
   if ticks <= 0 { first } else { ticked(watch_after(first, ticks - 1)) }
@@ -56,14 +59,15 @@ spec fn swings_after(first: Watch, ticks: Int) -> [Swing] {
   if reading_at(first, ticks).1 is some(swing) { earlier + [swing] } else { earlier }
 }
 
-pub fn Performance.new(act: Act, tuning: Tuning, pull: Pull) -> Performance {
+pub fn Performance.new(act: Act, tuning: Tuning, pull: Pull, air: Air = usual_air) -> Performance {
   // Each try starts afresh, with everyone wide awake and the act's whole time to go.
   claim result.audience.swings.is_empty()
   claim every volunteer in result.audience.volunteers { volunteer.drowsiness == 0 }
   claim result.act == act and result.pull == pull and result.ticks == 0 and result.verdict() is none
-  claim identical(result.watch, Watch(tuning, pull)) and identical(result.gauge, Gauge())
+  claim identical(result.watch, Watch(tuning, pull, air: if act == :overture { air } else { 8 }))
+  claim identical(result.gauge, Gauge())
 
-  watch = Watch(tuning, pull)
+  watch = Watch(tuning, pull, air: if act.has_air_slider() { air } else { usual_air })
   Performance {
     act,
     pull,
@@ -185,6 +189,7 @@ pub fn Performance.advance(edit self, ticks: Int) {
   claim old @ticks <= @ticks <= due and (@ticks == due or @verdict() is not none)
   claim if (old self).verdict() is not none { identical(self, old self) }
   claim @act == old @act and @pull == old @pull and @watch.tuning == old @watch.tuning
+  claim @watch.air == old @watch.air
 
   for _ in 0..ticks { @tick() }
 }

@@ -3,8 +3,8 @@ import ./tuning { ChainMillimeters, Grams }
 const in_tune = Tuning { weight: 80, length: 300, stiffness: 80 }
 const untuned_acts: List<Act> = [:wrong_chain, :heirloom, :critic, :full_house]
 
-fn played(act: Act, tuning: Tuning, pull: Pull) -> Performance {
-  var performance = Performance(act, tuning, pull)
+fn played(act: Act, tuning: Tuning, pull: Pull, air: Air = usual_air) -> Performance {
+  var performance = Performance(act, tuning, pull, air: air)
   performance.advance(act.seconds * ticks_per_second)
   performance
 }
@@ -235,9 +235,15 @@ test "the trail marks the place beneath the watch at every fifth tick" (pull: Pu
 }
 
 test "the sketch is the first twenty seconds of the trail that follows" {
-  pull = Act.overture.first_pull()
-  sketch = Performance(:overture, in_tune, pull).sketch()
-  expect sketch == played(:overture, in_tune, pull).trail[..961]
+  (pull, air) = (Act.overture.first_pull(), Air(each(8, 0, 50)))
+  sketch = Performance(:overture, in_tune, pull, air: air).sketch()
+  expect sketch == played(:overture, in_tune, pull, air: air).trail[..961]
+}
+
+test "another air changes the overture, and no other act" {
+  (act, pull) = (each(Act.all), Act.overture.first_pull())
+  is_same = played(act, in_tune, pull, air: each(0, 50)) == played(act, in_tune, pull)
+  expect is_same == (act != :overture)
 }
 
 fn twisted(twist: pull.Twist) -> Pull { Pull { ..Act.six_points.first_pull(), twist } }
