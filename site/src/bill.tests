@@ -372,6 +372,23 @@ test "on equal times the earlier settings stay, and win in that time after a rel
   expect tab.count(css(".record")) == 0
 }
 
+test "a best wins in its own time, whatever was done with Air before it was set or set up" {
+  set_time_limit(120s)
+  tab = open_theatre()
+  tab.type("Air", "50")
+  for button in ["Act I: The Wrong Chain", "Fast forward"] { tab.click(button) }
+  tuning = [("Weight", "70"), ("Chain length", "270"), ("Stiffness", "78")]
+  pull = [("Down", "100"), ("Aside", "40"), ("Direction", "20"), ("Twist", "-45")]
+  play(tab, tuning[..] + pull, 12s)
+  won: List<Text> = ["An ovation!", "All 6 were asleep in 42.7 s."]
+  expect verdict(tab) == won
+  tab.reload()
+  tab.type("Air", "2")
+  for button in ["Act I: The Wrong Chain", "Fast forward"] { tab.click(button) }
+  expect replay_best(tab, 12s) == won
+  expect figures(tab) == ["70 g", "27.0 cm", "7.7 N/m", "10.0 cm", "4.0 cm", "20°", "-45%"]
+}
+
 fn saved_heirloom(settings: Str) -> Text {
   `{"tenths":{"heirloom":400},"settings":{"heirloom":` + settings + "}}"
 }

@@ -58,6 +58,32 @@ test "the chalk shows the first arm before the watch is let go" {
   expect marked(tab, canvas, [0, 30, 150, 210, 330]) == [30, 210]
 }
 
+// Near its tip an arm is just one faint line, so this looks at every pixel across it.
+fn arm_reaches(tab: BrowserTab, bearing: Int, centimeters: F64) -> Bool {
+  (tip, across) = (from_above(tab, direction(bearing) * centimeters), direction(90 - bearing))
+  List
+    .filled_by(9, i => tip + across * F64(i - 4))
+    .any(point => color(tab, "overhead", point).r > 45)
+}
+
+// The first arm is along 144°, and the third along 180°. That one is 18 cm long in the usual air,
+// and 12 in the thickest.
+test "in thick air the chalk's later arms are shorter, and the trail's are too" {
+  set_time_limit(120s)
+  tab = open_theatre()
+  for button in ["Fast forward", "Catch the watch"] { tab.click(button) }
+  wait(500ms)
+  expect arm_reaches(tab, 144, 15.0) and arm_reaches(tab, 180, 15.0)
+  tab.type("Air", "50")
+  wait(500ms)
+  expect arm_reaches(tab, 144, 15.0) and arm_reaches(tab, 180, 10.0)
+  expect not arm_reaches(tab, 180, 13.0)
+  tab.click("Let go")
+  wait(23s)
+  expect arm_reaches(tab, 144, 15.0) and arm_reaches(tab, 180, 10.0)
+  expect not arm_reaches(tab, 180, 13.0)
+}
+
 test "the watch is drawn where it's held" {
   tab = open_theatre()
   tab.type("Aside", "150")

@@ -107,3 +107,51 @@ test "a pull to the side alone starts as sway, and the shares add up" {
   // The chain is now 41 cm long, so leaning out has 7.85 mJ and the extra centimeter has 0.39.
   expect energy_figures(tab) == ["5%", "95%", "0%"]
 }
+
+fn play_to_verdict(tab: BrowserTab, settings: [(Str, Str)]) {
+  for (label, setting) in settings { tab.type(label, setting) }
+  tab.click("Let go")
+  while tab.count(css(".review")) == 0 { wait(2s) }
+}
+
+test "the overture's ending, its swings and what's lost all follow the air" {
+  set_time_limit(120s)
+  (air, review, swings, lost) = each(
+    ("8", "All 10 were asleep in 29.9 s.", "14", "21%"),
+    ("2", "All 10 were asleep in 28.6 s.", "14", "6%"),
+    ("30", "All 10 were asleep in 62.2 s.", "20", "85%"),
+    (
+      "50",
+      "6 are still awake. Try another twist to change the step, or a wider pull to step sooner.",
+      "12",
+      "99%",
+    ),
+  )
+  tab = open_theatre()
+  for button in ["Fast forward", "Catch the watch"] { tab.click(button) }
+  play_to_verdict(tab, [("Air", air)])
+  expect tab.texts(css(".review p")) == [review]
+  expect swing_figures(tab)[0] == swings and energy_figures(tab)[2] == lost
+}
+
+// In 90 seconds, these leave e to the power of -0.72 and of -4.5, and all of it.
+test "by the curtain, a plain bounce has lost what the air takes, on the chart too" {
+  set_time_limit(120s)
+  (air, lost, left) = each(("8", "51%", 48.7), ("50", "99%", 1.1), ("0", "0%", 100.0))
+  tab = open_theatre()
+  tab.click("Fast forward")
+  play_to_verdict(tab, [("Down", "80"), ("Aside", "0"), ("Air", air)])
+  expect tab.is_visible("Curtain!") and energy_figures(tab)[2] == lost
+  (seconds, share) = chart_line(tab, "bounce").last() else panic("the chart is empty")
+  expect seconds == 90.0 and share.is_near(left, 0.2)
+}
+
+// A watch that had stuck would lose nothing too, but nobody would sleep.
+test "with no air, the overture plays to its ovation and loses nothing" {
+  set_time_limit(120s)
+  tab = open_theatre()
+  tab.click("Fast forward")
+  play_to_verdict(tab, [("Air", "0")])
+  expect tab.is_visible("An ovation!") and energy_figures(tab)[2] == "0%"
+  expect chart_line(tab, "bounce").all(((_, share)) => share == 100.0)
+}
