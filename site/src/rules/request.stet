@@ -22,6 +22,11 @@ pub data Star { spokes: List<Spoke>, is_closed: Bool }
 
 pub fn Star.filled(self) -> Int { @spokes.count(spoke => spoke.is_filled) }
 
+// Every spoke is filled, and the star has yet to close.
+pub fn Star.is_one_arm_short(self) -> Bool {
+  not @is_closed and not @spokes.is_empty() and @spokes.all(spoke => spoke.is_filled)
+}
+
 // The arm is clean, and within 5 degrees of that spoke, counting from 0 at the first arm's line.
 spec fn is_on_spoke(points: Int, first: Heading?, arm: Heading?, spoke: Int) -> Bool {
   (first, arm) is (some(from), some(line))

@@ -99,5 +99,9 @@ test "the star agrees with a plain model, after every arm" (seed: u32) {
     star = request.star(lines)
     expect (star.spokes.map(spoke => (Int(spoke.line), spoke.is_filled)), star.is_closed)
       == plain_star(request.points, lines)
+
+    // The hint shows just when one more arm, on the first line, would close an open star.
+    would_close = plain_star(request.points, lines + [star.spokes.first()?.line]).1
+    expect star.is_one_arm_short() == (would_close and not star.is_closed)
   }
 }
