@@ -91,19 +91,32 @@ pub fn Request.star(self, lines: [Heading?]) -> Star {
 
   claim if not result.is_closed and lines.last() is not some(some(_)) { result.spokes.is_empty() }
 
+  // The hint is for just an open star whose latest arms are a run, with one for each spoke.
+  claim result.is_one_arm_short()
+    == (not result.is_closed
+      and lines.size >= @points / 2
+      and makes_run(@points, lines[lines.size - @points / 2..]))
+
   count = @spoke_count
   for last in count..lines.size {
     run = lines[last - count..last]
     if run[0] is some(first) and @spoke_under(first, lines[last]) == 0 and @is_run(run) {
-      proof a_full_run_fills_every_spoke(self, run)
+      proof only_a_full_run_fills_every_spoke(self, run)
       return Star { spokes: @spokes_of(run), is_closed: true }
     }
   }
 
   // A run's later arms needn't be a run themselves, so each start is tried.
   for start in 0..lines.size {
+    invariant if 0 <= lines.size - count < start {
+      not makes_run(@points, lines[lines.size - count..])
+    }
+
     run = lines[start..]
-    if @is_run(run) { return Star { spokes: @spokes_of(run), is_closed: false } }
+    if @is_run(run) {
+      proof only_a_full_run_fills_every_spoke(self, run)
+      return Star { spokes: @spokes_of(run), is_closed: false }
+    }
   }
 
   Star { spokes: [], is_closed: false }
@@ -150,21 +163,34 @@ fn Request.spoke_under(self, first: Heading, arm: Heading?) -> Int? {
   none
 }
 
+// The hint is true. Whenever it shows, a clean arm on the run's first line does close the star.
+pub proof fn one_more_arm_closes(request: Request, lines: [Heading?]) {
+  require request.star(lines).is_one_arm_short()
+  claim has_closed(request.points, lines + [lines[lines.size - request.spoke_count]])
+}
+
 // No later arms can open a star that has closed.
 pub proof fn a_star_stays_closed(request: Request, lines: [Heading?], count: Int) {
   require 0 <= count <= lines.size
   claim if has_closed(request.points, lines[..count]) { has_closed(request.points, lines) }
 }
 
-// With as many arms as spokes, and no two on the same one, no spoke is left over.
-proof fn a_full_run_fills_every_spoke(request: Request, run: [Heading?]) {
-  require run.size == request.spoke_count and makes_run(request.points, run)
-  claim every spoke in 0..run.size {
+// No two of a run's arms are on the same spoke, so none is left over just when there's one for
+// each.
+proof fn only_a_full_run_fills_every_spoke(request: Request, run: [Heading?]) {
+  require makes_run(request.points, run)
+
+  spec is_filled = every spoke in 0..request.spoke_count {
     any arm in run { is_on_spoke(request.points, run[0], arm, spoke) }
   }
+
+  claim run.size <= request.spoke_count and is_filled == (run.size == request.spoke_count)
 
   some(first) = run[0] else return
   spokes = run.map(arm => request.spoke_under(first, arm) else -1)
 
-  pigeonhole_in_range(spokes, spoke => spoke, 0, run.size)
+  pigeonhole_in_range(spokes, spoke => spoke, 0, request.spoke_count)
+  if is_filled {
+    pigeonhole(range_list(0, request.spoke_count), spoke => spoke, spokes)
+  }
 }
