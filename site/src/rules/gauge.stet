@@ -182,6 +182,8 @@ pub proof fn a_round_path_has_no_swing(path: [Vec2<F64>], farthest: F64) {
     a_round_path_has_no_swing(earlier, farthest)
     prove farthest / 2.0 < place.length() <= farthest
     prove gauge_after(earlier).half.tip.length() / 2.0 <= farthest / 2.0
+
+    // The watch never comes in far enough for a half to end.
     prove not ends_half(place, gauge_after(earlier).half.tip)
   }
 }
