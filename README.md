@@ -73,8 +73,9 @@ The brief is SPEC.md. These rules fill in where it's silent:
 - **Swings.** One is counted exactly when two halves in a row pass the tests above, at every place on their path, and no half counts twice. Its reach is half the way from tip to tip. A path that keeps within 6.99 cm of the middle has none, and nor does one that never comes in to half of its greatest distance. Turning a swing's line into degrees is only tested.
 - **The step.** Each half's tip is recorded as it ends, with the swing that was counted then. Given the arms' lines, Last step is the shorter turn between the latest two in a row, and there's none just when there's no such pair. Cutting the tips into arms, and choosing each one's line, are only tested.
 - **Who sees them.** The watch on stage is always the one that was let go, moved once for each tick and by nothing else. It's measured after each move, with no gap. Each swing that's found is shown to the audience once, and no other is.
+- **The air.** A try in the overture keeps the air that it was started with, and one in Acts I to V has the usual air, whatever it's handed. That the slider sets it, and what the air does to the watch, are only tested.
 - **Sleep.** A volunteer's drowsiness is exactly the number of measured swings that have crossed their view, up to five, and they're asleep just when that has reached five. A swing within 45° of someone's own line of sight does nothing to them, and no swing wakes anyone. Each try starts with everyone wide awake, and nobody changes seats.
-- **The star.** Given an arm's widest swing and the tip that finished it, it's clean exactly as above. Given the clean arms, the star is closed exactly when a run and its next arm have closed it, never with a spoke missing, and no later arm opens it. Its spokes, and which are filled, are those of the first run to close, or until then of the longest that ends with the latest arm. Finding each arm's widest swing and last tip, counting the filled spokes for the score, and drawing them are only tested.
+- **The star.** Given an arm's widest swing and the tip that finished it, it's clean exactly as above. Given the clean arms, the star is closed exactly when a run and its next arm have closed it, never with a spoke missing, and no later arm opens it. Its spokes, and which are filled, are those of the first run to close, or until then of the longest that ends with the latest arm. The star is one arm short just when it's open and the latest arms have filled every spoke, and then a clean arm on the first line does close it. Finding each arm's widest swing and last tip, counting the filled spokes for the score, drawing them and showing the hint are only tested.
 - **Verdicts.** It's an ovation exactly when the watch is in tune, everyone but the critic is asleep, he isn't, and in Act V the star of as many points as there are volunteers is closed. No other act waits for a star. The same out of tune is "No applause". It's the critic's nap exactly when he's asleep. Otherwise the curtain falls just as the act's time runs out, and never with time on the clock. Once there's a verdict, the performance stops. The score counts the sleepers other than the critic, and only Act III has one. Where the seats are, which is his, and how long each act is are only tested.
 - **Best times.** Nothing but an ovation saves one. A saved time of zero or less counts as none, and any other is read as it is. Adding a time keeps the quicker of the two, and leaves the other acts' times and settings alone. A quicker time brings its own settings, and so does an equal one if there were none. Otherwise nothing changes. No settings are offered without a time, in the overture, or with another weight for the heirloom. That an ovation hands over its own time and settings, and that they win in that time again, are only tested.
 - **Time.** A frame plays all of its time, and a longer one than a quarter of a second plays just that quarter. Fast forward plays four times as much. What's short of a tick is carried over. That the page plays each frame once, and so waits while it's hidden, is only tested.
@@ -83,19 +84,22 @@ The brief is SPEC.md. These rules fill in where it's silent:
 
 ### Checked on every step
 
-Left alone, the watch never gains energy. That's proved, but only because each step compares the energy before and after, and is dropped if it rose. It's also proved that no other step is dropped, and that a dropped one leaves the watch as it was. Tests show that the steps lose energy without that check, for the first seconds of random pulls and for 100 seconds with the sliders at their ends, so it doesn't hold the watch back. The formula for the energy is only tested, against the work done in the pull.
+Left alone, the watch never gains energy. That's proved, but only because each step compares the energy before and after, and isn't taken as it is if that rose. With no air, rounding often makes it rise. Such a step is trimmed, by at most a hundred-millionth of the watch's speed and of its distance from rest. It's proved that no other step is changed, and that one is dropped only if no trim mends it, which leaves the watch as it was.
+
+Tests show that the check doesn't hold the watch back. In the usual air, the steps lose energy without it, for the first seconds of random pulls and for 100 seconds with the sliders at their ends. With no air, random pulls keep moving for 90 seconds, and keep 99.99% of their energy. Nor do the smallest and hardest pulls stick, at 0.0%, 0.1% or 5.0%. The formula for the energy is only tested, against the work done in the pull.
 
 ### Only tested
 
-- The motion agrees with a separate, plain model of Newton's laws, and a full twist sends the watch round in a circle. In tune it trades bounce for sway and steps by even turns. Far out of tune a gentle pull stays a bounce, though a hard one doesn't.
+- The motion agrees with a separate, plain model of Newton's laws, in any air, and a full twist sends the watch round in a circle. In tune it trades bounce for sway and steps by even turns. Far out of tune a gentle pull stays a bounce, though a hard one doesn't.
 - In real plays, each counted swing goes 7 cm each way along the line that's reported, and keeps near it.
 - Last step and the clean arms agree with a plain model of their rules, all through the first 30 seconds of random plays.
-- The trail's marks and the chalk.
+- At each setting of Air, a bounce loses that share of its energy each second. The chart and "Lost to air" follow it.
+- The trail's marks, and that the chalk is the start of the trail, in thin air and thick.
 - Each act and each request can be won, and none but the overture wins as it starts. A hard pull can put the house to sleep untuned in Acts I to IV. The frame rate makes no difference to how it ends.
-- After every event in the page's tests, what's played matches the bill and the sliders, the heirloom has its own weight, and a held watch's act is at its start. Those are the three `tested claim`s in theatre.stet.
+- After every event in the page's tests, what's played matches the bill and the sliders, the heirloom has its own weight, and a held watch's act is at its start. Those are the four `tested claim`s in theatre.stet.
 - The controls, dragging and figures, including a control that's used in the middle of a drag, and a press on the verdict. An ovation saves its own time for its own act, and the quickest is kept, even when several tabs play at once.
-- Setting up a best and letting go wins in that time, after a reload and in another tab. Saved settings that are out of range or malformed count as none, and their time stays. The picker, its marks and the bill's stars.
-- Each verdict is measured against the faces, the star, the score and the buttons, on sideways phones from 568 by 320 to 956 by 440. The bill and the requests fit, with every star, from 320 to 1280 across.
+- Setting up a best and letting go wins in that time, after a reload, in another tab and after Air has been moved. Saved settings that are out of range or malformed count as none, and their time stays. The picker, its marks and the bill's stars.
+- Each verdict is measured against the faces, the star, the score and the buttons, on sideways phones from 568 by 320 to 956 by 440, and so is the closing hint. The bill and the requests fit, with every star, from 320 to 1280 across.
 - Which notes and chords ring, and that none does while the sound is off.
 - The trails, chalk, spokes, lamps, eyes and hand are read back from the canvases' pixels. The hand and the stools fit the stage at random tunings and sizes.
 
