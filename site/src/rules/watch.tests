@@ -107,12 +107,13 @@ test "a moving watch loses energy without the check in tick" (tuning: Tuning, pu
 }
 
 // One dropped step would freeze the watch for good, since the next try is the same step.
-test "no step is dropped in the longest act, with the sliders at their ends" {
+test "no step is trimmed or dropped in the longest act, with the sliders at their ends" {
   tuning = Tuning { weight: each(50, 120), length: each(240, 360), stiffness: each(50, 150) }
   var watch =
     Watch(tuning, Pull { down: each(-60, 120), aside: 150, bearing: 90, twist: each(0, 100) })
   for _ in 0..100 * ticks_per_second {
     energy = watch.energy()
+    expect watch.stepped().energy() < energy
     watch.tick()
     expect watch.energy() < energy
   }
