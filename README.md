@@ -70,21 +70,28 @@ The brief is SPEC.md. These rules fill in where it's silent:
 
 ### Proved
 
-- **Swings.** One is counted exactly when two halves in a row pass the tests above, at every place on their path, and no half counts twice. Its reach is half the way from tip to tip. A path that keeps within 6.99 cm of the middle has none, and nor does one that never comes in to half of its greatest distance. Turning a swing's line into degrees is only tested.
-- **The step.** Each half's tip is recorded as it ends, with the swing that was counted then. Given the arms' lines, Last step is the shorter turn between the latest two in a row, and there's none just when there's no such pair. Cutting the tips into arms, and choosing each one's line, are only tested.
-- **Who sees them.** The watch on stage is always the one that was let go, moved once for each tick and by nothing else. It's measured after each move, with no gap. Each swing that's found is shown to the audience once, and no other is.
-- **The air.** A try in the overture keeps the air that it was started with, and one in Acts I to V has the usual air, whatever it's handed. That the slider sets it, and what the air does to the watch, are only tested.
-- **Sleep.** A volunteer's drowsiness is exactly the number of measured swings that have crossed their view, up to five, and they're asleep just when that has reached five. A swing within 45° of someone's own line of sight does nothing to them, and no swing wakes anyone. Each try starts with everyone wide awake, and nobody changes seats.
-- **The star.** Given an arm's widest swing and the tip that finished it, it's clean exactly as above. Given the clean arms, the star is closed exactly when a run and its next arm have closed it, never with a spoke missing, and no later arm opens it. Its spokes, and which are filled, are those of the first run to close, or until then of the longest that ends with the latest arm. The star is one arm short just when it's open and the latest arms have filled every spoke, and then a clean arm on the first line does close it. Finding each arm's widest swing and last tip, counting the filled spokes for the score, drawing them and showing the hint are only tested.
-- **Verdicts.** It's an ovation exactly when the watch is in tune, everyone but the critic is asleep, he isn't, and in Act V the star of as many points as there are volunteers is closed. No other act waits for a star. The same out of tune is "No applause". It's the critic's nap exactly when he's asleep. Otherwise the curtain falls just as the act's time runs out, and never with time on the clock. Once there's a verdict, the performance stops. The score counts the sleepers other than the critic, and only Act III has one. Where the seats are, which is his, and how long each act is are only tested.
-- **Best times.** Nothing but an ovation saves one. A saved time of zero or less counts as none, and any other is read as it is. Adding a time keeps the quicker of the two, and leaves the other acts' times and settings alone. A quicker time brings its own settings, and so does an equal one if there were none. Otherwise nothing changes. No settings are offered without a time, in the overture, or with another weight for the heirloom. That an ovation hands over its own time and settings, and that they win in that time again, are only tested.
-- **Time.** A frame plays all of its time, and a longer one than a quarter of a second plays just that quarter. Fast forward plays four times as much. What's short of a tick is carried over. That the page plays each frame once, and so waits while it's hidden, is only tested.
-- **The advice at the curtain** is to tune the watch just when it's out of tune. It says that the watch never swung wide only if the whole trail is within 7 cm of the middle, and that too few swings counted only if there were under five. It never asks for more twist after a single swing, or at full twist. In Act V it's the first of that act's four that applies, and no other act gets the last three. The rest of the choice, and its wording, are only tested.
-- **The meter's advice** is "in tune" just for a reading from 1.98 to 2.02. Working out the reading and showing it are only tested.
+The proofs are about the rules. That the page hands them the sliders' settings, and draws and words their answers rightly, is only tested. So is the physics: where a pull puts the watch, how gravity, the chain and the air move it, and the meter's reading.
+
+- **The watch** moves once for each tick, and nothing else moves it before the verdict. It's measured after every move. The audience is shown each swing that's found, once, and no other.
+- **The air** never changes during a try, and Acts I to V always have the usual air. That the overture gets the air you chose is only tested.
+- **Swings.** One is counted exactly when two halves in a row pass the tests above, and no half counts twice. Its reach is half the way from tip to tip. A path has no swing if it keeps within 6.99 cm of the middle, or never comes in to half of its greatest distance. Turning a swing's line into degrees is only tested.
+- **Sleep.** A volunteer's drowsiness is the number of counted swings that have crossed their view, and they sleep just when it reaches five. A swing within 45° of their own line of sight does nothing to them, and no swing wakes anyone. Each try starts with everyone wide awake, and nobody changes seats.
+- **Arms.** Every half swing's tip is recorded. Finding the arms among those tips, with each one's line and reach, is only tested. So is handing the right arms to the next two rules, such as only the clean ones to the star.
+- **Last step** is the shorter turn between the latest two arms in a row that have lines. There's none until there are two.
+- **The star.** An arm is clean, and a star closes, exactly as the rules of Act V say. It never closes with a spoke missing, and never opens again. Its spokes are those of the first run to close, or until then of the longest run that ends with the latest arm. Counting the filled ones for the score is only tested.
+- **The closing hint** is due just when the star is open and the latest run has filled every spoke. If the very next arm is clean and on that run's first line, it does close the star.
+- **Verdicts.** It's an ovation exactly when the watch is in tune, everyone but the critic is asleep, he's awake, and in Act V the requested star is closed. The same out of tune is "No applause". It's the critic's nap exactly when he's asleep. Otherwise the curtain falls just as the time runs out. Any verdict stops the act.
+- **The score** counts the sleepers other than the critic, and only Act III has one. Where the seats are, which is his, and how long each act lasts are only tested.
+- **Best times.** Nothing but an ovation saves one. A new time replaces the old only if it's quicker, and brings its settings. An equal time brings them only if there were none. Other acts' times and settings are left alone, and a saved time of zero or less counts as none. No settings are offered without a time, in the overture, or with another weight for the heirloom.
+  - That an ovation saves its own time and settings, and that they win in that time again, are only tested.
+  - All of this needs saved text that can be read. If one time in it isn't a whole number, every act's best is lost.
+- **Time.** A frame plays all of its time, up to a quarter of a second, and fast forward plays four times as much. What's short of a tick is carried over. That the page plays each frame once, and waits while it's hidden, is only tested.
+- **The advice at the curtain** is to tune the watch just when it's out of tune. It says "never swung wide" only if the whole trail is within 7 cm of the middle, and "too few swings" only if under five counted. It never asks for more twist after a single swing, or at full twist. Act V gives the first of its four that applies, and no other act gets its last three. The rest of the choice is only tested, and following the advice doesn't always win.
+- **The meter** says "In tune" just for a reading from 1.98 to 2.02.
 
 ### Checked on every step
 
-Left alone, the watch never gains energy. That's proved, but only because each step compares the energy before and after, and isn't taken as it is if that rose. With no air, rounding often makes it rise. Such a step is trimmed, by at most a hundred-millionth of the watch's speed and of its distance from rest. It's proved that no other step is changed, and that one is dropped only if no trim mends it, which leaves the watch as it was.
+Left alone, the watch never gains energy. That's proved, but only because each step compares the energy before and after. A step that gains nothing is taken as it is. One that would gain, as rounding often makes it do with no air, is trimmed by at most a hundred-millionth of the watch's speed and of its distance from rest. If no trim is enough, the watch stays as it was.
 
 Tests show that the check doesn't hold the watch back. In the usual air, the steps lose energy without it, for the first seconds of random pulls and for 100 seconds with the sliders at their ends. With no air, random pulls keep moving for 90 seconds, and keep 99.99% of their energy. Nor do the smallest and hardest pulls stick, at 0.0%, 0.1% or 5.0%. The formula for the energy is only tested, against the work done in the pull.
 
