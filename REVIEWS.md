@@ -25,7 +25,7 @@ Sound wasn't listened to, and no other browser was tried.
 
 Each of these was seen on the page. The first three follow the rules as they're written. Settings that aren't named are as the act starts, and a stiffness is its slider's own number.
 
-1. **The closing hint can stay for a minute over a star that never closes.** In Act V, with 6 points, Aside 4.6 cm and Twist 46%, it shows from 29 s to the curtain, which says "The star didn't close." Eleven more clean arms come in that time. Each misses by a degree or two, and a later arm then becomes "the first line". Nothing tells the player that, or marks which line is first.
+1. **The closing hint can stay for a minute over a star that never closes.** In Act V, with 6 points, Aside 4.6 cm and Twist 46%, it shows from 29 s to the curtain, which says "The star didn't close." Eleven more clean arms come in that time. Each lands 6° to 9° from the first line, and a later arm then becomes the first. Nothing tells the player that, or marks which line is first.
 2. **Act V's advice can be no help.**
    - With 12 points and Twist 21%, the curtain says "Aim for a step of 30°." while Last step reads 30°. The earlier steps were 28° and 29°.
    - With 8 points, 74 g, 24.5 cm, stiffness 91, Down 6.5 cm, Aside 2.1 cm and Twist 34%, it says "Change Direction to turn it." None of the 360 directions wins. For 7 of the 61 pulls with that advice that were tried, no turn of the star won, in steps of 2°.
