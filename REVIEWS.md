@@ -31,3 +31,37 @@ Each of these was seen on the page. The first three follow the rules as they're 
    - With 8 points, 74 g, 24.5 cm, stiffness 91, Down 6.5 cm, Aside 2.1 cm and Twist 34%, it says "Change Direction to turn it." None of the 360 directions wins. For 7 of the 61 pulls with that advice that were tried, no turn of the star won, in steps of 2°.
 3. **"The swing hardly stepped" can stand over a trail that's a wide cross.** In Act I, with 103 g, 25.3 cm, stiffness 126, Down 7.1 cm, Aside 0.8 cm, Direction 127° and Twist -1%, the swing steps 77° once, but Last step ends at 1°.
 4. **One unreadable entry loses every act's best time, with no warning.** Save `{"tenths":{"wrong_chain":427,"critic":400,"heirloom":-0.5}}` under "records". Act I's time is gone from the page, and the next ovation saves a record without any of them. The old text is kept under "records.unread", which the page never offers. A time of `null`, `"settings":[]` and text that's cut short also hide the times. The page itself never wrote such text, so this isn't counted as a bug.
+
+## 2027-01-09, a second look, at 70b17bc
+
+No new bug was found. The code is the same as in the review above, so its findings stand.
+
+### What was tried
+
+All of it was on the built page in Chromium. Phones and tablets were emulated.
+
+- Sound, measured at the page's audio output. The overture at 4× rang 14 notes for its 14 swings, and peaked at a third of full volume. It was silent with the sound off, and no missed note rang when it came back on.
+- The keyboard: the tab order, and where the focus goes after the help and "On to". The buttons' names, as a screen reader gets them.
+- The Back button, a reload, and a browser that refuses storage. With that, the page plays on, and says that it couldn't save.
+- Verdicts on upright phones from 320 by 454, on tablets, on monitors up to 3440 across, zoomed in, with large text and with forced colors.
+- A finger on the sliders, at 320 and 390 across, and turning the phone in the middle of a drag.
+- Speed. It kept 60 frames a second at 1280 by 800, late in an act and while a slider moved. As a phone with a quarter of the processor, it kept 15 or more. Thirty more plays added 1 MB of memory, and no elements.
+- The figures and the advice for odd pulls, such as none at all, or none aside. One that counts five swings in 4.5 s agreed with a separate model.
+- `stet release`, which passes, and the overture on the site that it writes.
+
+No real phone, screen reader or other browser was tried.
+
+### Bugs
+
+None.
+
+### For the owner to decide
+
+Each of these was seen on the page. Settings are given as in the review above.
+
+1. **On a phone, scrolling from a slider loses the try and the setting.** On a touch screen of 390 by 664, play Act I with 80 g, 30.0 cm and stiffness 80, which wins at 35.9 s. At 30 s, with four asleep, swipe straight up to reach the rafters, starting on the right of Stiffness's track. The page scrolls, but Stiffness also jumps from 7.8 to 13.0 N/m, the meter goes from 2.00 to 2.45, and everyone wakes. Nothing takes that back. The tracks are half of the screen's width, and lie between the stage and the rafters. A bare slider jumps the same way in this browser, and moving one is meant to start the act again, so this isn't counted as a bug.
+2. **Two more pieces of advice can point the wrong way.**
+   - In Act V, with Aside 0.0 cm, the watch only bobs. The curtain says to pull it "only a little aside", which reads as less, where it needs more.
+   - In Act III, with Down 12.0 cm, Aside 12.0 cm, Direction 90° and no twist, the critic's nap says "Try another direction". The meter reads 2.66, so no direction can win.
+3. **A screen reader isn't given the bill's stars.** Once Act I is won, its button has the same name as before, and no description.
+4. **Two pairs of stiffnesses look alike.** 78 and 79 both show as 7.7 N/m, and 131 and 132 as 12.9 N/m. So the figures on the page aren't always enough to repeat a play. "Set up my best" doesn't go by those figures.
