@@ -1,5 +1,5 @@
-import test_tabs { css, wait }
-import ./helpers { drowsy, figures, open_theatre }
+import test_tabs { BrowserTab, css, wait }
+import ./helpers { drowsy, figures, open_theatre, open_touch_screen }
 import ./rules/acts { billed }
 
 with test_tabs
@@ -103,4 +103,52 @@ test "Air goes back to 0.8% with Reset, a reload or another act, and only the ov
   tab.click("Let go")
   wait(8s)
   expect tab.is_visible("All 10 were asleep in 29.9 s.")
+}
+
+// Act I on a phone, 30 seconds into a try that wins at 35.9.
+fn open_with_four_asleep() -> BrowserTab {
+  tab = open_touch_screen(390, 664)
+  for button in ["Act I: The Wrong Chain", "Fast forward"] { tab.click(button) }
+  for (label, setting) in [("Weight", "80"), ("Chain length", "300"), ("Stiffness", "80")] {
+    tab.type(label, setting)
+  }
+
+  tab.click("Let go")
+  wait(7_500ms)
+  tab.focus("Stiffness")
+  expect tab.is_visible("4 of 6 asleep")
+  tab
+}
+
+// These are in pixels along Stiffness's track.
+const knob = 62.0
+const near_the_end = 160.0
+
+fn scrolled(tab: BrowserTab) -> F64 { -tab.bounding_box(css(".marquee")).y }
+
+test "a swipe up from a slider's track or its knob scrolls the page, and the try goes on to win" {
+  set_time_limit(120s)
+  (tab, x) = (open_with_four_asleep(), each(near_the_end, knob))
+  before = scrolled(tab)
+  tab.finger_down("Stiffness", x, 14.0)
+  tab.finger_move("Stiffness", x, 14.0 - 130.0)
+  tab.finger_up()
+  expect scrolled(tab) > before + 100.0
+  expect figures(tab)[2] == "7.8 N/m" and tab.value("Stiffness") == "80"
+  wait(2s)
+  expect tab.texts(css(".review p")) == ["All 6 were asleep in 35.9 s."]
+}
+
+test "a tap on a slider's track, or a sideways drag of its knob, sets it and wakes everyone" {
+  set_time_limit(120s)
+  (tab, x) = (open_with_four_asleep(), each(near_the_end, knob))
+  tab.finger_down("Stiffness", x, 14.0)
+  if x == knob {
+    tab.finger_move("Stiffness", near_the_end, 14.0)
+    expect figures(tab)[2] == "13.3 N/m"
+  }
+
+  tab.finger_up()
+  expect figures(tab)[2] == "13.3 N/m" and tab.value("Stiffness") == "136"
+  expect drowsy(tab).is_empty() and tab.is_visible("Let go")
 }

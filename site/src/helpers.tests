@@ -1,9 +1,18 @@
-import test_tabs { BrowserTab, css, open_tab }
+import test_tabs { BrowserTab, css, open_blank_tab, open_tab }
 
 // Four frames a second keep a whole act quick to test, and the rules play out in the same way.
 pub fn open_theatre() -> BrowserTab {
   tab = open_tab("/")
   tab.resize(1280, 800)
+  tab.set_frame_rate(4)
+  tab
+}
+
+pub fn open_touch_screen(width: Int, height: Int) -> BrowserTab {
+  tab = open_blank_tab()
+  tab.add_touch_screen()
+  tab.resize(width, height)
+  tab.visit("/")
   tab.set_frame_rate(4)
   tab
 }
