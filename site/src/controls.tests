@@ -1,15 +1,19 @@
+import random
 import test_tabs { BrowserTab, css, wait }
 import ./helpers { drowsy, figures, open_theatre, open_touch_screen }
 import ./rules/acts { billed }
 
 with test_tabs
 
+const sliders = [
+  "Weight", "Chain length", "Stiffness", "Down", "Aside", "Direction", "Twist", "Air",
+]
+
 test "each slider sets its own figure, from one end to the other" {
   tab = open_theatre()
-  labels = ["Weight", "Chain length", "Stiffness", "Down", "Aside", "Direction", "Twist", "Air"]
-  for label in labels { tab.press_in(label, "home") }
+  for label in sliders { tab.press_in(label, "home") }
   expect figures(tab) == ["50 g", "24.0 cm", "4.9 N/m", "-6.0 cm", "0.0 cm", "0°", "-100%", "0.0%"]
-  for label in labels { tab.press_in(label, "end") }
+  for label in sliders { tab.press_in(label, "end") }
   expect figures(tab)
     == ["120 g", "36.0 cm", "14.7 N/m", "12.0 cm", "15.0 cm", "359°", "100%", "5.0%"]
 }
@@ -151,4 +155,67 @@ test "a tap on a slider's track, or a sideways drag of its knob, sets it and wak
   tab.finger_up()
   expect figures(tab)[2] == "13.3 N/m" and tab.value("Stiffness") == "136"
   expect drowsy(tab).is_empty() and tab.is_visible("Let go")
+}
+
+fn settings(tab: BrowserTab) -> List<Text> { figures(tab) + sliders.map(label => tab.value(label)) }
+
+// A finger lands anywhere on the target, may wobble, and then makes one or two strokes that are
+// mostly up or down, or mostly across. This returns whether the page scrolled.
+fn touch_at_random(tab: BrowserTab, target: Str, edit rng: random.Rng) -> Bool {
+  box = tab.bounding_box(target)
+  var x = 1.0 + rng.float() * (box.width - 2.0), y = 1.0 + rng.float() * (box.height - 2.0)
+  tab.finger_down(target, x, y)
+  before = scrolled(tab)
+  for reach in [10.0, 90.0, 60.0][rng.below(2)..2 + rng.below(2)] {
+    x += (rng.float() - 0.5) * reach * 1.4
+    y += (rng.float() - 0.5) * reach * 2.0
+    tab.finger_move(target, x, y)
+  }
+
+  tab.finger_up()
+  scrolled(tab) != before
+}
+
+test "no touch that scrolls the page changes a setting or stops the act, wherever it goes" (
+  seed: u32,
+) {
+  set_time_limit(120s)
+  tab = open_touch_screen(390, 664)
+  var rng = random.new(seed)
+  for label in sliders {
+    tab.focus(label)
+    before = settings(tab)
+    if touch_at_random(tab, label, edit rng) {
+      expect settings(tab) == before and tab.is_visible("Catch the watch")
+    } else if tab.is_visible("Let go") {
+      tab.click("Let go")
+    }
+  }
+}
+
+test "nor does a second finger that lands on a slider while the first is scrolling" {
+  tab = open_touch_screen(390, 664)
+  tab.focus("Twist")
+  before = settings(tab)
+  tab.finger_down(css(".slider span", text: "Twist"), 10.0, 8.0)
+  tab.finger_move(css(".slider span", text: "Twist"), 10.0, -40.0)
+  tab.finger_down("Aside", 150.0, 14.0, finger: 2)
+  tab.finger_up(finger: 2)
+  tab.finger_up()
+  expect settings(tab) == before and tab.is_visible("Catch the watch")
+}
+
+test "after a scroll from a slider, the keys, the mouse and a finger each still set it" {
+  tab = open_touch_screen(390, 664)
+  tab.focus("Stiffness")
+  tab.finger_down("Stiffness", near_the_end, 14.0)
+  tab.finger_move("Stiffness", near_the_end, -30.0)
+  tab.finger_up()
+  tab.press_in("Stiffness", "right")
+  expect figures(tab)[2] == "7.9 N/m"
+  tab.click("Stiffness")
+  expect figures(tab)[2] == "9.8 N/m"
+  tab.finger_down("Stiffness", near_the_end, 14.0)
+  tab.finger_up()
+  expect figures(tab)[2] == "13.3 N/m"
 }
