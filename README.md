@@ -5,7 +5,7 @@ A stage hypnotist has been sold an elastic watch chain. Tune it until the watch 
 It's a web page written in Stet. Stet's pages are experimental, and this one has only been tried in Chromium.
 
     stet run --watch    # serves it at http://127.0.0.1:8080, and needs Node 22.15 or later
-    stet test           # runs the tests, many of them in Chromium
+    stet test           # runs the tests, many of them in Chromium, and with --scripts those in test/
     stet prove          # proves the claims
     stet release        # writes the site to site/dist
 
@@ -37,6 +37,7 @@ The brief is SPEC.md. These rules fill in where it's silent:
 - Before Act V, the advice at the curtain says that the swing "hardly stepped" only if Last step is under 10°. With no Last step yet, each counted swing has to be under 10° from the one before.
 - With sound on, each counted swing rings its line's note once, and the chord rings once each time the number asleep rises. With it off, nothing starts to ring.
 - On a phone that's on its side, the verdict stands beside the ring. Every face, the star, the score and the stage's buttons show without scrolling. On an upright one, the verdict takes the score's place.
+- A touch that scrolls the page changes no setting, and the act runs on. A finger sets a slider as it drags sideways, or when it lifts from a tap. While the page glides after a flick, a finger that lands taps no slider and doesn't catch the watch.
 - The stage has room for the hypnotist's whole hand at every tuning, and the view doesn't move as the tuning changes.
 - The view from the rafters is 60 cm across, so the very widest swings leave it for a moment.
 - An act waits while its tab is hidden. A gap between frames counts as a quarter of a second at most, so below four frames a second the act slows down.
@@ -105,6 +106,7 @@ Tests show that the check doesn't hold the watch back. In the usual air, the ste
 - Each act and each request can be won, and none but the overture wins as it starts. A hard pull can put the house to sleep untuned in Acts I to IV. The frame rate makes no difference to how it ends.
 - After every event in the page's tests, what's played matches the bill and the sliders, the heirloom has its own weight, and a held watch's act is at its start. Those are the four `tested claim`s in theatre.stet.
 - The controls, dragging and figures, including a control that's used in the middle of a drag, and a press on the verdict. An ovation saves its own time for its own act, and the quickest is kept, even when several tabs play at once.
+- Random strokes of a finger on every slider change nothing if they scroll the page. Nor does a second finger during a scroll, or one that lands during a glide, which test/glide.mjs tries.
 - Setting up a best and letting go wins in that time, after a reload, in another tab and after Air has been moved. Saved settings that are out of range or malformed count as none, and their time stays. The picker, its marks and the bill's stars.
 - Each verdict is measured against the faces, the star, the score and the buttons, on sideways phones from 568 by 320 to 956 by 440, and so is the closing hint. The bill and the requests fit, with every star, from 320 to 1280 across.
 - Which notes and chords ring, and that none does while the sound is off.
@@ -118,7 +120,7 @@ The tests hear each note that the page starts, through the port in speaker.stet.
 |-|-|
 | rules/ | The physics, the measuring of swings, the requested star, the audience, the acts, their pace and the advice. It has no vars or views, and all the proved claims but those on best times. |
 | picture/ | The cameras, and the painting of the two canvases. |
-| theatre.stet, dragging.stet | The state, the frame loop and the pointer. |
+| theatre.stet, dragging.stet, fingers.stet | The state, the frame loop and the pointer. |
 | app.stet and the rest | The views, their wording and the sound. |
 
 Of Stet's parts, the page uses the look, the icons and the dialog. It leaves extra/gestures, which pans and zooms a whole picture where this drags one thing in it, and widgets/toasts, since a verdict has to stay until the next try. It leaves widgets/shortcuts too, as its only key is Escape, and widgets/tabs, since a request has no panel of its own, and is picked as an act is.

@@ -39,7 +39,7 @@ view Picture(viewpoint: Viewpoint, ...canvas) {
     on.pointermove={dragging.move(event, lens(viewpoint, event.width, event.height))}
     on.pointerup={dragging.lift(event)}
     on.pointercancel={dragging.lose(event)}
-    on.touchstart={if dragging.is_dragging { event.prevent_default() }}
+    on.touchstart={dragging.touch(event)}
     on.mount={
       loop {
         paint(element, viewpoint)

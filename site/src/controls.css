@@ -10,7 +10,7 @@ fieldset { display: grid; gap: 0.15rem; min-width: 0; margin: 0; padding: 0; bor
 }
 
 .slider > * { grid-area: auto }
-.slider input { width: 100%; height: 1.8rem; margin: 0; accent-color: var(--gold) }
+.slider input { width: 100%; height: 1.8rem; margin: 0; accent-color: var(--gold); touch-action: pan-y }
 .shown { text-align: right; color: var(--dim); font-variant-numeric: tabular-nums; white-space: nowrap }
 
 .meter {

@@ -1,4 +1,5 @@
 // The sliders for the watch, the pull and the air, and the meter that shows the tuning.
+import ./fingers { Finger }
 import ./rules/pull { Aside, Bearing, Down, Pull, Twist }
 import ./rules/tuning { ChainMillimeters, Grams, Stiffness, Tuning }
 import ./rules/watch { Air }
@@ -102,6 +103,8 @@ view Slider(
   is_fixed: Bool = false,
   on.slide: Int,
 ) {
+  var finger = Finger.off
+
   <label class="slider">
     <span>{label}</span>
     <input
@@ -112,7 +115,12 @@ view Slider(
       max={high}
       value={setting}
       disabled={is_fixed}
-      on.input={on.slide(value)}
+      on.input={if @finger.allows(value) { on.slide(value) }}
+      on.touchstart={@finger.land(event.handle)}
+      on.touchmove={@finger.move(event.handle)}
+      on.pointercancel={@finger.lose()}
+      on.touchcancel={@finger = :off}
+      on.touchend={if @finger.lift(event.handle) is some(tapped) { on.slide(tapped) }}
     />
     <span class="shown">{shown}</span>
   </label>

@@ -159,29 +159,29 @@ test "a tap on a slider's track, or a sideways drag of its knob, sets it and wak
 
 fn settings(tab: BrowserTab) -> List<Text> { figures(tab) + sliders.map(label => tab.value(label)) }
 
-// A finger lands anywhere on the target, may wobble, and then makes one or two strokes that are
-// mostly up or down, or mostly across. This returns whether the page scrolled.
-fn touch_at_random(tab: BrowserTab, target: Str, edit rng: random.Rng) -> Bool {
-  box = tab.bounding_box(target)
-  var x = 1.0 + rng.float() * (box.width - 2.0), y = 1.0 + rng.float() * (box.height - 2.0)
-  tab.finger_down(target, x, y)
-  before = scrolled(tab)
+// A finger lands anywhere on the slider, may wobble, and then makes one or two strokes, which stop
+// at the screen's edge. This returns whether the page scrolled.
+fn touch_at_random(tab: BrowserTab, label: Str, edit rng: random.Rng) -> Bool {
+  (box, before) = (tab.bounding_box(label), scrolled(tab))
+
+  // Its corners are round.
+  var x = box.x + 5.0 + rng.float() * (box.width - 10.0)
+  var y = box.y + 5.0 + rng.float() * (box.height - 10.0)
+  tab.finger_down(label, x - box.x, y - box.y)
   for reach in [10.0, 90.0, 60.0][rng.below(2)..2 + rng.below(2)] {
-    x += (rng.float() - 0.5) * reach * 1.4
-    y += (rng.float() - 0.5) * reach * 2.0
-    tab.finger_move(target, x, y)
+    x = (x + (rng.float() - 0.5) * reach * 1.4).clamp(1.0, 389.0)
+    y = (y + (rng.float() - 0.5) * reach * 2.0).clamp(1.0, 663.0)
+    tab.finger_move(css("main"), x, y + scrolled(tab))
   }
 
   tab.finger_up()
   scrolled(tab) != before
 }
 
-test "no touch that scrolls the page changes a setting or stops the act, wherever it goes" (
-  seed: u32,
-) {
+test "no touch that scrolls the page changes a setting or stops the act, wherever it goes" {
   set_time_limit(120s)
   tab = open_touch_screen(390, 664)
-  var rng = random.new(seed)
+  var rng = random.new(u32(each(0..6)))
   for label in sliders {
     tab.focus(label)
     before = settings(tab)

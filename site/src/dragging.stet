@@ -1,5 +1,6 @@
 // Pulling the watch with a mouse or a finger.
 import vectors { Vec2, vec2 }
+import ./fingers
 import ./picture/camera { Lens }
 import ./rules/pull { Pull }
 import ./theatre
@@ -55,6 +56,19 @@ pub fn press(event: PointerEvent, lens: Lens) {
     was_held: theatre.is_held,
   }
 
+  // A finger may turn out to be scrolling, which `touch` hears next.
+  if not event.touch { theatre.hold() }
+}
+
+// A finger on the watch mustn't scroll the page, and one that can't be kept from it has no grip.
+pub fn touch(event: BasicEvent) {
+  if not @is_dragging { return }
+  if fingers.is_scrolling(event.handle) {
+    @grip = none
+    return
+  }
+
+  event.prevent_default()
   theatre.hold()
 }
 
