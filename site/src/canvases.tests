@@ -201,6 +201,32 @@ test "the rafters show the run's spokes, and light each as it's filled" {
   expect spokes(tab) == ([], [])
 }
 
+// Which of these lines are white at both ends, where other filled spokes are gold.
+fn standing_out(tab: BrowserTab, lines: [Int]) -> List<Int> {
+  lines.filter(line => {
+    [line, line + 180].all(end => {
+      color(tab, "overhead", from_above(tab, direction(end) * 19.5)).b > 200
+    })
+  })
+}
+
+test "the spoke that the closing hint names stands out, for just as long as the hint shows" {
+  set_time_limit(120s)
+  tab = open_theatre()
+  for button in ["Act V: By Request", "Fast forward"] { tab.click(button) }
+  for (label, setting) in [("Aside", "46"), ("Twist", "46")] { tab.type(label, setting) }
+  tab.click("Let go")
+  wait(6_500ms)
+  expect standing_out(tab, [37, 97, 157]).is_empty()
+  wait(1_500ms)
+  expect standing_out(tab, [37, 97, 157]) == [37]
+  wait(1_500ms)
+  expect standing_out(tab, [40, 100, 160]) == [160]
+  wait(14s)
+  expect tab.is_visible("3 of 3 lines") and tab.is_visible("Curtain!")
+  expect standing_out(tab, [57, 117, 177]).is_empty()
+}
+
 // The color of whoever is in that seat, this many head radii to the right of their stool and above
 // it.
 fn sitter_color(tab: BrowserTab, seat: Int, right: F64, up: F64) -> TestColor {

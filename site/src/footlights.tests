@@ -182,3 +182,26 @@ test "the closing hint keeps off the faces, the buttons and the score, for every
     expect tab.is_visible(closing_hint) and not tab.overflows_horizontally(css("html"))
   }
 }
+
+// Its arms' lines are 151°, 94°, 37°, 160°, 102°, 45°, 167° and so on, so it never quite closes.
+fn play_near_misses(tab: BrowserTab) {
+  for button in ["Act V: By Request", "Fast forward"] { tab.click(button) }
+  for (label, setting) in [("Aside", "46"), ("Twist", "46")] { tab.type(label, setting) }
+  tab.click("Let go")
+}
+
+fn hints(tab: BrowserTab) -> List<Text> { tab.texts(css(".hint")) }
+
+test "the closing hint names the run's first line, and says how far the latest arm missed" {
+  set_time_limit(120s)
+  tab = open_theatre()
+  play_near_misses(tab)
+  wait(6_500ms)
+  expect tab.is_visible("64 s left") and hints(tab).is_empty()
+  wait(1_500ms)
+  expect hints(tab) == ["One more clean arm on the 37° line closes the star."]
+  wait(1_500ms)
+  expect hints(tab) == ["Missed by 8°. One more clean arm on the 160° line closes the star."]
+  wait(1_500ms)
+  expect hints(tab) == ["Missed by 7°. One more clean arm on the 102° line closes the star."]
+}
