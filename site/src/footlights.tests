@@ -4,7 +4,9 @@ import vectors { Vec2, vec2 }
 import ./helpers { open_theatre }
 import ./picture/camera { Camera, on_floor }
 import ./rules/acts { Act }
-import ./rules/pull { direction }
+import ./rules/gauge { Heading }
+import ./rules/performance { Performance }
+import ./rules/pull { Aside, Pull, Twist, direction }
 
 with test_tabs
 
@@ -204,4 +206,60 @@ test "the closing hint names the run's first line, and says how far the latest a
   expect hints(tab) == ["Missed by 8°. One more clean arm on the 160° line closes the star."]
   wait(1_500ms)
   expect hints(tab) == ["Missed by 7°. One more clean arm on the 102° line closes the star."]
+}
+
+fn gap(one: Int, other: Int) -> Int {
+  apart = (one - other).abs() % 180
+  min(apart, 180 - apart)
+}
+
+// If the arms just before `end` have filled every spoke, this is the first one's line.
+fn full_run(points: Int, lines: [Heading?], end: Int) -> Int? {
+  first = try try lines.get(end - points / 2)
+  for spoke in 0..points / 2 {
+    wanted = first + spoke * 360 / points
+    if not lines[end - points / 2..end].any(arm => arm is some(line) and gap(line, wanted) <= 5) {
+      return none
+    }
+  }
+
+  first
+}
+
+// README.md's rule for the hint, from the lines of the clean arms so far.
+fn plain_hints(points: Int, lines: [Heading?]) -> List<Text> {
+  var miss = ""
+  for i, arm in lines {
+    miss = ""
+    (some(first), some(line)) = (full_run(points, lines, i), arm) else continue
+    if gap(first, line) <= 5 { return [] }
+    miss = "Missed by {gap(first, line)}°. "
+  }
+
+  first = full_run(points, lines, lines.size) else return []
+  ["{miss}One more clean arm on the {first}° line closes the star."]
+}
+
+// These miss in either direction, close after a miss, and have arms that aren't clean.
+test "at every second of a try, the hint is true of the arms so far" {
+  set_time_limit(120s)
+  plays: List<(Act, Aside, Twist)> = [
+    (:six_points, 46, -46), (:six_points, 60, 49), (:ten_points, 30, 59), (:twelve_points, 30, 21),
+  ]
+  (act, aside, twist) = each(plays)
+  tab = open_theatre()
+  for button in ["Act V: By Request", "{act.seat_count} points", "Fast forward"] {
+    tab.click(button)
+  }
+
+  for (label, setting) in [("Aside", "{aside}"), ("Twist", "{twist}")] { tab.type(label, setting) }
+  tab.click("Let go")
+  var model = Performance(act, act.first_tuning(), Pull { ..act.first_pull(), aside, twist })
+  while model.verdict() is none {
+    expect hints(tab) == plain_hints(act.seat_count, model.clean_lines())
+    model.advance(240)
+    wait(250ms)
+  }
+
+  expect hints(tab).is_empty()
 }
