@@ -57,7 +57,8 @@ The brief is SPEC.md. These rules fill in where it's silent:
 - A *run* is one or more clean arms in a row, each within 5° of a different spoke. The first arm's line sets the spokes. Any arm may begin a run, even one inside another run. Exactly a third and exactly 5° both pass.
 - The star *closes* when a run has filled every spoke, and the very next arm is clean and within 5° of the run's first line. It then stays closed for that try.
 - The score counts the lines of the longest run that ends with the latest finished arm, until it says "Star closed". The rafters show that run's spokes, with the filled ones lit, and none if there's no run. From the moment that a star closes, they show its spokes, whatever comes after.
-- While the watch is swinging, every spoke is filled and the star hasn't closed, a hint on the stage says that one more clean arm closes it.
+- While the watch is swinging, every spoke is filled and the star hasn't closed, a hint on the stage says that one more clean arm on the run's first line closes it. It names that line, whose spoke is broad and white in the rafters for as long as the hint shows.
+- If the latest arm came straight after a run that had filled every spoke, the hint begins with how far it missed. That's the shorter turn between the arm and that earlier run's first line.
 - The act goes on until everyone is asleep and the star is closed, in either order. That's an ovation in tune, and "No applause" out of tune.
 - The curtain says whether the star closed, and then gives the first advice that applies: to tune the watch, to turn a closed star, to pull so that an arm is clean if none was, or else the step to aim for.
 
@@ -80,7 +81,7 @@ The proofs are about the rules. That the page hands them the sliders' settings, 
 - **Arms.** Every half swing's tip is recorded. Finding the arms among those tips, with each one's line and reach, is only tested. So is handing the right arms to the next two rules, such as only the clean ones to the star.
 - **Last step** is the shorter turn between the latest two arms in a row that have lines. There's none until there are two.
 - **The star.** An arm is clean, and a star closes, exactly as the rules of Act V say. It never closes with a spoke missing, and never opens again. Its spokes are those of the first run to close, or until then of the longest run that ends with the latest arm. Counting the filled ones for the score is only tested.
-- **The closing hint** is due just when the star is open and the latest run has filled every spoke. If the very next arm is clean and on that run's first line, it does close the star.
+- **The closing hint** is due just when the star is open and the latest run has filled every spoke. It names that run's first line, and if the very next arm is clean and on that line, it does close the star. It gives a miss just when the rule says, of just that size, which is always over 5°. That it goes with the verdict, and which spoke stands out, are only tested.
 - **Verdicts.** It's an ovation exactly when the watch is in tune, everyone but the critic is asleep, he's awake, and in Act V the requested star is closed. The same out of tune is "No applause". It's the critic's nap exactly when he's asleep. Otherwise the curtain falls just as the time runs out. Any verdict stops the act.
 - **The score** counts the sleepers other than the critic, and only Act III has one. Where the seats are, which is his, and how long each act lasts are only tested.
 - **Best times.** Nothing but an ovation saves one. A new time replaces the old only if it's quicker, and brings its settings. An equal time brings them only if there were none. Other acts' times and settings are left alone, and a saved time of zero or less counts as none. No settings are offered without a time, in the overture, or with another weight for the heirloom.
@@ -101,6 +102,7 @@ Tests show that the check doesn't hold the watch back. In the usual air, the ste
 - The motion agrees with a separate, plain model of Newton's laws, in any air, and a full twist sends the watch round in a circle. In tune it trades bounce for sway and steps by even turns. Far out of tune a gentle pull stays a bounce, though a hard one doesn't.
 - In real plays, each counted swing goes 7 cm each way along the line that's reported, and keeps near it.
 - Last step and the clean arms agree with a plain model of their rules, all through the first 30 seconds of random plays.
+- The hint's words agree with a plain model of its rule, at every second of four tries.
 - At each setting of Air, a bounce loses that share of its energy each second. The chart and "Lost to air" follow it.
 - The trail's marks, and that the chalk is the start of the trail, in thin air and thick.
 - Each act and each request can be won, and none but the overture wins as it starts. A hard pull can put the house to sleep untuned in Acts I to IV. The frame rate makes no difference to how it ends.

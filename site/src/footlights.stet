@@ -19,8 +19,8 @@ pub view Footlights() {
         <p class="hint">"Drag the watch and let go. The chalk shows how the star will start."</p>
       } else if theatre.act == :overture {
         <p class="hint">"Grab the watch whenever you like, or go on to Act I."</p>
-      } else if theatre.performance.requested_star() is some(star) and star.is_one_arm_short() {
-        <p class="hint">"One more clean arm, back on the first line, closes the star."</p>
+      } else if theatre.performance.closing_hint() is some(hint) {
+        <p class="hint">{wording.closing_hint(hint)}</p>
       }
     </div>
     <div class="buttons"><Cue/><FastForward/></div>

@@ -132,7 +132,7 @@ test "while Act V waits, its score and the hint keep off the faces, the buttons 
   }
 }
 
-const closing_hint = "One more clean arm, back on the first line, closes the star."
+fn hint_for(line: Int) -> Text { "One more clean arm on the {line}° line closes the star." }
 
 // It's hurried, so each second of waiting plays four.
 fn open_request(request: Str, twist: Str) -> BrowserTab {
@@ -152,7 +152,7 @@ test "the closing hint shows once every spoke is filled, until the watch is caug
   wait(7_750ms)
   expect tab.is_visible("59 s left") and lines_and_hint(tab) == ["4 of 5 lines"]
   wait(1s)
-  expect tab.is_visible("55 s left") and lines_and_hint(tab) == ["5 of 5 lines", closing_hint]
+  expect tab.is_visible("55 s left") and lines_and_hint(tab) == ["5 of 5 lines", hint_for(144)]
   tab.click("Catch the watch")
   expect lines_and_hint(tab)
     == ["0 of 5 lines", "Drag the watch and let go. The chalk shows how the star will start."]
@@ -162,7 +162,7 @@ test "the closing hint goes when the star closes, though the watch swings on" {
   set_time_limit(120s)
   tab = open_request("6 points", "48")
   wait(5_500ms)
-  expect tab.is_visible("68 s left") and lines_and_hint(tab) == ["3 of 3 lines", closing_hint]
+  expect tab.is_visible("68 s left") and lines_and_hint(tab) == ["3 of 3 lines", hint_for(150)]
   wait(1_500ms)
   expect tab.is_visible("62 s left") and lines_and_hint(tab) == ["Star closed"]
   expect tab.is_visible("Catch the watch")
@@ -175,13 +175,14 @@ test "the closing hint keeps off the faces, the buttons and the score, for every
   ]
   (act, twist) = each(requests)
   tab = open_request("{act.seat_count} points", twist)
-  while not tab.is_visible(closing_hint) { wait(500ms) }
+  while not tab.has_text(css(".message"), "closes the star") { wait(500ms) }
   for (width, height) in sideways_phones[..] + [(1280, 800), (390, 800)] {
     tab.resize(width, height)
     hint = tab.bounding_box(css(".hint"))
     others = faces_and_star(tab, act) + tab.bounding_boxes(css(".score p, .buttons button"))
     expect hint.y + hint.height <= F64(height) and not others.any(other => hint.overlaps(other))
-    expect tab.is_visible(closing_hint) and not tab.overflows_horizontally(css("html"))
+    expect tab.has_text(css(".hint"), "closes the star")
+      and not tab.overflows_horizontally(css("html"))
   }
 }
 

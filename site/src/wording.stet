@@ -3,7 +3,7 @@ import ./rules/acts { Act }
 import ./rules/advice { Advice, advice_after }
 import ./rules/gauge { Heading }
 import ./rules/performance { Performance, Verdict }
-import ./rules/request { Request }
+import ./rules/request { ClosingHint, Request }
 import ./rules/tuning { Pitch }
 
 pub fn centimeters(millimeters: Int) -> Text { "{(F64(millimeters) / 10.0).to_fixed(1)} cm" }
@@ -61,6 +61,11 @@ fn premise(act: Act) -> Str {
     :six_points | :eight_points | :ten_points | :twelve_points =>
       "The house asks for a star. Close it with clean arms, and put everyone to sleep."
   }
+}
+
+pub fn closing_hint(hint: ClosingHint) -> Text {
+  promise = "One more clean arm on the {hint.line}° line closes the star."
+  if hint.missed_by is some(miss) { "Missed by {miss}°. {promise}" } else { promise }
 }
 
 pub table headline(verdict: Verdict) -> Str {

@@ -27,6 +27,8 @@ pub fn draw(pen: Pen, plan: Plan, scene: Scene) {
     for spoke in star.spokes { draw_spoke(pen, plan, spoke) }
   }
 
+  if scene.performance.closing_hint() is some(hint) { draw_closing_line(pen, plan, hint.line) }
+
   heading = scene.performance.audience.swings.last()?.heading
   if heading is some(latest) { draw_heading(pen, plan, scene, latest) }
   trail.draw_chalk(pen, scene.sketch, place => plan.project(place))
@@ -39,12 +41,23 @@ pub fn draw(pen: Pen, plan: Plan, scene: Scene) {
   disc(pen, ivory, watch.x, watch.y, 4.5)
 }
 
+fn spoke_ends(plan: Plan, heading: Heading) -> List<Vec2<F64>> {
+  [1.0, -1.0].map(side => plan.project(direction(heading) * (side * rug_radius)))
+}
+
 // The trail covers much of a filled spoke, so it has a lamp at each end too.
 fn draw_spoke(pen: Pen, plan: Plan, spoke: Spoke) {
-  ends = [1.0, -1.0].map(side => plan.project(direction(spoke.line) * (side * rug_radius)))
+  ends = spoke_ends(plan, spoke.line)
   if not spoke.is_filled { return line(pen, "rgb(233 189 98 / 0.3)", 1.5, ends) }
   line(pen, gold, 2.5, ends)
   for end in ends { disc(pen, gold, end.x, end.y, 4.0) }
+}
+
+// The spoke that the hint names is broader than the others, and white.
+fn draw_closing_line(pen: Pen, plan: Plan, heading: Heading) {
+  ends = spoke_ends(plan, heading)
+  line(pen, ivory, 6.0, ends)
+  for end in ends { disc(pen, ivory, end.x, end.y, 7.0) }
 }
 
 // The line of the latest swing is dashed, and those whose view it crossed are lit.

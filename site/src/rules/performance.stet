@@ -4,7 +4,7 @@ import ./acts { Act }
 import ./audience { Audience }
 import ./gauge { Gauge, Heading, Swing, followed }
 import ./pull { Pull }
-import ./request { Star, has_closed }
+import ./request { ClosingHint, Star, has_closed }
 import ./star
 import ./tuning { Tuning }
 import ./watch { Air, Watch, ticked, ticks_per_second, usual_air }
@@ -123,6 +123,12 @@ pub fn Performance.clean_lines(self) -> List<Heading?> {
 
 // How far the star that was asked for has got. It's none in an act that asks for no star.
 pub fn Performance.requested_star(self) -> Star? { (try @act.request()).star(@clean_lines()) }
+
+// Once the verdict is in, no more arms will come.
+pub fn Performance.closing_hint(self) -> ClosingHint? {
+  if @verdict() is not none { return none }
+  (try @act.request()).closing_hint(@clean_lines())
+}
 
 pub fn Performance.owes_a_star(self) -> Bool {
   // Only Act V asks for a star, and it has as many points as there are volunteers.

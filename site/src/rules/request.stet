@@ -27,6 +27,10 @@ pub fn Star.is_one_arm_short(self) -> Bool {
   not @is_closed and not @spokes.is_empty() and @spokes.all(spoke => spoke.is_filled)
 }
 
+// The line on which one more clean arm closes the star, and how many degrees the latest arm was
+// from closing it, if it had the chance.
+pub data ClosingHint { line: Heading, missed_by: Int? }
+
 // The arm is clean, and within 5 degrees of that spoke, counting from 0 at the first arm's line.
 spec fn is_on_spoke(points: Int, first: Heading?, arm: Heading?, spoke: Int) -> Bool {
   (first, arm) is (some(from), some(line))
@@ -120,6 +124,42 @@ pub fn Request.star(self, lines: [Heading?]) -> Star {
   }
 
   Star { spokes: [], is_closed: false }
+}
+
+pub fn Request.closing_hint(self, lines: [Heading?]) -> ClosingHint? {
+  claim (result is not none) == @star(lines).is_one_arm_short()
+
+  // It names the run's first line, which is one of the spokes, and an arm there does close the
+  // star.
+  spec start = lines.size - @points / 2
+  claim if result is some(hint) {
+    lines[start] == hint.line and has_closed(@points, lines + [some(hint.line)])
+  }
+
+  // It tells of a miss just when the latest arm came straight after a full run. That's the shorter
+  // turn from that run's first line, and is never one that would have closed the star.
+  claim if result is some(hint) {
+    (hint.missed_by is not none)
+      == (start >= 1 and makes_run(@points, lines[start - 1..lines.size - 1]))
+  }
+
+  claim if result?.missed_by is some(miss) {
+    (lines[start - 1], lines[lines.size - 1]) is (some(aim), some(line))
+      and miss == min((line - aim).abs(), 180 - (line - aim).abs())
+      and miss > 5
+  }
+
+  if not @star(lines).is_one_arm_short() { return none }
+  line = lines[lines.size - @spoke_count] else panic("a run begins with a clean arm")
+  ClosingHint { line, missed_by: @latest_miss(lines) }
+}
+
+fn Request.latest_miss(self, lines: [Heading?]) -> Int? {
+  last = lines.size - 1
+  if last < @spoke_count { return none }
+  run = lines[last - @spoke_count..last]
+  if not @is_run(run) { return none }
+  turn(try run[0], try lines[last]).abs()
 }
 
 fn Request.is_run(self, lines: [Heading?]) -> Bool {

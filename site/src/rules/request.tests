@@ -42,6 +42,23 @@ test score {
   :six, [0, 65, 115]                   => (3, false)
 }
 
+fn hint_for(lines: [Int]) -> (Int, Int?)? {
+  hint = try Request.six.closing_hint(lines.map(line => Heading.of(line)))
+  (Int(hint.line), hint.missed_by)
+}
+
+test hint_for {
+  [10, 70]                          => none
+  [10, 70, 130]                     => some((10, none))
+  [10, 70, 130, 15]                 => none
+
+  // A miss is the shorter turn, across 0 too, and only counts straight after a full run.
+  [2, 58, 118, 176]                 => some((58, some(6)))
+  [10, 70, 130, 100]                => none
+  [10, 70, 130, 100, 160, 40]       => some((100, none))
+  [10, 70, 130, ragged, 0, 60, 120] => some((0, none))
+}
+
 test "the spokes go by the run's first line, and not by the lines that fill them" {
   spokes = star_of(:eight, [20, 170, 39]).spokes
   expect spokes.map(spoke => (Int(spoke.line), spoke.is_filled))
@@ -103,5 +120,8 @@ test "the star agrees with a plain model, after every arm" (seed: u32) {
     // The hint shows just when one more arm, on the first line, would close an open star.
     would_close = plain_star(request.points, lines + [star.spokes.first()?.line]).1
     expect star.is_one_arm_short() == (would_close and not star.is_closed)
+
+    // The line that it names is the first of the spokes that are drawn.
+    if request.closing_hint(lines) is some(hint) { expect hint.line == star.spokes[0].line }
   }
 }
