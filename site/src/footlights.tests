@@ -1,7 +1,7 @@
 // These measure what's laid over the stage, against where the camera puts what's on it.
 import test_tabs { BoundingBox, BrowserTab, css, wait }
 import vectors { Vec2, vec2 }
-import ./helpers { open_theatre }
+import ./helpers { open_theatre, open_touch_screen }
 import ./picture/camera { Camera, on_floor }
 import ./rules/acts { Act }
 import ./rules/gauge { Heading }
@@ -263,4 +263,46 @@ test "at every second of a try, the hint is true of the arms so far" {
   }
 
   expect hints(tab).is_empty()
+}
+
+fn is_inside(inner: BoundingBox, outer: BoundingBox) -> Bool {
+  inner.x >= outer.x
+    and inner.y >= outer.y
+    and inner.x + inner.width <= outer.x + outer.width
+    and inner.y + inner.height <= outer.y + outer.height
+}
+
+// The buttons, the score and the hint or verdict are whole, on the stage and on the first screen,
+// and none covers another.
+fn expect_all_on_stage(tab: BrowserTab, width: Int, height: Int) {
+  tab.resize(width, height)
+  expect tab.bounding_box(css(".marquee")).y == 0.0
+  screen = BoundingBox { x: 0.0, y: 0.0, width: F64(width), height: F64(height) }
+  stage = tab.bounding_box(css(".stage"))
+  boxes = tab.bounding_boxes(css(".buttons button, .score p, .hint, .review"))
+  expect boxes.size >= 4
+  for i, box in boxes {
+    expect is_inside(box, stage) and is_inside(box, screen)
+    expect not boxes[..i].any(other => box.overlaps(other))
+  }
+
+  for card in tab.bounding_boxes(css(".review")) {
+    expect tab.bounding_boxes(css(".review > *")).all(part => is_inside(part, card))
+  }
+}
+
+test "on a short phone, Act V's buttons and words show whole, from the pull to the curtain" {
+  set_time_limit(120s)
+  phones = [(640, 280), (667, 300), (568, 280)]
+  tab = open_touch_screen(1280, 800)
+  play_near_misses(tab)
+  tab.click("Catch the watch")
+  for (width, height) in phones { expect_all_on_stage(tab, width, height) }
+  tab.click("Let go")
+  wait(9_500ms)
+  expect tab.has_text(css(".hint"), "Missed by 8°.")
+  for (width, height) in phones { expect_all_on_stage(tab, width, height) }
+  wait(15s)
+  expect tab.is_visible("Curtain!")
+  for (width, height) in phones { expect_all_on_stage(tab, width, height) }
 }
