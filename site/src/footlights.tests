@@ -3,19 +3,24 @@ import test_tabs { BoundingBox, BrowserTab, css, wait }
 import vectors { Vec2, vec2 }
 import ./helpers { open_theatre, open_touch_screen }
 import ./picture/camera { Camera, on_floor }
-import ./rules/acts { Act }
+import ./rules/acts { Act, billed }
 import ./rules/gauge { Heading }
 import ./rules/performance { Performance }
 import ./rules/pull { Aside, Pull, Twist, direction }
 
 with test_tabs
 
+// Besides common sizes, these have the least room on each side of the style sheets' breakpoints.
 const sideways_phones = [
-  (568, 320), (640, 360), (667, 375), (760, 300), (760, 360), (844, 390), (956, 440),
+  (568, 280), (568, 319), (568, 320), (568, 378), (640, 360), (641, 280), (667, 375), (720, 280),
+  (760, 300), (760, 360), (844, 390), (956, 440), (1100, 280),
 ]
 
+// These are too tall for their width to have the verdict beside the ring.
+const squarish_phones = [(568, 379), (641, 428)]
+
 fn open_at_verdict(act: Act, settings: [(Str, Str)], headline: Str) -> BrowserTab {
-  tab = open_theatre()
+  tab = open_touch_screen(1280, 800)
   tab.click(wording.full_title(act))
   if act.request() is some(request) { tab.click("{request.points} points") }
   tab.click("Reset")
@@ -48,20 +53,50 @@ fn box_round(stage: BoundingBox, middle: Vec2<F64>, reach: Vec2<F64>) -> Boundin
   BoundingBox { x: corner.x, y: corner.y, width: 2.0 * reach.x, height: 2.0 * reach.y }
 }
 
-fn expect_all_in_sight(tab: BrowserTab, act: Act, width: Int, height: Int) {
+fn is_inside(inner: BoundingBox, outer: BoundingBox) -> Bool {
+  inner.x >= outer.x
+    and inner.y >= outer.y
+    and inner.x + inner.width <= outer.x + outer.width
+    and inner.y + inner.height <= outer.y + outer.height
+}
+
+// The buttons, the score and the hint or verdict are whole, on the stage and on the first screen,
+// and none covers another.
+fn expect_all_on_stage(tab: BrowserTab, width: Int, height: Int) {
   tab.resize(width, height)
-  pictured = faces_and_star(tab, act)
-  laid_over = tab.bounding_boxes(css(".review, .score p, .buttons button"))
-  expect laid_over.size == if act.request() is none { 5 } else { 6 }
-  for box in pictured + laid_over {
-    expect box.x >= 0.0 and box.x + box.width <= F64(width)
-    expect box.y >= 0.0 and box.y + box.height <= F64(height)
+  expect tab.bounding_box(css(".marquee")).y == 0.0
+  screen = BoundingBox { x: 0.0, y: 0.0, width: F64(width), height: F64(height) }
+  stage = tab.bounding_box(css(".stage"))
+  boxes = tab.bounding_boxes(css(".buttons button, .score p, .hint, .review"))
+  expect boxes.size >= 4
+  for i, box in boxes {
+    expect is_inside(box, stage) and is_inside(box, screen)
+    expect not boxes[..i].any(other => box.overlaps(other))
   }
 
-  for i, box in laid_over {
-    expect not pictured.any(other => box.overlaps(other))
-    expect not laid_over[..i].any(other => box.overlaps(other))
+  if tab.count(css(".review")) > 0 {
+    card = tab.bounding_box(css(".review"))
+    expect tab.bounding_boxes(css(".review > *")).all(part => is_inside(part, card))
   }
+}
+
+// Nor does any of them hide a face or the star.
+fn expect_all_in_sight(tab: BrowserTab, act: Act, width: Int, height: Int) {
+  expect_all_on_stage(tab, width, height)
+  pictured = faces_and_star(tab, act)
+  laid_over = tab.bounding_boxes(css(".hint, .review, .score p, .buttons button"))
+  expect laid_over.size == if act.request() is none { 5 } else { 6 }
+  for box in pictured {
+    expect box.x >= 0.0 and box.x + box.width <= F64(width)
+    expect box.y >= 0.0 and box.y + box.height <= F64(height)
+    expect not laid_over.any(other => box.overlaps(other))
+  }
+}
+
+// This is every shape of sideways phone that README.md allows for.
+fn expect_fit_on_any_phone(tab: BrowserTab, act: Act) {
+  for (width, height) in sideways_phones { expect_all_in_sight(tab, act, width, height) }
+  for (width, height) in squarish_phones { expect_all_on_stage(tab, width, height) }
 }
 
 test "on a phone that's on its side, a verdict hides nothing, and the buttons are on the screen" {
@@ -90,7 +125,7 @@ test "no verdict hides anything, even at its longest, on any size of phone that'
   verdict = each(Verdict.all)
   (act, settings) = wordiest(verdict)
   tab = open_at_verdict(act, settings, wording.headline(verdict))
-  for (width, height) in sideways_phones { expect_all_in_sight(tab, act, width, height) }
+  expect_fit_on_any_phone(tab, act)
 }
 
 test "each of Act V's verdicts hides nothing on a sideways phone, and just the score on an upright one" {
@@ -108,7 +143,7 @@ test "each of Act V's verdicts hides nothing on a sideways phone, and just the s
   ]
   (act, settings, headline) = each(endings)
   tab = open_at_verdict(act, settings, headline)
-  for (width, height) in sideways_phones { expect_all_in_sight(tab, act, width, height) }
+  expect_fit_on_any_phone(tab, act)
   tab.resize(390, 800)
   card = tab.bounding_box(css(".review"))
   for line in tab.bounding_boxes(css(".score p")) {
@@ -136,7 +171,7 @@ fn hint_for(line: Int) -> Text { "One more clean arm on the {line}° line closes
 
 // It's hurried, so each second of waiting plays four.
 fn open_request(request: Str, twist: Str) -> BrowserTab {
-  tab = open_theatre()
+  tab = open_touch_screen(1280, 800)
   for button in ["Act V: By Request", request, "Fast forward"] { tab.click(button) }
   tab.type("Twist", twist)
   tab.click("Let go")
@@ -176,7 +211,8 @@ test "the closing hint keeps off the faces, the buttons and the score, for every
   (act, twist) = each(requests)
   tab = open_request("{act.seat_count} points", twist)
   while not tab.has_text(css(".message"), "closes the star") { wait(500ms) }
-  for (width, height) in sideways_phones[..] + [(1280, 800), (390, 800)] {
+  expect_fit_on_any_phone(tab, act)
+  for (width, height) in [(1280, 800), (390, 800)] {
     tab.resize(width, height)
     hint = tab.bounding_box(css(".hint"))
     others = faces_and_star(tab, act) + tab.bounding_boxes(css(".score p, .buttons button"))
@@ -265,32 +301,6 @@ test "at every second of a try, the hint is true of the arms so far" {
   expect hints(tab).is_empty()
 }
 
-fn is_inside(inner: BoundingBox, outer: BoundingBox) -> Bool {
-  inner.x >= outer.x
-    and inner.y >= outer.y
-    and inner.x + inner.width <= outer.x + outer.width
-    and inner.y + inner.height <= outer.y + outer.height
-}
-
-// The buttons, the score and the hint or verdict are whole, on the stage and on the first screen,
-// and none covers another.
-fn expect_all_on_stage(tab: BrowserTab, width: Int, height: Int) {
-  tab.resize(width, height)
-  expect tab.bounding_box(css(".marquee")).y == 0.0
-  screen = BoundingBox { x: 0.0, y: 0.0, width: F64(width), height: F64(height) }
-  stage = tab.bounding_box(css(".stage"))
-  boxes = tab.bounding_boxes(css(".buttons button, .score p, .hint, .review"))
-  expect boxes.size >= 4
-  for i, box in boxes {
-    expect is_inside(box, stage) and is_inside(box, screen)
-    expect not boxes[..i].any(other => box.overlaps(other))
-  }
-
-  for card in tab.bounding_boxes(css(".review")) {
-    expect tab.bounding_boxes(css(".review > *")).all(part => is_inside(part, card))
-  }
-}
-
 test "on a short phone, Act V's buttons and words show whole, from the pull to the curtain" {
   set_time_limit(120s)
   phones = [(640, 280), (667, 300), (568, 280)]
@@ -305,4 +315,28 @@ test "on a short phone, Act V's buttons and words show whole, from the pull to t
   wait(15s)
   expect tab.is_visible("Curtain!")
   for (width, height) in phones { expect_all_on_stage(tab, width, height) }
+}
+
+test "every other hint fits any sideways phone, in every act" {
+  set_time_limit(120s)
+  tab = open_touch_screen(1280, 800)
+  expect hints(tab) == ["Grab the watch whenever you like, or go on to Act I."]
+  expect_fit_on_any_phone(tab, :overture)
+  tab.click("Catch the watch")
+  for act in billed {
+    tab.click(wording.full_title(act))
+    expect_fit_on_any_phone(tab, act)
+  }
+}
+
+test "so does the closing hint at its longest, and it keeps off the faces on an upright phone" {
+  set_time_limit(120s)
+  tab = open_touch_screen(1280, 800)
+  play_near_misses(tab)
+  wait(9_500ms)
+  expect tab.has_text(css(".hint"), "Missed by 8°.")
+  expect_fit_on_any_phone(tab, :six_points)
+  for (width, height) in [(390, 664), (320, 568)] {
+    expect_all_in_sight(tab, :six_points, width, height)
+  }
 }
