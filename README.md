@@ -36,7 +36,8 @@ The brief is SPEC.md. These rules fill in where it's silent:
 - The curtain falls after 90 seconds, or 100 in Act III and 60 in Act IV. A win on the last tick is a win, and the critic's nap loses the act even if the others are asleep too.
 - Before Act V, the advice at the curtain says that the swing "hardly stepped" only if Last step is under 10°. With no Last step yet, each counted swing has to be under 10° from the one before.
 - With sound on, each counted swing rings its line's note once, and the chord rings once each time the number asleep rises. With it off, nothing starts to ring.
-- On a phone that's on its side, the verdict stands beside the ring. Every face, the star, the score and the stage's buttons show without scrolling. On an upright one, the verdict takes the score's place.
+- On a phone that's on its side, and at least 568 pixels wide and 280 high, both of the stage's buttons show whole, inside the stage, uncovered and without scrolling. That holds in every act, with any hint or verdict up.
+- If it's also at least half as wide again as it's high, the hint or the verdict stands beside the ring, and every face, the star and the score show too. On an upright phone, the verdict takes the score's place.
 - A touch that scrolls the page changes no setting, and the act runs on. A finger sets a slider as it drags sideways, or when it lifts from a tap. While the page glides after a flick, a finger that lands taps no slider and doesn't catch the watch.
 - The stage has room for the hypnotist's whole hand at every tuning, and the view doesn't move as the tuning changes.
 - The view from the rafters is 60 cm across, so the very widest swings leave it for a moment.
@@ -110,7 +111,7 @@ Tests show that the check doesn't hold the watch back. In the usual air, the ste
 - The controls, dragging and figures, including a control that's used in the middle of a drag, and a press on the verdict. An ovation saves its own time for its own act, and the quickest is kept, even when several tabs play at once.
 - Random strokes of a finger on every slider change nothing if they scroll the page. Nor does a second finger during a scroll, or one that lands during a glide, which test/glide.mjs tries.
 - Setting up a best and letting go wins in that time, after a reload, in another tab and after Air has been moved. Saved settings that are out of range or malformed count as none, and their time stays. The picker, its marks and the bill's stars.
-- Each verdict is measured against the faces, the star, the score and the buttons, on sideways phones from 568 by 320 to 956 by 440, and so is the closing hint. The bill and the requests fit, with every star, from 320 to 1280 across.
+- Each hint and verdict is measured against the faces, the star, the score and the buttons, on fifteen sideways touch screens, from 568 to 1100 wide and from 280 to 440 high. The bill and the requests fit, with every star, from 320 to 1280 across.
 - Which notes and chords ring, and that none does while the sound is off.
 - The trails, chalk, spokes, lamps, eyes and hand are read back from the canvases' pixels. The hand and the stools fit the stage at random tunings and sizes.
 

@@ -69,8 +69,8 @@ h2, legend { margin: 0 0 0.4rem; padding: 0; font: 600 1.1rem var(--font-heading
 figure { margin: 0 }
 #overhead { display: block; width: 100%; aspect-ratio: 1 }
 
-/* On a tablet, the stage goes across the top. */
-@media (max-width: 64rem) {
+/* On a tablet, or a phone that's as wide as a laptop, the stage goes across the top. */
+@media (max-width: 64rem), (max-height: 30rem) and (pointer: coarse) {
   .theatre {
     --stage-height: clamp(20rem, min(115vw, 100svh - 6rem), 40rem);
     grid-template:
@@ -113,13 +113,16 @@ figure { margin: 0 }
 }
 
 /* On a phone that's on its side, the stage takes just the rest of the first screen. */
-@media (max-width: 64rem) and (max-height: 30rem) and (min-aspect-ratio: 3 / 2) {
-  .theatre { --stage-height: calc(100svh - 5.75rem) }
+@media (max-height: 30rem) and (min-aspect-ratio: 3 / 2) and ((max-width: 64rem) or (pointer: coarse)) {
+  .theatre { --marquee-height: 5.75rem; --stage-height: calc(100svh - var(--marquee-height)) }
+
+  /* Its buttons are taller on a touch screen, which mustn't push the stage down. */
+  .marquee { height: var(--marquee-height); padding-block: 0; align-content: center }
   .stage canvas { height: 100% }
 
   /* Where they fit, the acts go beside the title, which leaves more for the stage. */
   @media (min-width: 45rem) {
-    .theatre { --stage-height: calc(100svh - 3.375rem) }
+    .theatre { --marquee-height: 3.375rem }
     .marquee { flex-wrap: nowrap }
     .marquee nav { order: 0 }
     h1 { font-size: 1.2rem }

@@ -54,9 +54,21 @@ p { margin: 0 }
   .lines { position: absolute; top: 0; right: 0 }
 }
 
-/* On a phone that's on its side, it stands beside the ring, which is 3/4 of the stage's height across. */
-@media (max-width: 64rem) and (max-height: 30rem) and (min-aspect-ratio: 3 / 2) {
-  .review { position: absolute; inset: 0 0 auto auto; width: calc(50% - 0.39 * var(--stage-height)); padding: 0.4rem 0.5rem 0.6rem }
+/* On a phone that's on its side, a hint or a verdict stands beside the ring, which is 3/4 of the
+   stage's height across. It has the room above fast forward, so it can't move or cover a button. */
+@media (max-height: 30rem) and (min-aspect-ratio: 3 / 2) and ((max-width: 64rem) or (pointer: coarse)) {
+  .message { position: absolute; inset: 0 0 2.8rem auto; width: calc(50% - 0.39 * var(--stage-height)) }
+  .buttons { grid-row: 3 }
+  .hint { max-width: 12rem; margin-left: auto; text-align: right }
+  .review { position: static; max-width: none; max-height: 100%; overflow-y: auto; padding: 0.4rem 0.5rem 0.6rem }
   .review h2 { margin: 0; font-size: 1.3rem }
   .review p { font-size: 0.85rem; line-height: 1.3 }
+  .review button { min-width: 0 }
+
+  @media (height < 20rem) {
+    .overlay { inset: 0.4rem }
+    .review { padding: 0.2rem 0.5rem 0.4rem }
+    .review h2 { font-size: 1.1rem }
+    .review p { font-size: 0.8rem; line-height: 1.25 }
+  }
 }

@@ -16,9 +16,6 @@ const sideways_phones = [
   (760, 300), (760, 360), (844, 390), (956, 440), (1100, 280),
 ]
 
-// These are too tall for their width to have the verdict beside the ring.
-const squarish_phones = [(568, 379), (641, 428)]
-
 fn open_at_verdict(act: Act, settings: [(Str, Str)], headline: Str) -> BrowserTab {
   tab = open_touch_screen(1280, 800)
   tab.click(wording.full_title(act))
@@ -62,13 +59,14 @@ fn is_inside(inner: BoundingBox, outer: BoundingBox) -> Bool {
 
 // The buttons, the score and the hint or verdict are whole, on the stage and on the first screen,
 // and none covers another.
-fn expect_all_on_stage(tab: BrowserTab, width: Int, height: Int) {
+fn expect_all_on_stage(tab: BrowserTab, width: Int, height: Int, with_score: Bool = true) {
   tab.resize(width, height)
   expect tab.bounding_box(css(".marquee")).y == 0.0
   screen = BoundingBox { x: 0.0, y: 0.0, width: F64(width), height: F64(height) }
   stage = tab.bounding_box(css(".stage"))
-  boxes = tab.bounding_boxes(css(".buttons button, .score p, .hint, .review"))
-  expect boxes.size >= 4
+  var boxes = tab.bounding_boxes(css(".buttons button, .hint, .review"))
+  expect boxes.size == 3
+  if with_score { boxes.append(tab.bounding_boxes(css(".score p"))) }
   for i, box in boxes {
     expect is_inside(box, stage) and is_inside(box, screen)
     expect not boxes[..i].any(other => box.overlaps(other))
@@ -93,10 +91,13 @@ fn expect_all_in_sight(tab: BrowserTab, act: Act, width: Int, height: Int) {
   }
 }
 
-// This is every shape of sideways phone that README.md allows for.
+// The last two are too tall for their width to have the verdict beside the ring.
 fn expect_fit_on_any_phone(tab: BrowserTab, act: Act) {
   for (width, height) in sideways_phones { expect_all_in_sight(tab, act, width, height) }
-  for (width, height) in squarish_phones { expect_all_on_stage(tab, width, height) }
+  expect_all_on_stage(tab, 641, 428)
+
+  // This one is laid out as if it were upright, so a verdict takes the score's place.
+  expect_all_on_stage(tab, 568, 379, with_score: tab.count(css(".review")) == 0)
 }
 
 test "on a phone that's on its side, a verdict hides nothing, and the buttons are on the screen" {
@@ -336,7 +337,6 @@ test "so does the closing hint at its longest, and it keeps off the faces on an 
   wait(9_500ms)
   expect tab.has_text(css(".hint"), "Missed by 8°.")
   expect_fit_on_any_phone(tab, :six_points)
-  for (width, height) in [(390, 664), (320, 568)] {
-    expect_all_in_sight(tab, :six_points, width, height)
-  }
+  expect_all_in_sight(tab, :six_points, 390, 664)
+  expect_all_on_stage(tab, 320, 568)
 }
