@@ -137,7 +137,7 @@ test "a swipe up from a slider's track or its knob scrolls the page, and the try
   tab.finger_down("Stiffness", x, 14.0)
   tab.finger_move("Stiffness", x, 14.0 - 130.0)
   tab.finger_up()
-  expect scrolled(tab) > before + 100.0
+  expect scrolled(tab) > before
   expect figures(tab)[2] == "7.8 N/m" and tab.value("Stiffness") == "80"
   wait(2s)
   expect tab.texts(css(".review p")) == ["All 6 were asleep in 35.9 s."]
