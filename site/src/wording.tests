@@ -51,6 +51,15 @@ fn ending(act: Act, tuning: Tuning, pull: Pull) -> Text {
   "{headline(verdict)} {review(verdict, performance)}"
 }
 
+test "the critic's nap says to tune the watch, or to try another direction if it's in tune" {
+  pull = Pull { ..Act.critic.first_pull(), bearing: 90, twist: 0 }
+  expect Act.critic.first_tuning().reading() == 266
+  expect ending(:critic, Act.critic.first_tuning(), Pull { ..pull, down: 120, aside: 120 })
+    == "The critic is snoring There goes the review. Tune the watch to 2 bounces a swing."
+  expect ending(:critic, in_tune, pull)
+    == "The critic is snoring There goes the review. Try another direction, so the star reaches him last."
+}
+
 fn by_request(act: Act, twist: Twist, bearing: Bearing, aside: Aside) -> Text {
   ending(act, in_tune, Pull { down: 95, aside, bearing, twist })
 }
@@ -73,7 +82,7 @@ test by_request {
   :six_points, 49, 0, 60    => "An ovation! A star of 6 points, and all asleep, in 52.0 s."
 
   // A plain bounce finishes no arm at all.
-  :six_points, 48, 0, 0     => "Curtain! The star didn't close. No arm was clean. Pull it well down and only a little aside."
+  :six_points, 48, 0, 0     => "Curtain! The star didn't close. It never swung wide. Pull it well down and a little aside."
 }
 
 test "a scribble is told that no arm was clean, unless it's out of tune too" {
