@@ -76,6 +76,11 @@ pub table headline(verdict: Verdict) -> Str {
 }
 
 pub fn review(verdict: Verdict, performance: Performance) -> Text {
+  // Nothing else can win while the watch is out of tune, so that's the last word of any loss.
+  claim if verdict != :ovation and performance.watch.tuning.pitch() != :in_tune {
+    result.ends_with(" to 2 bounces a swing.")
+  }
+
   match verdict {
     :ovation => "{feat(performance)}."
     :no_applause =>

@@ -23,10 +23,11 @@ pub type Advice =
 pub fn advice_after(performance: Performance) -> Advice {
   claim (result == :out_of_tune) == (performance.watch.tuning.pitch() != :in_tune)
 
-  // The player can see the trail, so the advice mustn't deny what's there.
-  claim if result == :never_wide {
-    every mark in performance.trail { mark.place.length() * 1000.0 < 70.0 }
-  }
+  // The player can see the trail, so the advice mustn't deny what's there. And in any act, a tuned
+  // watch that only bobbed is told so.
+  spec only_bobbed = performance.audience.swings.is_empty()
+    and every mark in performance.trail { mark.place.length() * 1000.0 < 70.0 }
+  claim (result == :never_wide) == (only_bobbed and result != :out_of_tune)
 
   claim if result == :few_swings { performance.audience.swings.size < 5 }
 
