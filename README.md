@@ -34,6 +34,7 @@ The brief is SPEC.md. These rules fill in where it's silent:
 - The chain is a spring that can be squeezed as well as stretched, so it never goes slack, and pushes on the watch at the top of a big bounce.
 - An ovation needs the meter to say "In tune", in every act and the overture. Out of tune, a hard pull can still put everyone to sleep. The act then ends at that moment with "No applause", which sets no best time, earns no star and has no "On to" button. Best times from before this rule are kept.
 - The curtain falls after 90 seconds, or 100 in Act III and 60 in Act IV. A win on the last tick is a win, and the critic's nap loses the act even if the others are asleep too.
+- Out of tune, the advice after any loss is to tune the watch, even if it's the critic's nap. In tune, his nap says to try another direction.
 - Before Act V, the advice at the curtain says that the swing "hardly stepped" only if Last step is under 10°. With no Last step yet, each counted swing has to be under 10° from the one before.
 - With sound on, each counted swing rings its line's note once, and the chord rings once each time the number asleep rises. With it off, nothing starts to ring.
 - On a phone that's on its side, and at least 568 pixels wide and 280 high, both of the stage's buttons show whole, inside the stage, uncovered and without scrolling. That holds in every act, with any hint or verdict up.
@@ -61,7 +62,7 @@ The brief is SPEC.md. These rules fill in where it's silent:
 - While the watch is swinging, every spoke is filled and the star hasn't closed, a hint on the stage says that one more clean arm on the run's first line closes it. It names that line, whose spoke is broad and white in the rafters for as long as the hint shows.
 - If the latest arm came straight after a run that had filled every spoke, the hint begins with how far it missed. That's the shorter turn between the arm and that earlier run's first line.
 - The act goes on until everyone is asleep and the star is closed, in either order. That's an ovation in tune, and "No applause" out of tune.
-- The curtain says whether the star closed, and then gives the first advice that applies: to tune the watch, to turn a closed star, to pull so that an arm is clean if none was, or else the step to aim for.
+- The curtain says whether the star closed, and then gives the first advice that applies: to tune the watch, to pull it down and aside if it never swung wide, to turn a closed star, to pull so that an arm is clean if none was, or else the step to aim for.
 
 ### Best times
 
@@ -89,7 +90,7 @@ The proofs are about the rules. That the page hands them the sliders' settings, 
   - That an ovation saves its own time and settings, and that they win in that time again, are only tested.
   - All of this needs saved text that can be read. If one time in it isn't a whole number, every act's best is lost.
 - **Time.** A frame plays all of its time, up to a quarter of a second, and fast forward plays four times as much. What's short of a tick is carried over. That the page plays each frame once, and waits while it's hidden, is only tested.
-- **The advice at the curtain** is to tune the watch just when it's out of tune. It says "never swung wide" only if the whole trail is within 7 cm of the middle, and "too few swings" only if under five counted. It never asks for more twist after a single swing, or at full twist. Act V gives the first of its four that applies, and no other act gets its last three. The rest of the choice is only tested, and following the advice doesn't always win.
+- **The advice** is to tune the watch just when it's out of tune, and every loss then ends with those words. Otherwise, in any act, it says "never swung wide" just when no swing counted and the whole trail is within 7 cm of the middle. It says "too few swings" only if under five counted. It never asks for more twist after a single swing, or at full twist. Act V gives the first of its five that applies, and no other act gets its last three. The rest of the choice is only tested, and following the advice doesn't always win.
 - **The meter** says "In tune" just for a reading from 1.98 to 2.02.
 
 ### Checked on every step

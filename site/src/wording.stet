@@ -85,7 +85,7 @@ pub fn review(verdict: Verdict, performance: Performance) -> Text {
     :ovation => "{feat(performance)}."
     :no_applause =>
       "{feat(performance)}, but the watch was out of tune. Tune it to 2 bounces a swing."
-    :critic_asleep => "There goes the review. Try another direction, so the star reaches him last."
+    :critic_asleep => "There goes the review. {next_try(advice_after(performance))}"
     :out_of_time => "{shortfall(performance)}. {next_try(advice_after(performance))}"
   }
 }
@@ -111,6 +111,7 @@ table next_try(advice: Advice) -> Text {
   :few_swings        => "Too few swings were both narrow and long. Pull it well down and a little aside."
   :more_twist        => "The swing hardly stepped, so give it more twist."
   :another_step      => "Try another twist to change the step, or a wider pull to step sooner."
+  :another_direction => "Try another direction, so the star reaches him last."
   :turn_the_star     => "Change Direction to turn it."
   :no_clean_arm      => "No arm was clean. Pull it well down and only a little aside."
   :step_for(request) => "Aim for a step of {steps_for(request)}."

@@ -1,4 +1,4 @@
-// What to try next, after an act has run out of time.
+// What to try next, after an act has run out of time or the critic has dropped off.
 import ./audience { swings_to_sleep }
 import ./gauge { least_reach, turn }
 import ./performance { Performance }
@@ -16,6 +16,7 @@ pub type Advice =
   | few_swings
   | more_twist
   | another_step
+  | another_direction
   | turn_the_star
   | no_clean_arm
   | step_for(Request)
@@ -39,7 +40,7 @@ pub fn advice_after(performance: Performance) -> Advice {
   // Act V has advice of its own, and the first of it that applies.
   claim match performance.act.request() {
     none => result is not (:turn_the_star | :no_clean_arm | :step_for(_))
-    some(_) if result == :out_of_tune => true
+    some(_) if result is :out_of_tune | :never_wide => true
     some(_) if not performance.owes_a_star() => result == :turn_the_star
     some(request) if performance.clean_lines().any(line => line is not none) =>
       result == :step_for(request)
@@ -47,15 +48,16 @@ pub fn advice_after(performance: Performance) -> Advice {
   }
 
   if performance.watch.tuning.pitch() != :in_tune { return :out_of_tune }
+  swings = performance.audience.swings
+  stayed_in = performance.trail.all(mark => mark.place.length() * 1000.0 < F64(least_reach))
+  if swings.is_empty() and stayed_in { return :never_wide }
   if performance.act.request() is some(request) {
     if not performance.owes_a_star() { return :turn_the_star }
     if performance.clean_lines().all(line => line is none) { return :no_clean_arm }
     return :step_for(request)
   }
 
-  swings = performance.audience.swings
-  stayed_in = performance.trail.all(mark => mark.place.length() * 1000.0 < F64(least_reach))
-  if swings.is_empty() and stayed_in { return :never_wide }
+  if performance.verdict() == some(:critic_asleep) { return :another_direction }
   if swings.size < swings_to_sleep { return :few_swings }
   if hardly_stepped(performance) and performance.pull.twist.abs() < fair_twist {
     return :more_twist
