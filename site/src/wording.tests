@@ -65,24 +65,40 @@ fn by_request(act: Act, twist: Twist, bearing: Bearing, aside: Aside) -> Text {
 }
 
 test by_request {
-  :six_points, 0, 0, 30     => "Curtain! The star didn't close. Aim for a step of 60°."
+  :six_points, 0, 0, 30     => "Curtain! The star didn't close. Each step was 0°. Aim for a step of 60°."
   :ten_points, 61, 0, 30    => "An ovation! A star of 10 points, and all asleep, in 40.7 s."
   :ten_points, -61, 0, 30   => "An ovation! A star of 10 points, and all asleep, in 40.7 s."
   :ten_points, 62, 0, 30    => "An ovation! A star of 10 points, and all asleep, in 43.8 s."
   :ten_points, 59, 0, 30    => "An ovation! A star of 10 points, and all asleep, in 71.7 s."
-  :ten_points, 63, 0, 30    => "Curtain! The star didn't close. Aim for a step of 36° or 72°."
+  :ten_points, 63, 0, 30    => "Curtain! The star didn't close. Steps ran from 73° to 75°. Aim for a step of 36° or 72°."
   :six_points, 48, 0, 30    => "An ovation! A star of 6 points, and all asleep, in 37.8 s."
   :six_points, 48, 30, 30   => "Curtain! The star closed, but 6 are still awake. Change Direction to turn it."
   :eight_points, 34, 0, 30  => "Curtain! The star closed, but 4 are still awake. Change Direction to turn it."
   :eight_points, 34, 10, 30 => "An ovation! A star of 8 points, and all asleep, in 54.3 s."
-  :eight_points, 0, 0, 30   => "Curtain! The star didn't close. Aim for a step of 45°."
+  :eight_points, 0, 0, 30   => "Curtain! The star didn't close. Each step was 0°. Aim for a step of 45°."
   :twelve_points, 22, 0, 30 => "An ovation! A star of 12 points, and all asleep, in 51.8 s."
-  :twelve_points, 48, 0, 30 => "Curtain! The star didn't close. Aim for a step of 30°."
+  :twelve_points, 48, 0, 30 => "Curtain! The star didn't close. Steps ran from 59° to 61°. Aim for a step of 30°."
+  :twelve_points, 21, 0, 30 => "Curtain! The star didn't close. Steps ran from 28° to 30°. Aim for a step of 30°."
+  :six_points, 46, 0, 46    => "Curtain! The star didn't close. Steps ran from 57° to 58°. Aim for a step of 60°."
   :six_points, 49, 0, 55    => "An ovation! A star of 6 points, and all asleep, in 28.3 s."
   :six_points, 49, 0, 60    => "An ovation! A star of 6 points, and all asleep, in 52.0 s."
 
   // A plain bounce finishes no arm at all.
   :six_points, 48, 0, 0     => "Curtain! The star didn't close. It never swung wide. Pull it well down and a little aside."
+}
+
+test "when the steps were right, the curtain says how many arms weren't clean" {
+  expect ending(:twelve_points, in_tune, Pull { down: 91, aside: 61, bearing: 219, twist: 22 })
+    == "Curtain! The star didn't close. Steps ran from 29° to 30°. 3 arms weren't clean. Aim for a step of 30°."
+}
+
+test "a closed star that no turn would help is told to pull harder, and that wins" {
+  tuning = Tuning { weight: 74, length: 245, stiffness: 91 }
+  pull = Pull { down: 65, aside: 21, bearing: 0, twist: 34 }
+  expect ending(:eight_points, tuning, pull)
+    == "Curtain! The star closed, but 4 are still awake. Turning it won't do. Try a harder pull."
+  expect ending(:eight_points, tuning, Pull { ..pull, down: 85 })
+    == "An ovation! A star of 8 points, and all asleep, in 70.4 s."
 }
 
 test "a scribble is told that no arm was clean, unless it's out of tune too" {
