@@ -109,6 +109,42 @@ test "a scribble is told that no arm was clean, unless it's out of tune too" {
     == "Curtain! The star didn't close. Tune the watch to 2 bounces a swing."
 }
 
+// README.md's rule for what comes before the step to aim for.
+fn plain_report(lines: [Heading?], clean_lines: [Heading?]) -> Text {
+  var sizes = List<Int>(), report = ""
+  for i in 1..lines.size {
+    (some(from), some(to)) = (lines[i - 1], lines[i]) else continue
+    sizes.push(min((to - from).abs(), 180 - (to - from).abs()))
+  }
+
+  sizes.sort()
+  if (sizes.first(), sizes.last()) is (some(low), some(high)) {
+    report = if low == high {
+      "Each step was {low}°. "
+    } else {
+      "Steps ran from {low}° to {high}°. "
+    }
+  }
+
+  match clean_lines.count(line => line is none) {
+    0 => report
+    1 => "{report}1 arm wasn't clean. "
+    many => "{report}{many} arms weren't clean. "
+  }
+}
+
+test "the figures before a step to aim for are true of the try, whatever the pull" (pull: Pull) {
+  var performance = Performance(each(Act.six_points, :ten_points), in_tune, pull)
+  performance.advance(90 * 240)
+  if performance.verdict() != some(:out_of_time) { return }
+  (start, aim) = review(:out_of_time, performance).cut_text("Aim for")
+  expect (aim is not none)
+    == (performance.owes_a_star() and performance.clean_lines().any(line => line is not none))
+  if aim is none { return }
+  expect start
+    == "The star didn't close. {plain_report(performance.lines(), performance.clean_lines())}"
+}
+
 fn six_points_on_chain(length: ChainMillimeters, bearing: Bearing) -> Text {
   ending(
     :six_points,

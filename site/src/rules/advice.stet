@@ -1,5 +1,5 @@
 // What to try next, after an act has run out of time or the critic has dropped off.
-import ./audience { swings_to_sleep }
+import ./audience { Audience, swings_to_sleep }
 import ./gauge { least_reach, turn }
 import ./performance { Performance }
 import ./request { Request }
@@ -21,6 +21,16 @@ pub type Advice =
   | no_clean_arm
   | step_for(Request)
 
+// After a turn by some whole number of degrees, five swings are within 20° of square to each seat.
+spec fn some_turn_wins(audience: Audience) -> Bool {
+  any degrees in 0..180 {
+    every one in audience.volunteers {
+      audience.swings.count(swing => 70 <= (swing.heading + degrees - one.seat).floor_mod(180) <= 110)
+        >= 5
+    }
+  }
+}
+
 pub fn advice_after(performance: Performance) -> Advice {
   claim (result == :out_of_tune) == (performance.watch.tuning.pitch() != :in_tune)
 
@@ -36,6 +46,9 @@ pub fn advice_after(performance: Performance) -> Advice {
   claim if result == :more_twist {
     performance.audience.swings.size >= 2 and performance.pull.twist.abs() < 100
   }
+
+  // Nobody is sent to Direction unless some turn of the swings would put the whole house to sleep.
+  claim if result == :turn_the_star { some_turn_wins(performance.audience) }
 
   // Act V has advice of its own, and the first of it that applies.
   claim match performance.act.request() {

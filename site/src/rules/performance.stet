@@ -111,10 +111,11 @@ pub fn Performance.sleepers(self) -> Int {
   @audience.volunteers.count(one => one.is_asleep() and not @act.is_critic(one.seat))
 }
 
+// The line of each finished arm, or none for one that has no counted swing.
+pub fn Performance.lines(self) -> List<Heading?> { star.arms(@gauge.tips).map(arm => arm.line()) }
+
 // How far the star last stepped, in degrees counterclockwise.
-pub fn Performance.last_step(self) -> Int? {
-  star.last_step(star.arms(@gauge.tips).map(arm => arm.line()))
-}
+pub fn Performance.last_step(self) -> Int? { star.last_step(@lines()) }
 
 // The line of each finished arm, or none for one that isn't clean.
 pub fn Performance.clean_lines(self) -> List<Heading?> {
