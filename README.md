@@ -62,7 +62,9 @@ The brief is SPEC.md. These rules fill in where it's silent:
 - While the watch is swinging, every spoke is filled and the star hasn't closed, a hint on the stage says that one more clean arm on the run's first line closes it. It names that line, whose spoke is broad and white in the rafters for as long as the hint shows.
 - If the latest arm came straight after a run that had filled every spoke, the hint begins with how far it missed. That's the shorter turn between the arm and that earlier run's first line.
 - The act goes on until everyone is asleep and the star is closed, in either order. That's an ovation in tune, and "No applause" out of tune.
-- The curtain says whether the star closed, and then gives the first advice that applies: to tune the watch, to pull it down and aside if it never swung wide, to turn a closed star, to pull so that an arm is clean if none was, or else the step to aim for.
+- The curtain says whether the star closed, and then gives the first advice that applies: to tune the watch, to pull it down and aside if it never swung wide, what to do with a closed star, to pull so that an arm is clean if none was, or else the step to aim for.
+- A closed star is told to change Direction only if turning all the counted swings by the same whole number of degrees would put everyone to sleep. Otherwise it's told to pull harder.
+- Before the step to aim for come the smallest and largest steps that were taken, or the one size if they were all equal. Those are the turns between every two finished arms in a row that have lines, sized as Last step is, whichever way they went. Then comes how many finished arms weren't clean. Each is left out if there were none.
 
 ### Best times
 
@@ -90,7 +92,7 @@ The proofs are about the rules. That the page hands them the sliders' settings, 
   - That an ovation saves its own time and settings, and that they win in that time again, are only tested.
   - All of this needs saved text that can be read. If one time in it isn't a whole number, every act's best is lost.
 - **Time.** A frame plays all of its time, up to a quarter of a second, and fast forward plays four times as much. What's short of a tick is carried over. That the page plays each frame once, and waits while it's hidden, is only tested.
-- **The advice** is to tune the watch just when it's out of tune, and every loss then ends with those words. Otherwise, in any act, it says "never swung wide" just when no swing counted and the whole trail is within 7 cm of the middle. It says "too few swings" only if under five counted. It never asks for more twist after a single swing, or at full twist. Act V gives the first of its five that applies, and no other act gets its last three. The rest of the choice is only tested, and following the advice doesn't always win.
+- **The advice** is to tune the watch just when it's out of tune, and every loss then ends with those words. Otherwise, in any act, it says "never swung wide" just when no swing counted and the whole trail is within 7 cm of the middle. It says "too few swings" only if under five counted. It never asks for more twist after a single swing, or at full twist. Act V gives the first of its five that applies, and no other act gets its last three. It says to change Direction just when some turn of the counted swings would put everyone to sleep. Its range of steps has every step in it, and both ends were taken, and its count is that of the arms that weren't clean. The rest of the choice is only tested, and following the advice doesn't always win.
 - **The meter** says "In tune" just for a reading from 1.98 to 2.02.
 
 ### Checked on every step
@@ -104,7 +106,7 @@ Tests show that the check doesn't hold the watch back. In the usual air, the ste
 - The motion agrees with a separate, plain model of Newton's laws, in any air, and a full twist sends the watch round in a circle. In tune it trades bounce for sway and steps by even turns. Far out of tune a gentle pull stays a bounce, though a hard one doesn't.
 - In real plays, each counted swing goes 7 cm each way along the line that's reported, and keeps near it.
 - Last step and the clean arms agree with a plain model of their rules, all through the first 30 seconds of random plays.
-- The hint's words agree with a plain model of its rule, at every second of four tries.
+- The hint's words agree with a plain model of its rule, at every second of four tries. So do the curtain's words on steps and clean arms, for random pulls.
 - At each setting of Air, a bounce loses that share of its energy each second. The chart and "Lost to air" follow it.
 - The trail's marks, and that the chalk is the start of the trail, in thin air and thick.
 - Each act and each request can be won, and none but the overture wins as it starts. A hard pull can put the house to sleep untuned in Acts I to IV. The frame rate makes no difference to how it ends.

@@ -283,7 +283,8 @@ test "as Act V starts, it fills one line and no more" {
   expect score(tab)[1..] == ["82 s left", "1 of 3 lines"]
   wait(21s)
   expect score(tab)[1..] == ["0 s left", "1 of 3 lines"]
-  expect verdict(tab) == ["Curtain!", "The star didn't close. Each step was 0°. Aim for a step of 60°."]
+  expect verdict(tab)
+    == ["Curtain!", "The star didn't close. Each step was 0°. Aim for a step of 60°."]
 }
 
 test "the watch swings on over a sleeping house until the star closes" {

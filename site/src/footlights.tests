@@ -135,12 +135,23 @@ test "each of Act V's verdicts hides nothing on a sideways phone, and just the s
     ("Chain length", "240"), ("Stiffness", "100"), ("Down", "120"), ("Aside", "150"),
     ("Twist", "48"),
   ]
+
+  // The first gets the longest advice that there is, and the second can't be helped by turning.
+  ragged: List<(Str, Str)> = [
+    ("Down", "91"), ("Aside", "61"), ("Direction", "219"), ("Twist", "22"),
+  ]
+  feeble: List<(Str, Str)> = [
+    ("Weight", "74"), ("Chain length", "245"), ("Stiffness", "91"), ("Down", "65"), ("Aside", "21"),
+    ("Twist", "34"),
+  ]
   endings: List<(Act, List<(Str, Str)>, Str)> = [
     (:twelve_points, [("Twist", "22")], "An ovation!"),
     (:six_points, [("Chain length", "290"), ("Twist", "54")], "No applause"),
     (:ten_points, [("Twist", "63")], "Curtain!"),
     (:eight_points, [("Twist", "34")], "Curtain!"),
     (:twelve_points, scribble, "Curtain!"),
+    (:ten_points, ragged, "Curtain!"),
+    (:eight_points, feeble, "Curtain!"),
   ]
   (act, settings, headline) = each(endings)
   tab = open_at_verdict(act, settings, headline)

@@ -4,6 +4,7 @@ import ./rules/advice { Advice, advice_after }
 import ./rules/gauge { Heading }
 import ./rules/performance { Performance, Verdict }
 import ./rules/request { ClosingHint, Request }
+import ./rules/star { StepRange }
 import ./rules/tuning { Pitch }
 
 pub fn centimeters(millimeters: Int) -> Text { "{(F64(millimeters) / 10.0).to_fixed(1)} cm" }
@@ -46,9 +47,11 @@ table steps_for(request: Request) -> Str {
   :twelve => "30°"
 }
 
+fn aim_for(request: Request) -> Text { "Aim for a step of {steps_for(request)}." }
+
 pub fn story(act: Act) -> Text {
   request = act.request() else return premise(act)
-  "{premise(act)} {next_try(:step_for(request))}"
+  "{premise(act)} {aim_for(request)}"
 }
 
 fn premise(act: Act) -> Str {
@@ -106,13 +109,26 @@ fn shortfall(performance: Performance) -> Text {
 }
 
 table next_try(advice: Advice) -> Text {
-  :out_of_tune       => "Tune the watch to 2 bounces a swing."
-  :never_wide        => "It never swung wide. Pull it well down and a little aside."
-  :few_swings        => "Too few swings were both narrow and long. Pull it well down and a little aside."
-  :more_twist        => "The swing hardly stepped, so give it more twist."
-  :another_step      => "Try another twist to change the step, or a wider pull to step sooner."
-  :another_direction => "Try another direction, so the star reaches him last."
-  :turn_the_star     => "Change Direction to turn it."
-  :no_clean_arm      => "No arm was clean. Pull it well down and only a little aside."
-  :step_for(request) => "Aim for a step of {steps_for(request)}."
+  :out_of_tune                       => "Tune the watch to 2 bounces a swing."
+  :never_wide                        => "It never swung wide. Pull it well down and a little aside."
+  :few_swings                        => "Too few swings were both narrow and long. Pull it well down and a little aside."
+  :more_twist                        => "The swing hardly stepped, so give it more twist."
+  :another_step                      => "Try another twist to change the step, or a wider pull to step sooner."
+  :another_direction                 => "Try another direction, so the star reaches him last."
+  :turn_the_star                     => "Change Direction to turn it."
+  :harder_pull                       => "Turning it won't do. Try a harder pull."
+  :no_clean_arm                      => "No arm was clean. Pull it well down and only a little aside."
+  :step_for(request, steps, unclean) => "{steps_taken(steps)}{unclean_arms(unclean)}{aim_for(request)}"
+}
+
+fn steps_taken(steps: StepRange?) -> Text {
+  match steps {
+    none => ""
+    some(range) if range.least == range.greatest => "Each step was {range.least}°. "
+    some(range) => "Steps ran from {range.least}° to {range.greatest}°. "
+  }
+}
+
+fn unclean_arms(count: Int) -> Text {
+  if count == 0 { "" } else { "{count.with_noun("arm wasn't", "arms weren't")} clean. " }
 }

@@ -1,8 +1,9 @@
 // What to try next, after an act has run out of time or the critic has dropped off.
-import ./audience { Audience, swings_to_sleep }
+import ./audience { Audience, runs_across, swings_to_sleep }
 import ./gauge { least_reach, turn }
 import ./performance { Performance }
 import ./request { Request }
+import ./star { StepRange, step_range }
 
 // A step of fewer degrees than this hardly goes round the room.
 const small_step = 10
@@ -18,15 +19,17 @@ pub type Advice =
   | another_step
   | another_direction
   | turn_the_star
+  | harder_pull
   | no_clean_arm
-  | step_for(Request)
+  | step_for(request: Request, steps: StepRange?, unclean_arms: Int)
 
 // After a turn by some whole number of degrees, five swings are within 20° of square to each seat.
 spec fn some_turn_wins(audience: Audience) -> Bool {
   any degrees in 0..180 {
     every one in audience.volunteers {
-      audience.swings.count(swing => 70 <= (swing.heading + degrees - one.seat).floor_mod(180) <= 110)
-        >= 5
+      audience.swings.count(
+        swing => 70 <= (swing.heading + degrees - one.seat).floor_mod(180) <= 110
+      ) >= 5
     }
   }
 }
@@ -52,11 +55,15 @@ pub fn advice_after(performance: Performance) -> Advice {
 
   // Act V has advice of its own, and the first of it that applies.
   claim match performance.act.request() {
-    none => result is not (:turn_the_star | :no_clean_arm | :step_for(_))
+    none => result is not (:turn_the_star | :harder_pull | :no_clean_arm | :step_for(_, _, _))
     some(_) if result is :out_of_tune | :never_wide => true
-    some(_) if not performance.owes_a_star() => result == :turn_the_star
-    some(request) if performance.clean_lines().any(line => line is not none) =>
-      result == :step_for(request)
+    some(_) if not performance.owes_a_star() => result
+      == if some_turn_wins(performance.audience) { :turn_the_star } else { :harder_pull }
+    some(request) if performance.clean_lines().any(line => line is not none) => result
+        is :step_for(aim, steps, unclean_arms)
+      and aim == request
+      and steps == step_range(performance.lines())
+      and unclean_arms == performance.clean_lines().count(line => line is none)
     else => result == :no_clean_arm
   }
 
@@ -65,9 +72,17 @@ pub fn advice_after(performance: Performance) -> Advice {
   stayed_in = performance.trail.all(mark => mark.place.length() * 1000.0 < F64(least_reach))
   if swings.is_empty() and stayed_in { return :never_wide }
   if performance.act.request() is some(request) {
-    if not performance.owes_a_star() { return :turn_the_star }
-    if performance.clean_lines().all(line => line is none) { return :no_clean_arm }
-    return :step_for(request)
+    if not performance.owes_a_star() {
+      return if is_worth_turning(performance.audience) { :turn_the_star } else { :harder_pull }
+    }
+
+    clean_lines = performance.clean_lines()
+    if clean_lines.all(line => line is none) { return :no_clean_arm }
+    return :step_for(
+      request,
+      step_range(performance.lines()),
+      clean_lines.count(line => line is none),
+    )
   }
 
   if performance.verdict() == some(:critic_asleep) { return :another_direction }
@@ -77,6 +92,22 @@ pub fn advice_after(performance: Performance) -> Advice {
   }
 
   :another_step
+}
+
+// A line has two ends, so half a circle has every turn that there is.
+fn is_worth_turning(audience: Audience) -> Bool {
+  claim result == some_turn_wins(audience)
+
+  for degrees in 0..180 {
+    is_enough = audience.volunteers.all(one => {
+      audience.swings.count(swing => runs_across((swing.heading + degrees) % 180, one.seat))
+        >= swings_to_sleep
+    })
+
+    if is_enough { return true }
+  }
+
+  false
 }
 
 fn hardly_stepped(performance: Performance) -> Bool {

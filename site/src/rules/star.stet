@@ -55,6 +55,46 @@ pub fn last_step(lines: [Heading?]) -> Int? {
   none
 }
 
+// The sizes of the smallest and largest steps, in degrees.
+pub data StepRange { least: Int, greatest: Int }
+
+// This takes every turn between two arms in a row that have lines, whichever way it went.
+pub fn step_range(lines: [Heading?]) -> StepRange? {
+  claim (result is none) == every i in 1..lines.size { not ends_step(lines, i) }
+
+  // No step is outside the range, and each of its ends is a step that was taken.
+  claim if result is some(range) {
+    every i in 1..lines.size {
+      if step_size(lines, i) is some(size) { range.least <= size <= range.greatest }
+    }
+  }
+
+  claim if result is some(range) {
+    (any i in 1..lines.size { step_size(lines, i) == range.least })
+      and any i in 1..lines.size { step_size(lines, i) == range.greatest }
+  }
+
+  var sizes = List<Int>()
+  for i in 1..lines.size {
+    invariant every arm in 1..i {
+      if step_size(lines, arm) is some(size) { sizes.has(size) }
+    }
+
+    invariant every size in sizes {
+      any arm in 1..i { step_size(lines, arm) == size }
+    }
+
+    if (lines[i - 1], lines[i]) is (some(from), some(to)) { sizes.push(turn(from, to).abs()) }
+  }
+
+  StepRange { least: try sizes.min(), greatest: try sizes.max() }
+}
+
+spec fn step_size(lines: [Heading?], arm: Int) -> Int? {
+  (some(some(from)), some(some(to))) = (lines.get(arm - 1), lines.get(arm)) else return none
+  min((to - from).abs(), 180 - (to - from).abs())
+}
+
 spec fn ends_step(lines: [Heading?], arm: Int) -> Bool {
   lines.get(arm - 1) is some(some(_)) and lines.get(arm) is some(some(_))
 }

@@ -72,4 +72,13 @@ test last_step {
   [some(100), some(1)]                 => some(81)
 }
 
+test step_range {
+  []                              => none
+  [some(0), none, some(80)]       => none
+  [some(10), some(161), some(10)] => some(StepRange { least: 29, greatest: 29 })
+
+  // A step is the shorter turn, either way, and none is taken across an arm that has no line.
+  [some(100), some(1), some(91), none, some(92)] => some(StepRange { least: 81, greatest: 90 })
+}
+
 expect lines([]).is_empty()
