@@ -1,6 +1,6 @@
 import test_tabs { BrowserTab, css, open_blank_tab, wait }
 import vectors { vec3 }
-import ./helpers { drowsy, figures, open_theatre }
+import ./helpers { drowsy, figures, open_theatre, open_touch_screen }
 import ./picture/camera { Camera }
 
 with test_tabs
@@ -59,6 +59,17 @@ test "a tap lets go of a held watch and catches a moving one, and leaves the pul
   tab.pointer_down()
   tab.pointer_up()
   expect tab.is_visible("Let go") and pull_figures(tab) == first_figures
+}
+
+test "a finger catches a moving watch as it lands, and doesn't scroll the page" {
+  tab = open_touch_screen(390, 664)
+  (from, to) = (point_for(tab, 3.0, 9.5), point_for(tab, 3.0, -5.0))
+  expect tab.is_visible("Catch the watch")
+  tab.finger_down(css("#stage"), from.x, from.y)
+  expect tab.is_visible("Let go") and pull_figures(tab) == first_figures
+  tab.finger_move(css("#stage"), to.x, to.y)
+  tab.finger_up()
+  expect pull_figures(tab)[0] == "-5.0 cm" and tab.bounding_box(css(".marquee")).y == 0.0
 }
 
 test "a catch with a shaky hand is still a catch, and a right click is none" {
