@@ -54,16 +54,15 @@ pub fn advice_after(performance: Performance) -> Advice {
   claim if result == :turn_the_star { some_turn_wins(performance.audience) }
 
   // Act V has advice of its own, and the first of it that applies.
+  spec for_closed_star = if some_turn_wins(performance.audience) { Advice.turn_the_star } else { :harder_pull }
+  spec steps = step_range(performance.lines())
+  spec unclean_arms = performance.clean_lines().count(line => line is none)
   claim match performance.act.request() {
     none => result is not (:turn_the_star | :harder_pull | :no_clean_arm | :step_for(_, _, _))
     some(_) if result is :out_of_tune | :never_wide => true
-    some(_) if not performance.owes_a_star() => result
-      == if some_turn_wins(performance.audience) { :turn_the_star } else { :harder_pull }
-    some(request) if performance.clean_lines().any(line => line is not none) => result
-        is :step_for(aim, steps, unclean_arms)
-      and aim == request
-      and steps == step_range(performance.lines())
-      and unclean_arms == performance.clean_lines().count(line => line is none)
+    some(_) if not performance.owes_a_star() => result == for_closed_star
+    some(request) if performance.clean_lines().any(line => line is not none) =>
+      result == :step_for(request, steps, unclean_arms)
     else => result == :no_clean_arm
   }
 

@@ -129,7 +129,7 @@ pub fn Request.star(self, lines: [Heading?]) -> Star {
 pub fn Request.closing_hint(self, lines: [Heading?]) -> ClosingHint? {
   claim (result is not none) == @star(lines).is_one_arm_short()
 
-  // It names the run's first line, which is one of the spokes, and an arm there does close the
+  // It names the run's first line, and an arm there does close the
   // star.
   spec start = lines.size - @points / 2
   claim if result is some(hint) {
