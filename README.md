@@ -114,7 +114,7 @@ Tests show that the check doesn't hold the watch back. In the usual air, the ste
 - The controls, dragging and figures, including a control that's used in the middle of a drag, and a press on the verdict. An ovation saves its own time for its own act, and the quickest is kept, even when several tabs play at once.
 - Random strokes of a finger on every slider change nothing if they scroll the page. Nor does a second finger during a scroll, or one that lands during a glide, which test/glide.mjs tries.
 - Setting up a best and letting go wins in that time, after a reload, in another tab and after Air has been moved. Saved settings that are out of range or malformed count as none, and their time stays. The picker, its marks and the bill's stars.
-- Each hint and verdict is measured against the faces, the star, the score and the buttons, on fifteen sideways touch screens, from 568 to 1100 wide and from 280 to 440 high. The bill and the requests fit, with every star, from 320 to 1280 across.
+- Each kind of hint and verdict is measured against the stage and its buttons on fifteen sideways touch screens, from 568 to 1100 wide and from 280 to 440 high. On the thirteen where it stands beside the ring, it keeps off the faces, the star and the score too. The bill and the requests fit, with every star, from 320 to 1280 across.
 - Which notes and chords ring, and that none does while the sound is off.
 - The trails, chalk, spokes, lamps, eyes and hand are read back from the canvases' pixels. The hand and the stools fit the stage at random tunings and sizes.
 

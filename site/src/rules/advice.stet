@@ -54,7 +54,12 @@ pub fn advice_after(performance: Performance) -> Advice {
   claim if result == :turn_the_star { some_turn_wins(performance.audience) }
 
   // Act V has advice of its own, and the first of it that applies.
-  spec for_closed_star = if some_turn_wins(performance.audience) { Advice.turn_the_star } else { :harder_pull }
+  spec for_closed_star = if some_turn_wins(performance.audience) {
+    Advice.turn_the_star
+  } else {
+    :harder_pull
+  }
+
   spec steps = step_range(performance.lines())
   spec unclean_arms = performance.clean_lines().count(line => line is none)
   claim match performance.act.request() {
