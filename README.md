@@ -74,6 +74,12 @@ The brief is SPEC.md. These rules fill in where it's silent:
 - Saved settings that the act's sliders couldn't give count as none, and their time stays.
 - A saved time of zero or less counts as none, for that act alone.
 
+### Limits
+
+- On a nearly square screen, such as 568 by 379, the verdict takes the score's place. Upright at 320 by 568, the longest hint comes close to the ring.
+- "Try a harder pull" may be said of any pull, and needn't win.
+- Phones have only been tried by emulation, in Chromium.
+
 ### Proved
 
 The proofs are about the rules. That the page hands them the sliders' settings, and draws and words their answers rightly, is only tested. So is the physics: where a pull puts the watch, how gravity, the chain and the air move it, and the meter's reading.
