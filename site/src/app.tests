@@ -1,5 +1,5 @@
 import test_tabs { css, open_blank_tab, wait }
-import ./helpers { drowsy, open_theatre }
+import ./helpers { drowsy, open_hurried, open_theatre, play }
 import ./rules/acts { Act }
 
 with test_tabs
@@ -34,12 +34,10 @@ test "it fits a phone, a tablet and a small laptop" {
 
 test "with everything won, the whole bill and all four requests fit on any screen" {
   set_time_limit(120s)
-  tab = open_theatre()
+  tab = open_hurried(:six_points)
   times = Act.all[1..].map(act => "\"{act.name}\":900").join(",")
   tab.store(:local, "records", `{"tenths":{` + times + "}}")
-  for button in ["Act V: By Request", "Fast forward"] { tab.click(button) }
-  tab.type("Twist", "48")
-  tab.click("Let go")
+  play(tab, [("Twist", "48")])
   wait(10s)
   expect tab.count(css("nav svg, .requests svg")) == 9 and tab.is_visible("Set up my best")
   for (width, height) in [

@@ -1,30 +1,18 @@
 import json
 import test_tabs { BrowserTab, css, wait }
-import ./helpers { drowsy, figures, open_theatre }
+import ./helpers {
+  drowsy, figures, open_hurried, open_theatre, pick_act, play, set_sliders, verdict,
+}
 
 with test_tabs
 
 fn score(tab: BrowserTab) -> List<Text> { tab.texts(css(".score p")) }
 
-fn verdict(tab: BrowserTab) -> List<Text> { tab.texts(css(".review h2, .review p")) }
-
-fn open_hurried(act: Str) -> BrowserTab {
-  tab = open_theatre()
-  tab.click(act)
-  tab.click("Fast forward")
-  tab
-}
-
-fn play(tab: BrowserTab, settings: [(Str, Str)], time: Duration) {
-  for (label, setting) in settings { tab.type(label, setting) }
-  tab.click("Let go")
-  wait(time)
-}
-
 fn replay_best(tab: BrowserTab, time: Duration) -> List<Text> {
   tab.click("Set up my best")
   expect verdict(tab).is_empty()
-  play(tab, [], time)
+  play(tab, [])
+  wait(time)
   verdict(tab)
 }
 
@@ -42,8 +30,9 @@ test "the overture ends in an ovation, which leads to the first act" {
 }
 
 test "fast forward runs four times as fast, until it's turned off" {
-  tab = open_hurried("Act I: The Wrong Chain")
-  play(tab, [], 5s)
+  tab = open_hurried(:wrong_chain)
+  play(tab, [])
+  wait(5s)
   expect score(tab)[1] == "70 s left"
   tab.click("Fast forward")
   wait(5s)
@@ -70,7 +59,8 @@ test "the clock keeps time at 50 frames a second" {
   tab = open_theatre()
   tab.set_frame_rate(50)
   tab.click("Catch the watch")
-  play(tab, [], 1_100ms)
+  play(tab, [])
+  wait(1_100ms)
   expect score(tab)[1] == "89 s left"
   wait(800ms)
   expect score(tab)[1] == "89 s left"
@@ -78,8 +68,9 @@ test "the clock keeps time at 50 frames a second" {
 
 test "an act that's left out of tune runs out of time, and says why" {
   set_time_limit(120s)
-  tab = open_hurried("Act I: The Wrong Chain")
-  play(tab, [], 24s)
+  tab = open_hurried(:wrong_chain)
+  play(tab, [])
+  wait(24s)
   expect verdict(tab) == ["Curtain!", "6 are still awake. Tune the watch to 2 bounces a swing."]
   expect score(tab) == ["0 of 6 asleep", "0 s left"] and not tab.is_visible("On to Act II")
   expect tab.count(css(".best")) == 0
@@ -89,8 +80,9 @@ test "an act that's left out of tune runs out of time, and says why" {
 
 test "a hard pull that's out of tune gets no applause, no best time and no star" {
   set_time_limit(120s)
-  tab = open_hurried("Act I: The Wrong Chain")
-  play(tab, [("Down", "120"), ("Aside", "150")], 8s)
+  tab = open_hurried(:wrong_chain)
+  play(tab, [("Down", "120"), ("Aside", "150")])
+  wait(8s)
   expect verdict(tab) == [
     "No applause",
     "All 6 were asleep in 26.9 s, but the watch was out of tune. Tune it to 2 bounces a swing.",
@@ -104,16 +96,16 @@ test "a hard pull that's out of tune gets no applause, no best time and no star"
 
 test "applause and best times stop just where the meter stops saying In tune" {
   set_time_limit(120s)
-  tab = open_hurried("Act I: The Wrong Chain")
-  tab.type("Weight", "80")
-  tab.type("Stiffness", "80")
+  tab = open_hurried(:wrong_chain)
+  set_sliders(tab, [("Weight", "80"), ("Stiffness", "80")])
   for (length, reading, headline, seconds, best) in [
     ("310", "2.02", "An ovation!", "53.8", "53.8"),
     ("311", "2.03", "No applause", "51.3", "53.8"),
     ("291", "1.98", "An ovation!", "34.5", "34.5"),
     ("290", "1.97", "No applause", "62.2", "34.5"),
   ] {
-    play(tab, [("Chain length", length)], 16s)
+    play(tab, [("Chain length", length)])
+    wait(16s)
     expect tab.texts(css(".meter b")) == [reading] and verdict(tab)[0] == headline
     expect tab.has_text(css(".meter"), "In tune") == (headline == "An ovation!")
     expect verdict(tab)[1].starts_with("All 6 were asleep in {seconds} s")
@@ -123,10 +115,12 @@ test "applause and best times stop just where the meter stops saying In tune" {
 
 test "the best time for an act is kept, through a slower one and a reload" {
   set_time_limit(120s)
-  tab = open_hurried("Act I: The Wrong Chain")
-  play(tab, [("Chain length", "240"), ("Stiffness", "75")], 15s)
+  tab = open_hurried(:wrong_chain)
+  play(tab, [("Chain length", "240"), ("Stiffness", "75")])
+  wait(15s)
   expect verdict(tab) == ["An ovation!", "All 6 were asleep in 28.9 s."]
-  play(tab, [("Chain length", "300"), ("Stiffness", "60")], 20s)
+  play(tab, [("Chain length", "300"), ("Stiffness", "60")])
+  wait(20s)
   expect verdict(tab) == ["An ovation!", "All 6 were asleep in 35.9 s."]
   tab.reload()
   tab.click("Act I: The Wrong Chain")
@@ -137,21 +131,24 @@ test "the best time for an act is kept, through a slower one and a reload" {
 
 test "a quicker ovation replaces the best time" {
   set_time_limit(120s)
-  tab = open_hurried("Act I: The Wrong Chain")
-  play(tab, [("Chain length", "300"), ("Stiffness", "60")], 10s)
+  tab = open_hurried(:wrong_chain)
+  play(tab, [("Chain length", "300"), ("Stiffness", "60")])
+  wait(10s)
   expect tab.texts(css(".best")) == ["Your best: 35.9 s"]
-  play(tab, [("Chain length", "240"), ("Stiffness", "75")], 8s)
+  play(tab, [("Chain length", "240"), ("Stiffness", "75")])
+  wait(8s)
   expect tab.texts(css(".best")) == ["Your best: 28.9 s"] and tab.count(css(".review button")) == 1
 }
 
 test "tabs that play at the same time keep the best time for each act between them" {
   set_time_limit(240s)
-  quick = open_hurried("Act I: The Wrong Chain")
-  slow = open_hurried("Act I: The Wrong Chain")
-  other = open_hurried("Act II: The Heirloom")
-  play(quick, [("Chain length", "240"), ("Stiffness", "75")], 0s)
-  play(slow, [("Chain length", "300"), ("Stiffness", "60")], 0s)
-  play(other, [("Chain length", "300"), ("Stiffness", "115"), ("Down", "95"), ("Twist", "61")], 10s)
+  quick = open_hurried(:wrong_chain)
+  slow = open_hurried(:wrong_chain)
+  other = open_hurried(:heirloom)
+  play(quick, [("Chain length", "240"), ("Stiffness", "75")])
+  play(slow, [("Chain length", "300"), ("Stiffness", "60")])
+  play(other, [("Chain length", "300"), ("Stiffness", "115"), ("Down", "95"), ("Twist", "61")])
+  wait(10s)
   expect verdict(slow) == ["An ovation!", "All 6 were asleep in 35.9 s."]
   expect slow.texts(css(".best")) == ["Your best: 28.9 s"]
   quick.reload()
@@ -168,18 +165,20 @@ test "tabs that play at the same time keep the best time for each act between th
 
 test "the heirloom's weight can't be changed, and without a twist it tires just four" {
   set_time_limit(120s)
-  tab = open_hurried("Act II: The Heirloom")
+  tab = open_hurried(:heirloom)
   expect tab.is_disabled("Weight") and tab.is_enabled("Stiffness")
-  play(tab, [("Chain length", "300"), ("Stiffness", "115")], 24s)
+  play(tab, [("Chain length", "300"), ("Stiffness", "115")])
+  wait(24s)
   expect drowsy(tab) == ["Cleo: asleep", "Dmitri: asleep", "Hiro: asleep", "Indira: asleep"]
   expect verdict(tab)[1] == "6 are still awake. The swing hardly stepped, so give it more twist."
 }
 
 test "the critic's nap ends the act, and isn't counted or recorded" {
   set_time_limit(120s)
-  tab = open_hurried("Act III: The Critic")
+  tab = open_hurried(:critic)
   in_tune = [("Weight", "80"), ("Chain length", "300"), ("Stiffness", "80")]
-  play(tab, in_tune[..] + [("Direction", "75"), ("Twist", "20")], 15s)
+  play(tab, in_tune[..] + [("Direction", "75"), ("Twist", "20")])
+  wait(15s)
   expect verdict(tab)[0] == "The critic is snoring" and drowsy(tab)[0] == "The critic: asleep"
   expect score(tab)[0] == "1 of 6 asleep" and tab.count(css(".best")) == 0
   expect tab.count(css(".review button")) == 0
@@ -187,8 +186,9 @@ test "the critic's nap ends the act, and isn't counted or recorded" {
 
 test "out of tune, the critic's nap is still the critic's nap" {
   set_time_limit(120s)
-  tab = open_hurried("Act III: The Critic")
-  play(tab, [("Down", "120"), ("Aside", "150"), ("Direction", "90"), ("Twist", "0")], 5s)
+  tab = open_hurried(:critic)
+  play(tab, [("Down", "120"), ("Aside", "150"), ("Direction", "90"), ("Twist", "0")])
+  wait(5s)
   expect verdict(tab)[0] == "The critic is snoring"
 }
 
@@ -218,15 +218,17 @@ test "a saved time below zero is no best time, and the other acts keep theirs" {
   expect tab.texts(css(".best")).is_empty()
   expect tab.count(css("nav svg")) == 1 and tab.count(css("nav [aria-pressed=true] svg")) == 0
   tab.click("Fast forward")
-  play(tab, [("Weight", "80"), ("Stiffness", "80"), ("Chain length", "291")], 10s)
+  play(tab, [("Weight", "80"), ("Stiffness", "80"), ("Chain length", "291")])
+  wait(10s)
   expect tab.texts(css(".best")) == ["Your best: 34.5 s"] and tab.count(css("nav svg")) == 2
   tab.click("Act II: The Heirloom")
   expect tab.texts(css(".best")) == ["Your best: 40.0 s"]
 }
 
 test "Reset puts back the watch and the pull that the act began with" {
-  tab = open_hurried("Act I: The Wrong Chain")
-  play(tab, [("Weight", "100"), ("Twist", "-5")], 1s)
+  tab = open_hurried(:wrong_chain)
+  play(tab, [("Weight", "100"), ("Twist", "-5")])
+  wait(1s)
   tab.click("Reset")
   expect figures(tab) == ["60 g", "32.0 cm", "13.7 N/m", "6.5 cm", "5.0 cm", "0°", "53%"]
   expect tab.is_visible("Let go")
@@ -234,13 +236,10 @@ test "Reset puts back the watch and the pull that the act began with" {
 
 test "Act IV's ovation leads on to Act V, which the bill lists once" {
   set_time_limit(120s)
-  tab = open_hurried("Act IV: Full House")
+  tab = open_hurried(:full_house)
   in_tune = [("Weight", "80"), ("Chain length", "240"), ("Stiffness", "100")]
-  play(
-    tab,
-    in_tune[..] + [("Down", "90"), ("Aside", "50"), ("Direction", "90"), ("Twist", "60")],
-    15s,
-  )
+  play(tab, in_tune[..] + [("Down", "90"), ("Aside", "50"), ("Direction", "90"), ("Twist", "60")])
+  wait(15s)
   tab.click("On to Act V")
   expect tab.texts(css("nav b")) == ["I", "II", "III", "IV", "V"]
   expect tab.attribute("Act V: By Request", "aria-pressed") == "true"
@@ -253,9 +252,10 @@ fn picked(tab: BrowserTab) -> List<Text> { tab.texts(css(".requests [aria-presse
 fn won_requests(tab: BrowserTab) -> List<Text> { tab.texts(css(".requests button:has(svg)")) }
 
 test "another request catches the watch and keeps the sliders, and Reset keeps the request" {
-  tab = open_hurried("Act V: By Request")
+  tab = open_hurried(:six_points)
   expect tab.texts(css(".requests button")) == ["6 points", "8 points", "10 points", "12 points"]
-  play(tab, [("Weight", "81"), ("Twist", "48")], 2s)
+  play(tab, [("Weight", "81"), ("Twist", "48")])
+  wait(2s)
   tab.click("6 points")
   expect picked(tab) == ["6 points"] and not drowsy(tab).is_empty()
   tab.click("12 points")
@@ -276,8 +276,9 @@ test "another request catches the watch and keeps the sliders, and Reset keeps t
 
 test "as Act V starts, it fills one line and no more" {
   set_time_limit(120s)
-  tab = open_hurried("Act V: By Request")
-  play(tab, [], 1_250ms)
+  tab = open_hurried(:six_points)
+  play(tab, [])
+  wait(1_250ms)
   expect score(tab)[1..] == ["85 s left", "0 of 3 lines"]
   wait(750ms)
   expect score(tab)[1..] == ["82 s left", "1 of 3 lines"]
@@ -289,9 +290,9 @@ test "as Act V starts, it fills one line and no more" {
 
 test "the watch swings on over a sleeping house until the star closes" {
   set_time_limit(120s)
-  tab = open_hurried("Act V: By Request")
-  tab.click("10 points")
-  play(tab, [("Twist", "61")], 7_750ms)
+  tab = open_hurried(:ten_points)
+  play(tab, [("Twist", "61")])
+  wait(7_750ms)
   expect score(tab) == ["10 of 10 asleep", "59 s left", "4 of 5 lines"]
   expect tab.is_visible("Catch the watch")
   wait(1s)
@@ -303,8 +304,9 @@ test "the watch swings on over a sleeping house until the star closes" {
 
 test "a star that has closed waits for the house to sleep" {
   set_time_limit(120s)
-  tab = open_hurried("Act V: By Request")
-  play(tab, [("Twist", "48")], 7s)
+  tab = open_hurried(:six_points)
+  play(tab, [("Twist", "48")])
+  wait(7s)
   expect score(tab)[1..] == ["62 s left", "Star closed"] and verdict(tab).is_empty()
   wait(3s)
   expect verdict(tab) == ["An ovation!", "A star of 6 points, and all asleep, in 37.8 s."]
@@ -312,16 +314,18 @@ test "a star that has closed waits for the house to sleep" {
 
 test "a star that's out of tune saves nothing" {
   set_time_limit(120s)
-  tab = open_hurried("Act V: By Request")
-  play(tab, [("Chain length", "290"), ("Twist", "54")], 10s)
+  tab = open_hurried(:six_points)
+  play(tab, [("Chain length", "290"), ("Twist", "54")])
+  wait(10s)
   expect verdict(tab)[0] == "No applause" and tab.stored(:local, "records") is none
-  play(tab, [("Chain length", "291")], 10s)
+  play(tab, [("Chain length", "291")])
+  wait(10s)
   expect verdict(tab)[0] == "An ovation!" and tab.texts(css(".best")) == ["Your best: 35.8 s"]
 }
 
 test "each request has its own best, and the bill stars Act V once all four are won" {
   set_time_limit(120s)
-  tab = open_hurried("Act V: By Request")
+  tab = open_hurried(:six_points)
   var won = List<Text>()
   for (request, twist, direction, best) in [
     ("6 points", "48", "0", "37.8"),
@@ -331,7 +335,8 @@ test "each request has its own best, and the bill stars Act V once all four are 
   ] {
     tab.click(request)
     expect tab.count(css(".best, nav svg")) == 0
-    play(tab, [("Twist", twist), ("Direction", direction)], 14s)
+    play(tab, [("Twist", twist), ("Direction", direction)])
+    wait(14s)
     won.push(request)
     expect tab.texts(css(".best")) == ["Your best: {best} s"]
     expect won_requests(tab).sorted() == won.sorted()
@@ -342,12 +347,14 @@ test "each request has its own best, and the bill stars Act V once all four are 
 
 test "a time that was saved without settings gets them when it's equalled, but not from a slower win" {
   set_time_limit(120s)
-  tab = open_hurried("Act I: The Wrong Chain")
+  tab = open_hurried(:wrong_chain)
   tab.store(:local, "records", `{"tenths":{"wrong_chain":345}}`)
-  play(tab, [("Chain length", "300"), ("Stiffness", "60")], 10s)
+  play(tab, [("Chain length", "300"), ("Stiffness", "60")])
+  wait(10s)
   expect verdict(tab)[1] == "All 6 were asleep in 35.9 s."
   expect tab.texts(css(".record > *")) == ["Your best: 34.5 s"]
-  play(tab, [("Weight", "80"), ("Chain length", "291"), ("Stiffness", "80")], 10s)
+  play(tab, [("Weight", "80"), ("Chain length", "291"), ("Stiffness", "80")])
+  wait(10s)
   expect tab.texts(css(".record > *")) == ["Your best: 34.5 s", "Set up my best"]
   tab.click("Reset")
   tab.click("Let go")
@@ -358,10 +365,11 @@ test "a time that was saved without settings gets them when it's equalled, but n
 
 test "on equal times the earlier settings stay, and win in that time after a reload" {
   set_time_limit(120s)
-  tab = open_hurried("Act V: By Request")
+  tab = open_hurried(:six_points)
   won: List<Text> = ["An ovation!", "A star of 6 points, and all asleep, in 37.8 s."]
   for setting in [("Twist", "48"), ("Direction", "10")] {
-    play(tab, [setting], 10s)
+    play(tab, [setting])
+    wait(10s)
     expect verdict(tab) == won
   }
 
@@ -377,15 +385,18 @@ test "a best wins in its own time, whatever was done with Air before it was set 
   set_time_limit(120s)
   tab = open_theatre()
   tab.type("Air", "50")
-  for button in ["Act I: The Wrong Chain", "Fast forward"] { tab.click(button) }
+  pick_act(tab, :wrong_chain)
+  tab.click("Fast forward")
   tuning = [("Weight", "70"), ("Chain length", "270"), ("Stiffness", "78")]
   pull = [("Down", "100"), ("Aside", "40"), ("Direction", "20"), ("Twist", "-45")]
-  play(tab, tuning[..] + pull, 12s)
+  play(tab, tuning[..] + pull)
+  wait(12s)
   won: List<Text> = ["An ovation!", "All 6 were asleep in 42.7 s."]
   expect verdict(tab) == won
   tab.reload()
   tab.type("Air", "2")
-  for button in ["Act I: The Wrong Chain", "Fast forward"] { tab.click(button) }
+  pick_act(tab, :wrong_chain)
+  tab.click("Fast forward")
   expect replay_best(tab, 12s) == won
   expect figures(tab) == ["70 g", "27.0 cm", "7.7 N/m", "10.0 cm", "4.0 cm", "20°", "-45%"]
 }
@@ -397,7 +408,7 @@ fn saved_heirloom(settings: Str) -> Text {
 const heirloom_settings = `{"tuning":{"weight":115,"length":300,"stiffness":115},"pull":{"down":95,"aside":30,"bearing":0,"twist":61}}`
 
 test "a best for the heirloom that has another weight shows its time and no button" {
-  tab = open_hurried("Act II: The Heirloom")
+  tab = open_hurried(:heirloom)
   tab.store(:local, "records", saved_heirloom(heirloom_settings))
   expect tab.texts(css(".record > *")) == ["Your best: 40.0 s", "Set up my best"]
   tab.store(

@@ -1,7 +1,7 @@
 // These read pixels back, to check that the pictures show what the rules worked out.
 import test_tabs { BrowserTab, TestColor, css, wait }
 import vectors { Vec2, vec2, vec3 }
-import ./helpers { open_theatre }
+import ./helpers { near_misses, open_hurried, open_theatre, play, set_sliders }
 import ./picture/camera { on_floor }
 import ./rules/pull { direction }
 
@@ -52,8 +52,7 @@ test "both trails gain an arm along each measured line, and lose them when the w
 
 test "the chalk shows the first arm before the watch is let go" {
   (tab, canvas) = (open_theatre(), each("stage", "overhead"))
-  tab.type("Twist", "0")
-  tab.type("Direction", "30")
+  set_sliders(tab, [("Twist", "0"), ("Direction", "30")])
   wait(1s)
   expect marked(tab, canvas, [0, 30, 150, 210, 330]) == [30, 210]
 }
@@ -70,8 +69,7 @@ fn arm_reaches(tab: BrowserTab, bearing: Int, centimeters: F64) -> Bool {
 // and 12 in the thickest.
 test "in thick air the chalk's later arms are shorter, and the trail's are too" {
   set_time_limit(120s)
-  tab = open_theatre()
-  for button in ["Fast forward", "Catch the watch"] { tab.click(button) }
+  tab = open_hurried(:overture)
   wait(500ms)
   expect arm_reaches(tab, 144, 15.0) and arm_reaches(tab, 180, 15.0)
   tab.type("Air", "50")
@@ -86,8 +84,7 @@ test "in thick air the chalk's later arms are shorter, and the trail's are too" 
 
 test "the watch is drawn where it's held" {
   tab = open_theatre()
-  tab.type("Aside", "150")
-  tab.type("Direction", "180")
+  set_sliders(tab, [("Aside", "150"), ("Direction", "180")])
   wait(1s)
   dial = TestColor { r: 251, g: 241, b: 218, a: 255 }
   expect color(tab, "overhead", from_above(tab, vec2(-15.0, 0.0))) == dial
@@ -115,10 +112,7 @@ test "the whole hand shows as Act IV starts, and with the chain at its longest" 
   tab.click("Act IV: Full House")
   wait(500ms)
   expect shows_whole_hand(tab, 0.541)
-  for (label, setting) in [("Weight", "120"), ("Chain length", "360"), ("Stiffness", "50")] {
-    tab.type(label, setting)
-  }
-
+  set_sliders(tab, [("Weight", "120"), ("Chain length", "360"), ("Stiffness", "50")])
   wait(500ms)
   expect shows_whole_hand(tab, 0.6)
 }
@@ -186,10 +180,8 @@ fn spokes(tab: BrowserTab) -> (List<Int>, List<Int>) {
 
 test "the rafters show the run's spokes, and light each as it's filled" {
   set_time_limit(120s)
-  tab = open_theatre()
-  for button in ["Act V: By Request", "10 points", "Fast forward"] { tab.click(button) }
-  tab.type("Twist", "61")
-  tab.click("Let go")
+  tab = open_hurried(:ten_points)
+  play(tab, [("Twist", "61")])
   wait(500ms)
   expect spokes(tab) == ([], [])
   wait(7_250ms)
@@ -212,10 +204,8 @@ fn standing_out(tab: BrowserTab, lines: [Int]) -> List<Int> {
 
 test "the spoke that the closing hint names stands out, for just as long as the hint shows" {
   set_time_limit(120s)
-  tab = open_theatre()
-  for button in ["Act V: By Request", "Fast forward"] { tab.click(button) }
-  for (label, setting) in [("Aside", "46"), ("Twist", "46")] { tab.type(label, setting) }
-  tab.click("Let go")
+  tab = open_hurried(:six_points)
+  play(tab, near_misses)
   wait(6_500ms)
   expect standing_out(tab, [37, 97, 157]).is_empty()
   wait(1_500ms)

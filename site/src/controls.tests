@@ -1,6 +1,8 @@
 import random
 import test_tabs { BrowserTab, css, wait }
-import ./helpers { drowsy, figures, open_theatre, open_touch_screen }
+import ./helpers {
+  drowsy, figures, open_hurried, open_theatre, open_touch_screen, pick_act, play, set_sliders,
+}
 import ./rules/acts { billed }
 
 with test_tabs
@@ -41,17 +43,14 @@ test "a change in the middle of an act takes the watch back, and wakes everyone"
 
 test "the direction of the pull decides who is first to tire" {
   tab = open_theatre()
-  tab.type("Direction", "108")
-  tab.click("Let go")
+  play(tab, [("Direction", "108")])
   wait(7s)
   expect drowsy(tab) == ["Ada: 3 of 5", "Edith: 3 of 5", "Femi: 3 of 5", "Jasper: 3 of 5"]
 }
 
 test "far out of tune, the same pull tires nobody" {
   tab = open_theatre()
-  tab.type("Stiffness", "150")
-  tab.type("Weight", "50")
-  tab.click("Let go")
+  play(tab, [("Stiffness", "150"), ("Weight", "50")])
   wait(12s)
   expect drowsy(tab).is_empty()
 }
@@ -61,9 +60,7 @@ test "the meter's figure agrees with its advice at the very edge of the tune" {
   (weight, length, stiffness, figure, advice) =
     each(("64", "242", "82", "2.03", "Too quick."), ("80", "357", "65", "1.98", "In tune."))
   tab = open_theatre()
-  tab.type("Weight", weight)
-  tab.type("Chain length", length)
-  tab.type("Stiffness", stiffness)
+  set_sliders(tab, [("Weight", weight), ("Chain length", length), ("Stiffness", stiffness)])
   expect tab.texts(css(".meter b")) == [figure] and tab.has_text(css(".meter"), advice)
 }
 
@@ -86,8 +83,7 @@ test "moving Air catches the watch and wakes everyone, and leaves the meter alon
 test "Air goes back to 0.8% with Reset, a reload or another act, and only the overture has it" {
   set_time_limit(120s)
   tab = open_theatre()
-  tab.type("Air", "30")
-  tab.type("Twist", "60")
+  set_sliders(tab, [("Air", "30"), ("Twist", "60")])
   tab.click("Overture")
   expect figures(tab)[7] == "3.0%"
   tab.click("Reset")
@@ -97,7 +93,7 @@ test "Air goes back to 0.8% with Reset, a reload or another act, and only the ov
   expect figures(tab)[7] == "0.8%"
   for act in billed[1..] {
     tab.type("Air", "30")
-    tab.click(wording.full_title(act))
+    pick_act(tab, act)
     expect figures(tab).size == 7 and not tab.is_visible("Air")
     tab.click("Overture")
     expect figures(tab)[7] == "0.8%" and tab.is_visible("Air")
@@ -111,13 +107,8 @@ test "Air goes back to 0.8% with Reset, a reload or another act, and only the ov
 
 // Act I on a phone, 30 seconds into a try that wins at 35.9.
 fn open_with_four_asleep() -> BrowserTab {
-  tab = open_touch_screen(390, 664)
-  for button in ["Act I: The Wrong Chain", "Fast forward"] { tab.click(button) }
-  for (label, setting) in [("Weight", "80"), ("Chain length", "300"), ("Stiffness", "80")] {
-    tab.type(label, setting)
-  }
-
-  tab.click("Let go")
+  tab = open_hurried(:wrong_chain, touch_screen: (390, 664))
+  play(tab, [("Weight", "80"), ("Chain length", "300"), ("Stiffness", "80")])
   wait(7_500ms)
   tab.focus("Stiffness")
   expect tab.is_visible("4 of 6 asleep")

@@ -1,6 +1,8 @@
 import test_tabs { BrowserTab, css, open_blank_tab, wait }
 import vectors { vec3 }
-import ./helpers { drowsy, figures, open_theatre, open_touch_screen }
+import ./helpers {
+  drowsy, figures, open_hurried, open_theatre, open_touch_screen, play, wait_for_verdict,
+}
 import ./picture/camera { Camera }
 
 with test_tabs
@@ -212,16 +214,10 @@ test "a watch that's let go by the button in the middle of a drag plays on" {
   expect tab.texts(css("[role=timer], #cue")) == ["88 s left", "Catch the watch"]
 }
 
-// The overture's ovation, with the watch stilled behind it.
-fn open_at_ovation() -> BrowserTab {
-  tab = open_theatre()
-  tab.click("Fast forward")
-  wait(10s)
-  tab
-}
-
 test "on a phone that's on its side, a press just beside On to Act I leaves the verdict up" {
-  tab = open_at_ovation()
+  tab = open_hurried(:overture)
+  play(tab, [])
+  wait_for_verdict(tab)
   tab.resize(760, 360)
   button = tab.bounding_box("On to Act I")
   stage = tab.bounding_box(css(".stage"))
@@ -233,7 +229,9 @@ test "on a phone that's on its side, a press just beside On to Act I leaves the 
 
 test "no press on the verdict reaches the stage, on any screen" {
   set_time_limit(120s)
-  tab = open_at_ovation()
+  tab = open_hurried(:overture)
+  play(tab, [])
+  wait_for_verdict(tab)
   for (width, height) in [(320, 568), (390, 760), (760, 360), (820, 1100), (1030, 500)] {
     tab.resize(width, height)
 

@@ -1,7 +1,10 @@
 // These measure what's laid over the stage, against where the camera puts what's on it.
 import test_tabs { BoundingBox, BrowserTab, css, wait }
 import vectors { Vec2, vec2 }
-import ./helpers { open_theatre, open_touch_screen }
+import ./helpers {
+  near_misses, open_hurried, open_theatre, open_touch_screen, pick_act, play, verdict,
+  wait_for_verdict,
+}
 import ./picture/camera { Camera, on_floor }
 import ./rules/acts { Act, billed }
 import ./rules/gauge { Heading }
@@ -10,25 +13,14 @@ import ./rules/pull { Aside, Pull, Twist, direction }
 
 with test_tabs
 
+// An act is set up on a touch screen that has every control in sight, which is then resized.
+const roomy = (1280, 800)
+
 // Besides common sizes, these have the least room on each side of the style sheets' breakpoints.
 const sideways_phones = [
   (568, 280), (568, 319), (568, 320), (568, 378), (640, 360), (641, 280), (667, 375), (720, 280),
   (760, 300), (760, 360), (844, 390), (956, 440), (1100, 280),
 ]
-
-fn open_at_verdict(act: Act, settings: [(Str, Str)], headline: Str) -> BrowserTab {
-  tab = open_touch_screen(1280, 800)
-  tab.click(wording.full_title(act))
-  if act.request() is some(request) { tab.click("{request.points} points") }
-  tab.click("Reset")
-  for (label, setting) in settings { tab.type(label, setting) }
-  tab.click("Fast forward")
-  tab.click("Let go")
-  while tab.count(css(".review")) == 0 { wait(2s) }
-  wait(1s)
-  expect tab.texts(css(".review h2")) == [headline]
-  tab
-}
 
 // Where each face is on the screen, with room for a hat or a nod, and then the star's rug.
 fn faces_and_star(tab: BrowserTab, act: Act) -> List<BoundingBox> {
@@ -108,13 +100,16 @@ test "on a phone that's on its side, a verdict hides nothing, and the buttons ar
     (Act.wrong_chain, hardest[..], "No applause"),
     (Act.critic, (hardest + [("Direction", "90"), ("Twist", "0")])[..], "The critic is snoring"),
   )
-  tab = open_at_verdict(act, settings, headline)
+  tab = open_hurried(act, touch_screen: roomy)
+  play(tab, settings)
+  wait_for_verdict(tab)
+  expect verdict(tab)[0] == headline
   expect_all_in_sight(tab, act, 760, 360)
   expect_all_in_sight(tab, act, 844, 390)
 }
 
 // Each is as tall as its verdict gets, and has the most seats that it can.
-table wordiest(verdict: Verdict) -> (Act, List<(Str, Str)>) {
+table wordiest(ending: Verdict) -> (Act, List<(Str, Str)>) {
   :ovation       => (:full_house, [("Weight", "80"), ("Chain length", "240"), ("Stiffness", "100"), ("Down", "90"), ("Aside", "50"), ("Direction", "90"), ("Twist", "60")])
   :no_applause   => (:full_house, [("Down", "120"), ("Aside", "150"), ("Twist", "53")])
   :critic_asleep => (:critic, [("Down", "120"), ("Aside", "150"), ("Direction", "90"), ("Twist", "0")])
@@ -123,9 +118,12 @@ table wordiest(verdict: Verdict) -> (Act, List<(Str, Str)>) {
 
 test "no verdict hides anything, even at its longest, on any size of phone that's on its side" {
   set_time_limit(120s)
-  verdict = each(Verdict.all)
-  (act, settings) = wordiest(verdict)
-  tab = open_at_verdict(act, settings, wording.headline(verdict))
+  ending = each(Verdict.all)
+  (act, settings) = wordiest(ending)
+  tab = open_hurried(act, touch_screen: roomy)
+  play(tab, settings)
+  wait_for_verdict(tab)
+  expect verdict(tab)[0] == wording.headline(ending)
   expect_fit_on_any_phone(tab, act)
 }
 
@@ -154,7 +152,10 @@ test "each of Act V's verdicts hides nothing on a sideways phone, and just the s
     (:eight_points, feeble, "Curtain!"),
   ]
   (act, settings, headline) = each(endings)
-  tab = open_at_verdict(act, settings, headline)
+  tab = open_hurried(act, touch_screen: roomy)
+  play(tab, settings)
+  wait_for_verdict(tab)
+  expect verdict(tab)[0] == headline
   expect_fit_on_any_phone(tab, act)
   tab.resize(390, 800)
   card = tab.bounding_box(css(".review"))
@@ -167,7 +168,7 @@ test "each of Act V's verdicts hides nothing on a sideways phone, and just the s
 
 test "while Act V waits, its score and the hint keep off the faces, the buttons and each other" {
   tab = open_theatre()
-  for button in ["Act V: By Request", "12 points"] { tab.click(button) }
+  pick_act(tab, :twelve_points)
   for (width, height) in [(1280, 800), (390, 800), (760, 360), (568, 320)] {
     tab.resize(width, height)
     words = tab.bounding_boxes(css(".score p, .hint"))
@@ -181,20 +182,12 @@ test "while Act V waits, its score and the hint keep off the faces, the buttons 
 
 fn hint_for(line: Int) -> Text { "One more clean arm on the {line}° line closes the star." }
 
-// It's hurried, so each second of waiting plays four.
-fn open_request(request: Str, twist: Str) -> BrowserTab {
-  tab = open_touch_screen(1280, 800)
-  for button in ["Act V: By Request", request, "Fast forward"] { tab.click(button) }
-  tab.type("Twist", twist)
-  tab.click("Let go")
-  tab
-}
-
 fn lines_and_hint(tab: BrowserTab) -> List<Text> { tab.texts(css(".lines, .hint")) }
 
 test "the closing hint shows once every spoke is filled, until the watch is caught" {
   set_time_limit(120s)
-  tab = open_request("10 points", "61")
+  tab = open_hurried(:ten_points)
+  play(tab, [("Twist", "61")])
   expect lines_and_hint(tab) == ["0 of 5 lines"]
   wait(7_750ms)
   expect tab.is_visible("59 s left") and lines_and_hint(tab) == ["4 of 5 lines"]
@@ -207,7 +200,8 @@ test "the closing hint shows once every spoke is filled, until the watch is caug
 
 test "the closing hint goes when the star closes, though the watch swings on" {
   set_time_limit(120s)
-  tab = open_request("6 points", "48")
+  tab = open_hurried(:six_points)
+  play(tab, [("Twist", "48")])
   wait(5_500ms)
   expect tab.is_visible("68 s left") and lines_and_hint(tab) == ["3 of 3 lines", hint_for(150)]
   wait(1_500ms)
@@ -221,7 +215,8 @@ test "the closing hint keeps off the faces, the buttons and the score, for every
     (:six_points, "48"), (:eight_points, "34"), (:ten_points, "61"), (:twelve_points, "22"),
   ]
   (act, twist) = each(requests)
-  tab = open_request("{act.seat_count} points", twist)
+  tab = open_hurried(act, touch_screen: roomy)
+  play(tab, [("Twist", twist)])
   while not tab.has_text(css(".message"), "closes the star") { wait(500ms) }
   expect_fit_on_any_phone(tab, act)
   for (width, height) in [(1280, 800), (390, 800)] {
@@ -234,19 +229,12 @@ test "the closing hint keeps off the faces, the buttons and the score, for every
   }
 }
 
-// Its arms' lines are 151°, 94°, 37°, 160°, 102°, 45°, 167° and so on, so it never quite closes.
-fn play_near_misses(tab: BrowserTab) {
-  for button in ["Act V: By Request", "Fast forward"] { tab.click(button) }
-  for (label, setting) in [("Aside", "46"), ("Twist", "46")] { tab.type(label, setting) }
-  tab.click("Let go")
-}
-
 fn hints(tab: BrowserTab) -> List<Text> { tab.texts(css(".hint")) }
 
 test "the closing hint names the run's first line, and says how far the latest arm missed" {
   set_time_limit(120s)
-  tab = open_theatre()
-  play_near_misses(tab)
+  tab = open_hurried(:six_points)
+  play(tab, near_misses)
   wait(6_500ms)
   expect tab.is_visible("64 s left") and hints(tab).is_empty()
   wait(1_500ms)
@@ -296,13 +284,8 @@ test "at every second of a try, the hint is true of the arms so far" {
     (:six_points, 46, -46), (:six_points, 60, 49), (:ten_points, 30, 59), (:twelve_points, 30, 21),
   ]
   (act, aside, twist) = each(plays)
-  tab = open_theatre()
-  for button in ["Act V: By Request", "{act.seat_count} points", "Fast forward"] {
-    tab.click(button)
-  }
-
-  for (label, setting) in [("Aside", "{aside}"), ("Twist", "{twist}")] { tab.type(label, setting) }
-  tab.click("Let go")
+  tab = open_hurried(act)
+  play(tab, [("Aside", "{aside}"), ("Twist", "{twist}")])
   var model = Performance(act, act.first_tuning(), Pull { ..act.first_pull(), aside, twist })
   while model.verdict() is none {
     expect hints(tab) == plain_hints(act.seat_count, model.clean_lines())
@@ -316,8 +299,8 @@ test "at every second of a try, the hint is true of the arms so far" {
 test "on a short phone, Act V's buttons and words show whole, from the pull to the curtain" {
   set_time_limit(120s)
   phones = [(640, 280), (667, 300), (568, 280)]
-  tab = open_touch_screen(1280, 800)
-  play_near_misses(tab)
+  tab = open_hurried(:six_points, touch_screen: roomy)
+  play(tab, near_misses)
   tab.click("Catch the watch")
   for (width, height) in phones { expect_all_on_stage(tab, width, height) }
   tab.click("Let go")
@@ -336,15 +319,15 @@ test "every other hint fits any sideways phone, in every act" {
   expect_fit_on_any_phone(tab, :overture)
   tab.click("Catch the watch")
   for act in billed {
-    tab.click(wording.full_title(act))
+    pick_act(tab, act)
     expect_fit_on_any_phone(tab, act)
   }
 }
 
 test "so does the closing hint at its longest, and it keeps off the faces on an upright phone" {
   set_time_limit(120s)
-  tab = open_touch_screen(1280, 800)
-  play_near_misses(tab)
+  tab = open_hurried(:six_points, touch_screen: roomy)
+  play(tab, near_misses)
   wait(9_500ms)
   expect tab.has_text(css(".hint"), "Missed by 8°.")
   expect_fit_on_any_phone(tab, :six_points)

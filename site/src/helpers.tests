@@ -1,4 +1,6 @@
-import test_tabs { BrowserTab, css, open_blank_tab, open_tab }
+// What the page's tests share: opening it, playing an act, and reading it back.
+import test_tabs { BrowserTab, css, open_blank_tab, open_tab, wait }
+import ./rules/acts { Act }
 
 // Four frames a second keep a whole act quick to test, and the rules play out in the same way.
 pub fn open_theatre() -> BrowserTab {
@@ -16,6 +18,57 @@ pub fn open_touch_screen(width: Int, height: Int) -> BrowserTab {
   tab.set_frame_rate(4)
   tab
 }
+
+table buttons_for(act: Act) -> List<Str> {
+  :overture      => ["Overture"]
+  :wrong_chain   => ["Act I: The Wrong Chain"]
+  :heirloom      => ["Act II: The Heirloom"]
+  :critic        => ["Act III: The Critic"]
+  :full_house    => ["Act IV: Full House"]
+  :six_points    => ["Act V: By Request"]
+  :eight_points  => ["Act V: By Request", "8 points"]
+  :ten_points    => ["Act V: By Request", "10 points"]
+  :twelve_points => ["Act V: By Request", "12 points"]
+}
+
+pub fn pick_act(tab: BrowserTab, act: Act) {
+  for button in buttons_for(act) { tab.click(button) }
+}
+
+// The act at its start, with the watch held. Fast forward is on, so each second of waiting plays
+// four.
+pub fn open_hurried(act: Act, touch_screen: (Int, Int)? = none) -> BrowserTab {
+  tab = match touch_screen {
+    some((width, height)) => open_touch_screen(width, height)
+    none => open_theatre()
+  }
+
+  if act == :overture { tab.click("Catch the watch") } else { pick_act(tab, act) }
+  tab.click("Fast forward")
+  tab
+}
+
+// A setting is a slider's label and its own number, such as millimeters for a length.
+pub fn set_sliders(tab: BrowserTab, settings: [(Str, Str)]) {
+  for (label, setting) in settings { tab.type(label, setting) }
+}
+
+pub fn play(tab: BrowserTab, settings: [(Str, Str)]) {
+  set_sliders(tab, settings)
+  tab.click("Let go")
+}
+
+// With 6 points, the arms' lines are 151°, 94°, 37°, 160°, 102°, 45°, 167° and so on, so the star
+// never quite closes.
+pub const near_misses: List<(Str, Str)> = [("Aside", "46"), ("Twist", "46")]
+
+// The last second lets the verdict's card come to rest.
+pub fn wait_for_verdict(tab: BrowserTab) {
+  while verdict(tab).is_empty() { wait(2s) }
+  wait(1s)
+}
+
+pub fn verdict(tab: BrowserTab) -> List<Text> { tab.texts(css(".review h2, .review p")) }
 
 // Everyone who isn't wide awake.
 pub fn drowsy(tab: BrowserTab) -> List<Text> {

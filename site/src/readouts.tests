@@ -1,5 +1,5 @@
 import test_tabs { BrowserTab, css, wait }
-import ./helpers { open_theatre }
+import ./helpers { open_hurried, open_theatre, play, set_sliders, wait_for_verdict }
 
 with test_tabs
 
@@ -35,8 +35,7 @@ test "the swings are counted, and the step is given once two arms are finished" 
 
 test "a step past a right angle reads as a smaller one the other way" {
   tab = open_theatre()
-  tab.type("Twist", "100")
-  tab.click("Let go")
+  play(tab, [("Twist", "100")])
   wait(20s)
   expect steps_from(80, 83, "↺").has(swing_figures(tab)[2])
 }
@@ -44,11 +43,7 @@ test "a step past a right angle reads as a smaller one the other way" {
 test "after a hard pull, the step is steady all the way to the ovation" {
   set_time_limit(120s)
   tab = open_theatre()
-  for (label, setting) in [("Down", "120"), ("Aside", "100"), ("Twist", "53")] {
-    tab.type(label, setting)
-  }
-
-  tab.click("Let go")
+  play(tab, [("Down", "120"), ("Aside", "100"), ("Twist", "53")])
   wait(6s)
   expect swing_figures(tab)[2] == "–"
   wait(1s)
@@ -62,8 +57,7 @@ test "after a hard pull, the step is steady all the way to the ovation" {
 
 test "the opposite twist steps the other way" {
   tab = open_theatre()
-  tab.type("Twist", "-61")
-  tab.click("Let go")
+  play(tab, [("Twist", "-61")])
   wait(14s)
   expect swing_figures(tab) == ["6", "108°", "72° ↺"]
 }
@@ -91,27 +85,17 @@ test "the chart's total never rises, while the sway comes and goes beneath it" {
 
 test "a watch that isn't pulled has no energy to show" {
   tab = open_theatre()
-  tab.type("Down", "0")
-  tab.type("Aside", "0")
-  tab.click("Let go")
+  play(tab, [("Down", "0"), ("Aside", "0")])
   wait(1s)
   expect energy_figures(tab) == ["0%", "0%", "0%"]
 }
 
 test "a pull to the side alone starts as sway, and the shares add up" {
   tab = open_theatre()
-  for (label, setting) in [("Down", "0"), ("Aside", "90"), ("Twist", "0")] {
-    tab.type(label, setting)
-  }
+  set_sliders(tab, [("Down", "0"), ("Aside", "90"), ("Twist", "0")])
 
   // The chain is now 41 cm long, so leaning out has 7.85 mJ and the extra centimeter has 0.39.
   expect energy_figures(tab) == ["5%", "95%", "0%"]
-}
-
-fn play_to_verdict(tab: BrowserTab, settings: [(Str, Str)]) {
-  for (label, setting) in settings { tab.type(label, setting) }
-  tab.click("Let go")
-  while tab.count(css(".review")) == 0 { wait(2s) }
 }
 
 test "the overture's ending, its swings and what's lost all follow the air" {
@@ -127,9 +111,9 @@ test "the overture's ending, its swings and what's lost all follow the air" {
       "99%",
     ),
   )
-  tab = open_theatre()
-  for button in ["Fast forward", "Catch the watch"] { tab.click(button) }
-  play_to_verdict(tab, [("Air", air)])
+  tab = open_hurried(:overture)
+  play(tab, [("Air", air)])
+  wait_for_verdict(tab)
   expect tab.texts(css(".review p")) == [review]
   expect swing_figures(tab)[0] == swings and energy_figures(tab)[2] == lost
 }
@@ -138,9 +122,9 @@ test "the overture's ending, its swings and what's lost all follow the air" {
 test "by the curtain, a plain bounce has lost what the air takes, on the chart too" {
   set_time_limit(120s)
   (air, lost, left) = each(("8", "51%", 48.7), ("50", "99%", 1.1), ("0", "0%", 100.0))
-  tab = open_theatre()
-  tab.click("Fast forward")
-  play_to_verdict(tab, [("Down", "80"), ("Aside", "0"), ("Air", air)])
+  tab = open_hurried(:overture)
+  play(tab, [("Down", "80"), ("Aside", "0"), ("Air", air)])
+  wait_for_verdict(tab)
   expect tab.is_visible("Curtain!") and energy_figures(tab)[2] == lost
   (seconds, share) = chart_line(tab, "bounce").last() else panic("the chart is empty")
   expect seconds == 90.0 and share.is_near(left, 0.2)
@@ -149,9 +133,9 @@ test "by the curtain, a plain bounce has lost what the air takes, on the chart t
 // A watch that had stuck would lose nothing too, but nobody would sleep.
 test "with no air, the overture plays to its ovation and loses nothing" {
   set_time_limit(120s)
-  tab = open_theatre()
-  tab.click("Fast forward")
-  play_to_verdict(tab, [("Air", "0")])
+  tab = open_hurried(:overture)
+  play(tab, [("Air", "0")])
+  wait_for_verdict(tab)
   expect tab.is_visible("An ovation!") and energy_figures(tab)[2] == "0%"
   expect chart_line(tab, "bounce").all(((_, share)) => share == 100.0)
 }

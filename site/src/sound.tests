@@ -1,5 +1,5 @@
 import test_tabs { BrowserTab, css, wait }
-import ./helpers { open_theatre }
+import ./helpers { open_hurried, open_theatre, play }
 import ./rules/performance { Performance }
 import ./rules/pull { Pull }
 import ./rules/tuning { Tuning }
@@ -52,18 +52,10 @@ test "each swing rings its note and each rise in the score a chord, until the so
 
 test "a lone sleeper gets a chord, and the critic gets none" with test_tabs, Speaker = Listener {} {
   set_time_limit(120s)
-  tab = open_theatre()
-  tab.click("Act III: The Critic")
-  for (label, setting) in [
-    ("Weight", "80"), ("Chain length", "300"), ("Stiffness", "80"), ("Direction", "75"),
-    ("Twist", "20"),
-  ] {
-    tab.type(label, setting)
-  }
-
+  tab = open_hurried(:critic)
   tab.click("Sound")
-  tab.click("Fast forward")
-  tab.click("Let go")
+  in_tune = [("Weight", "80"), ("Chain length", "300"), ("Stiffness", "80")]
+  play(tab, in_tune[..] + [("Direction", "75"), ("Twist", "20")])
   wait(15s)
   expect tab.is_visible("The critic is snoring") and tab.is_visible("1 of 6")
   expect heard().filter(frequency => frequency < 440.0) == lullaby_chord
@@ -81,24 +73,16 @@ test "nothing rings before the sound is turned on, or is saved up for then"
 }
 
 // A short, stiff chain that's pulled hard swings in well under the second that each frame plays.
-fn let_go_quick_watch(tab: BrowserTab) {
-  tab.click("Reset")
-  for (label, setting) in [
-    ("Weight", "50"), ("Chain length", "248"), ("Stiffness", "125"), ("Down", "81"),
-    ("Aside", "94"), ("Twist", "47"),
-  ] {
-    tab.type(label, setting)
-  }
-
-  tab.click("Let go")
-}
+const quick_watch: List<(Str, Str)> = [
+  ("Weight", "50"), ("Chain length", "248"), ("Stiffness", "125"), ("Down", "81"), ("Aside", "94"),
+  ("Twist", "47"),
+]
 
 test "two swings in one slow frame ring a note each" with test_tabs, Speaker = Listener {} {
   set_time_limit(120s)
-  tab = open_theatre()
-  tab.click("Fast forward")
+  tab = open_hurried(:overture)
   tab.click("Sound")
-  let_go_quick_watch(tab)
+  play(tab, quick_watch)
   wait(8s)
   expect tab.texts(css("dd"))[0] == "{heard()[1..].count(frequency => frequency >= 440.0)}"
 }
@@ -106,8 +90,7 @@ test "two swings in one slow frame ring a note each" with test_tabs, Speaker = L
 test "the notes are those of the swings so far, at any frame rate and on a second try"
     with test_tabs, Speaker = Listener {} {
   set_time_limit(120s)
-  tab = open_theatre()
-  tab.click("Fast forward")
+  tab = open_hurried(:overture)
   tab.click("Sound")
   var performance = Performance(
     :overture,
@@ -118,7 +101,8 @@ test "the notes are those of the swings so far, at any frame rate and on a secon
   var expected: List<F64> = [440.0]
   for rate in [2, 4, 5, 12] {
     tab.set_frame_rate(rate)
-    let_go_quick_watch(tab)
+    tab.click("Reset")
+    play(tab, quick_watch)
     wait(3s)
     count = tab.texts(css("dd"))[0].to_int() else panic("the swings aren't counted")
     expected += performance.audience.swings[..count].map(swing => note_for(swing.heading))
