@@ -1,7 +1,9 @@
 // These read pixels back, to check that the pictures show what the rules worked out.
 import test_tabs { BrowserTab, TestColor, css, wait }
 import vectors { Vec2, vec2, vec3 }
-import ./helpers { near_misses, open_hurried, open_theatre, play, set_sliders }
+import ./helpers {
+  balcony, from_above, near_misses, on_stage, open_hurried, open_theatre, play, set_sliders,
+}
 import ./picture/camera { on_floor }
 import ./rules/pull { direction }
 
@@ -9,17 +11,6 @@ with test_tabs
 
 fn color(tab: BrowserTab, canvas: Str, point: Vec2<F64>) -> TestColor {
   tab.color_at(css("#{canvas}"), point.x, point.y)
-}
-
-// The overhead canvas is 60 cm across, with the back of the stage at its top.
-fn from_above(tab: BrowserTab, centimeters: Vec2<F64>) -> Vec2<F64> {
-  vec2(30.0 + centimeters.x, 30.0 - centimeters.y)
-    * (tab.bounding_box(css("#overhead")).width / 60.0)
-}
-
-fn balcony(tab: BrowserTab) -> Camera {
-  box = tab.bounding_box(css("#stage"))
-  Camera { width: box.width, height: box.height }
 }
 
 // Which of these bearings have a line on the dark rug, 11 cm from the middle.
@@ -90,7 +81,7 @@ test "the watch is drawn where it's held" {
   expect color(tab, "overhead", from_above(tab, vec2(-15.0, 0.0))) == dial
 
   // This is between the dial's marks for three o'clock and for four.
-  on_dial = balcony(tab).project(vec3(-0.15, 0.0, -0.095)) + vec2(19.0, 0.0)
+  on_dial = on_stage(tab, -15.0, 9.5) + vec2(19.0, 0.0)
   expect color(tab, "stage", on_dial).b > 150
 }
 

@@ -1,9 +1,8 @@
 import test_tabs { BrowserTab, css, open_blank_tab, wait }
-import vectors { vec3 }
 import ./helpers {
-  drowsy, figures, open_hurried, open_theatre, open_touch_screen, play, wait_for_verdict,
+  drowsy, figures, from_above, on_stage, open_hurried, open_theatre, open_touch_screen, play,
+  wait_for_verdict,
 }
-import ./picture/camera { Camera }
 
 with test_tabs
 
@@ -12,21 +11,14 @@ const first_figures: List<Text> = ["9.5 cm", "3.0 cm", "0°", "61%"]
 
 fn pull_figures(tab: BrowserTab) -> List<Text> { figures(tab)[3..7] }
 
-// The point on the stage's canvas of a place that's this many centimeters right and down.
-fn point_for(tab: BrowserTab, right: F64, down: F64) -> Vec2<F64> {
-  box = tab.bounding_box(css("#stage"))
-  Camera { width: box.width, height: box.height }.project(vec3(right, 0.0, -down) / 100.0)
-}
-
 fn point(tab: BrowserTab, right: F64, down: F64) {
-  at = point_for(tab, right, down)
+  at = on_stage(tab, right, down)
   tab.point_at(css("#stage"), at.x, at.y)
 }
 
-// The view from above is 60 cm across, and the back of the stage is at its top.
 fn point_from_above(tab: BrowserTab, right: F64, back: F64) {
-  centimeter = tab.bounding_box(css("#overhead")).width / 60.0
-  tab.point_at(css("#overhead"), (30.0 + right) * centimeter, (30.0 - back) * centimeter)
+  at = from_above(tab, vec2(right, back))
+  tab.point_at(css("#overhead"), at.x, at.y)
 }
 
 fn open_held() -> BrowserTab {
@@ -65,7 +57,7 @@ test "a tap lets go of a held watch and catches a moving one, and leaves the pul
 
 test "a finger catches a moving watch as it lands, and doesn't scroll the page" {
   tab = open_touch_screen(390, 664)
-  (from, to) = (point_for(tab, 3.0, 9.5), point_for(tab, 3.0, -5.0))
+  (from, to) = (on_stage(tab, 3.0, 9.5), on_stage(tab, 3.0, -5.0))
   expect tab.is_visible("Catch the watch")
   tab.finger_down(css("#stage"), from.x, from.y)
   expect tab.is_visible("Let go") and pull_figures(tab) == first_figures
@@ -80,7 +72,7 @@ test "a catch with a shaky hand is still a catch, and a right click is none" {
   point(tab, 3.0, 9.5)
   tab.right_click(css("#stage"))
   expect tab.is_visible("Catch the watch")
-  at = point_for(tab, 3.0, 9.5)
+  at = on_stage(tab, 3.0, 9.5)
   tab.point_at(css("#stage"), at.x, at.y)
   tab.pointer_down()
   tab.point_at(css("#stage"), at.x + 2.0, at.y + 2.0)
@@ -123,7 +115,7 @@ test "a second finger is ignored, and a touch that's interrupted puts the pull b
   tab.set_reduced_motion(true)
   tab.resize(1280, 800)
   tab.visit("/")
-  (from, to) = (point_for(tab, 3.0, 9.5), point_for(tab, -6.0, 4.0))
+  (from, to) = (on_stage(tab, 3.0, 9.5), on_stage(tab, -6.0, 4.0))
   tab.finger_down(css("#stage"), from.x, from.y)
   tab.finger_move(css("#stage"), to.x, to.y)
   tab.finger_down(css("#stage"), from.x, from.y, finger: 2)

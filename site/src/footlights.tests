@@ -2,10 +2,10 @@
 import test_tabs { BoundingBox, BrowserTab, css, wait }
 import vectors { Vec2, vec2 }
 import ./helpers {
-  near_misses, open_hurried, open_theatre, open_touch_screen, pick_act, play, verdict,
+  balcony, near_misses, open_hurried, open_theatre, open_touch_screen, pick_act, play, verdict,
   wait_for_verdict,
 }
-import ./picture/camera { Camera, on_floor }
+import ./picture/camera { on_floor }
 import ./rules/acts { Act, billed }
 import ./rules/gauge { Heading }
 import ./rules/performance { Performance }
@@ -24,8 +24,7 @@ const sideways_phones = [
 
 // Where each face is on the screen, with room for a hat or a nod, and then the star's rug.
 fn faces_and_star(tab: BrowserTab, act: Act) -> List<BoundingBox> {
-  stage = tab.bounding_box(css("#stage"))
-  camera = Camera { width: stage.width, height: stage.height }
+  (stage, camera) = (tab.bounding_box(css("#stage")), balcony(tab))
   var boxes = act.seats().map(seat => {
     stool = on_floor(direction(seat) * 0.385)
     head = camera.scale_at(stool) * 0.033

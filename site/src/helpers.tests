@@ -1,5 +1,7 @@
 // What the page's tests share: opening it, playing an act, and reading it back.
 import test_tabs { BrowserTab, css, open_blank_tab, open_tab, wait }
+import vectors { Vec2, vec2, vec3 }
+import ./picture/camera { Camera }
 import ./rules/acts { Act }
 
 // Four frames a second keep a whole act quick to test, and the rules play out in the same way.
@@ -76,3 +78,20 @@ pub fn drowsy(tab: BrowserTab) -> List<Text> {
 }
 
 pub fn figures(tab: BrowserTab) -> List<Text> { tab.texts(css(".slider .shown")) }
+
+// The camera that the stage's canvas is painted through, at the size that it has now.
+pub fn balcony(tab: BrowserTab) -> Camera {
+  box = tab.bounding_box(css("#stage"))
+  Camera { width: box.width, height: box.height }
+}
+
+// The point on the stage's canvas of a watch that's this many centimeters right and down.
+pub fn on_stage(tab: BrowserTab, right: F64, down: F64) -> Vec2<F64> {
+  balcony(tab).project(vec3(right, 0.0, -down) / 100.0)
+}
+
+// The point on the overhead canvas, which is 60 cm across and has the back of the stage at its top.
+pub fn from_above(tab: BrowserTab, centimeters: Vec2<F64>) -> Vec2<F64> {
+  vec2(30.0 + centimeters.x, 30.0 - centimeters.y)
+    * (tab.bounding_box(css("#overhead")).width / 60.0)
+}
