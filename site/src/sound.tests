@@ -1,6 +1,6 @@
 import test_tabs { BrowserTab, css, wait }
 import ./helpers { open_hurried, open_theatre, play }
-import ./rules/performance { Performance }
+import ./rules/plays { played }
 import ./rules/pull { Pull }
 import ./rules/tuning { Tuning }
 
@@ -92,12 +92,11 @@ test "the notes are those of the swings so far, at any frame rate and on a secon
   set_time_limit(120s)
   tab = open_hurried(:overture)
   tab.click("Sound")
-  var performance = Performance(
+  performance = played(
     :overture,
     Tuning { weight: 50, length: 248, stiffness: 125 },
     Pull { down: 81, aside: 94, bearing: 0, twist: 47 },
   )
-  performance.advance(90 * 240)
   var expected: List<F64> = [440.0]
   for rate in [2, 4, 5, 12] {
     tab.set_frame_rate(rate)

@@ -1,13 +1,7 @@
+import ./plays { in_tune, played }
 import ./tuning { ChainMillimeters, Grams }
 
-const in_tune = Tuning { weight: 80, length: 300, stiffness: 80 }
 const untuned_acts: List<Act> = [:wrong_chain, :heirloom, :critic, :full_house]
-
-fn played(act: Act, tuning: Tuning, pull: Pull, air: Air = usual_air) -> Performance {
-  var performance = Performance(act, tuning, pull, air: air)
-  performance.advance(act.seconds * ticks_per_second)
-  performance
-}
 
 fn drowsiness(performance: Performance) -> List<Int> {
   performance.audience.volunteers.map(volunteer => Int(volunteer.drowsiness))

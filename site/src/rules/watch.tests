@@ -1,8 +1,8 @@
 import vectors { vec3 }
+import ./plays { in_tune }
 import ./pull { Pull }
 import ./tuning { Tuning }
 
-const in_tune = Tuning { weight: 80, length: 300, stiffness: 80 }
 const too_stiff = Tuning { weight: 80, length: 300, stiffness: 130 }
 const mostly_down = Pull { down: 80, aside: 15, bearing: 0, twist: 30 }
 
