@@ -1,4 +1,4 @@
-import test_tabs { BrowserTab, css, wait }
+import test_tabs { css, wait }
 import ./helpers { open_hurried, open_theatre, play }
 import ./rules/plays { played }
 import ./rules/pull { Pull }
