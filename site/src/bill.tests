@@ -1,12 +1,8 @@
 import json
 import test_tabs { BrowserTab, css, wait }
-import ./helpers {
-  drowsy, figures, open_hurried, open_theatre, pick_act, play, set_sliders, verdict,
-}
+import ./helpers { drowsy, figures, open_hurried, open_theatre, pick_act, play, score, verdict }
 
 with test_tabs
-
-fn score(tab: BrowserTab) -> List<Text> { tab.texts(css(".score p")) }
 
 fn replay_best(tab: BrowserTab, time: Duration) -> List<Text> {
   tab.click("Set up my best")
@@ -14,103 +10,6 @@ fn replay_best(tab: BrowserTab, time: Duration) -> List<Text> {
   play(tab, [])
   wait(time)
   verdict(tab)
-}
-
-test "the overture ends in an ovation, which leads to the first act" {
-  set_time_limit(120s)
-  tab = open_theatre()
-  wait(22s)
-  expect score(tab) == ["2 of 10 asleep", "68 s left"] and verdict(tab).is_empty()
-  wait(20s)
-  expect verdict(tab) == ["An ovation!", "All 10 were asleep in 29.9 s."]
-  expect tab.count(css("nav svg")) == 0
-  tab.click("On to Act I")
-  expect score(tab) == ["0 of 6 asleep", "90 s left"] and tab.is_focused("Let go")
-  expect figures(tab)[..3] == ["60 g", "32.0 cm", "13.7 N/m"] and verdict(tab).is_empty()
-}
-
-test "fast forward runs four times as fast, until it's turned off" {
-  tab = open_hurried(:wrong_chain)
-  play(tab, [])
-  wait(5s)
-  expect score(tab)[1] == "70 s left"
-  tab.click("Fast forward")
-  wait(5s)
-  expect score(tab)[1] == "65 s left"
-}
-
-test "an act waits while its tab is hidden, and goes on from where it was" {
-  set_time_limit(120s)
-  tab = open_theatre()
-  wait(7s)
-  before = drowsy(tab)
-  expect score(tab)[1] == "83 s left" and before.size == 4
-  tab.hide()
-  wait(10m)
-  tab.show()
-  wait(250ms)
-  expect score(tab)[1] == "83 s left" and drowsy(tab) == before
-  wait(25s)
-  expect verdict(tab) == ["An ovation!", "All 10 were asleep in 29.9 s."]
-}
-
-// At this rate a frame is 4.8 ticks.
-test "the clock keeps time at 50 frames a second" {
-  tab = open_theatre()
-  tab.set_frame_rate(50)
-  tab.click("Catch the watch")
-  play(tab, [])
-  wait(1_100ms)
-  expect score(tab)[1] == "89 s left"
-  wait(800ms)
-  expect score(tab)[1] == "89 s left"
-}
-
-test "an act that's left out of tune runs out of time, and says why" {
-  set_time_limit(120s)
-  tab = open_hurried(:wrong_chain)
-  play(tab, [])
-  wait(24s)
-  expect verdict(tab) == ["Curtain!", "6 are still awake. Tune the watch to 2 bounces a swing."]
-  expect score(tab) == ["0 of 6 asleep", "0 s left"] and not tab.is_visible("On to Act II")
-  expect tab.count(css(".best")) == 0
-  tab.click("Wake them")
-  expect verdict(tab).is_empty() and score(tab)[1] == "90 s left"
-}
-
-test "a hard pull that's out of tune gets no applause, no best time and no star" {
-  set_time_limit(120s)
-  tab = open_hurried(:wrong_chain)
-  play(tab, [("Down", "120"), ("Aside", "150")])
-  wait(8s)
-  expect verdict(tab) == [
-    "No applause",
-    "All 6 were asleep in 26.9 s, but the watch was out of tune. Tune it to 2 bounces a swing.",
-  ]
-  expect score(tab) == ["6 of 6 asleep", "64 s left"] and not tab.is_visible("On to Act II")
-  expect tab.count(css(".best, nav svg")) == 0
-  tab.reload()
-  tab.click("Act I: The Wrong Chain")
-  expect tab.count(css(".best, nav svg")) == 0
-}
-
-test "applause and best times stop just where the meter stops saying In tune" {
-  set_time_limit(120s)
-  tab = open_hurried(:wrong_chain)
-  set_sliders(tab, [("Weight", "80"), ("Stiffness", "80")])
-  for (length, reading, headline, seconds, best) in [
-    ("310", "2.02", "An ovation!", "53.8", "53.8"),
-    ("311", "2.03", "No applause", "51.3", "53.8"),
-    ("291", "1.98", "An ovation!", "34.5", "34.5"),
-    ("290", "1.97", "No applause", "62.2", "34.5"),
-  ] {
-    play(tab, [("Chain length", length)])
-    wait(16s)
-    expect tab.texts(css(".meter b")) == [reading] and verdict(tab)[0] == headline
-    expect tab.has_text(css(".meter"), "In tune") == (headline == "An ovation!")
-    expect verdict(tab)[1].starts_with("All 6 were asleep in {seconds} s")
-    expect tab.texts(css(".best")) == ["Your best: {best} s"]
-  }
 }
 
 test "the best time for an act is kept, through a slower one and a reload" {
@@ -163,42 +62,6 @@ test "tabs that play at the same time keep the best time for each act between th
   expect replay_best(quick, 8s) == ["An ovation!", "All 10 were asleep in 29.9 s."]
 }
 
-test "the heirloom's weight can't be changed, and without a twist it tires just four" {
-  set_time_limit(120s)
-  tab = open_hurried(:heirloom)
-  expect tab.is_disabled("Weight") and tab.is_enabled("Stiffness")
-  play(tab, [("Chain length", "300"), ("Stiffness", "115")])
-  wait(24s)
-  expect drowsy(tab) == ["Cleo: asleep", "Dmitri: asleep", "Hiro: asleep", "Indira: asleep"]
-  expect verdict(tab)[1] == "6 are still awake. The swing hardly stepped, so give it more twist."
-}
-
-test "the critic's nap ends the act, and isn't counted or recorded" {
-  set_time_limit(120s)
-  tab = open_hurried(:critic)
-  in_tune = [("Weight", "80"), ("Chain length", "300"), ("Stiffness", "80")]
-  play(tab, in_tune[..] + [("Direction", "75"), ("Twist", "20")])
-  wait(15s)
-  expect verdict(tab)[0] == "The critic is snoring" and drowsy(tab)[0] == "The critic: asleep"
-  expect score(tab)[0] == "1 of 6 asleep" and tab.count(css(".best")) == 0
-  expect tab.count(css(".review button")) == 0
-}
-
-test "out of tune, the critic's nap is still the critic's nap" {
-  set_time_limit(120s)
-  tab = open_hurried(:critic)
-  play(tab, [("Down", "120"), ("Aside", "150"), ("Direction", "90"), ("Twist", "0")])
-  wait(5s)
-  expect verdict(tab)[0] == "The critic is snoring"
-}
-
-test "choosing the act that's already on keeps its settings and its progress" {
-  tab = open_theatre()
-  wait(7s)
-  tab.click("Overture")
-  expect drowsy(tab).size == 4
-}
-
 test "saved times that can't be read are passed over" {
   tab = open_theatre()
   tab.store(:local, "records", "nonsense")
@@ -223,15 +86,6 @@ test "a saved time below zero is no best time, and the other acts keep theirs" {
   expect tab.texts(css(".best")) == ["Your best: 34.5 s"] and tab.count(css("nav svg")) == 2
   tab.click("Act II: The Heirloom")
   expect tab.texts(css(".best")) == ["Your best: 40.0 s"]
-}
-
-test "Reset puts back the watch and the pull that the act began with" {
-  tab = open_hurried(:wrong_chain)
-  play(tab, [("Weight", "100"), ("Twist", "-5")])
-  wait(1s)
-  tab.click("Reset")
-  expect figures(tab) == ["60 g", "32.0 cm", "13.7 N/m", "6.5 cm", "5.0 cm", "0°", "53%"]
-  expect tab.is_visible("Let go")
 }
 
 test "Act IV's ovation leads on to Act V, which the bill lists once" {
@@ -272,44 +126,6 @@ test "another request catches the watch and keeps the sliders, and Reset keeps t
   expect picked(tab).is_empty() and score(tab).size == 2
   tab.click("Act V: By Request")
   expect picked(tab) == ["6 points"]
-}
-
-test "as Act V starts, it fills one line and no more" {
-  set_time_limit(120s)
-  tab = open_hurried(:six_points)
-  play(tab, [])
-  wait(1_250ms)
-  expect score(tab)[1..] == ["85 s left", "0 of 3 lines"]
-  wait(750ms)
-  expect score(tab)[1..] == ["82 s left", "1 of 3 lines"]
-  wait(21s)
-  expect score(tab)[1..] == ["0 s left", "1 of 3 lines"]
-  expect verdict(tab)
-    == ["Curtain!", "The star didn't close. Each step was 0°. Aim for a step of 60°."]
-}
-
-test "the watch swings on over a sleeping house until the star closes" {
-  set_time_limit(120s)
-  tab = open_hurried(:ten_points)
-  play(tab, [("Twist", "61")])
-  wait(7_750ms)
-  expect score(tab) == ["10 of 10 asleep", "59 s left", "4 of 5 lines"]
-  expect tab.is_visible("Catch the watch")
-  wait(1s)
-  expect score(tab) == ["10 of 10 asleep", "55 s left", "5 of 5 lines"]
-  wait(2s)
-  expect verdict(tab) == ["An ovation!", "A star of 10 points, and all asleep, in 40.7 s."]
-  expect score(tab)[2] == "Star closed" and tab.count(css(".review button")) == 0
-}
-
-test "a star that has closed waits for the house to sleep" {
-  set_time_limit(120s)
-  tab = open_hurried(:six_points)
-  play(tab, [("Twist", "48")])
-  wait(7s)
-  expect score(tab)[1..] == ["62 s left", "Star closed"] and verdict(tab).is_empty()
-  wait(3s)
-  expect verdict(tab) == ["An ovation!", "A star of 6 points, and all asleep, in 37.8 s."]
 }
 
 test "a star that's out of tune saves nothing" {

@@ -1,8 +1,6 @@
 import random
 import test_tabs { BrowserTab, css, wait }
-import ./helpers {
-  drowsy, figures, open_hurried, open_theatre, open_touch_screen, pick_act, play, set_sliders,
-}
+import ./helpers { drowsy, figures, open_hurried, open_theatre, open_touch_screen, pick_act, play, set_sliders }
 import ./rules/acts { billed }
 
 with test_tabs

@@ -1,12 +1,131 @@
 // What the score, the hints and the verdicts say. layouts.tests has where they stand.
 import test_tabs { BrowserTab, css, wait }
-import ./helpers { near_misses, open_hurried, play }
+import ./helpers {
+  drowsy, figures, near_misses, open_hurried, open_theatre, play, score, set_sliders, verdict,
+}
 import ./rules/acts { Act }
 import ./rules/gauge { Heading }
 import ./rules/performance { Performance }
 import ./rules/pull { Aside, Pull, Twist }
 
 with test_tabs
+
+test "the overture ends in an ovation, which leads to the first act" {
+  set_time_limit(120s)
+  tab = open_theatre()
+  wait(22s)
+  expect score(tab) == ["2 of 10 asleep", "68 s left"] and verdict(tab).is_empty()
+  wait(20s)
+  expect verdict(tab) == ["An ovation!", "All 10 were asleep in 29.9 s."]
+  expect tab.count(css("nav svg")) == 0
+  tab.click("On to Act I")
+  expect score(tab) == ["0 of 6 asleep", "90 s left"] and tab.is_focused("Let go")
+  expect figures(tab)[..3] == ["60 g", "32.0 cm", "13.7 N/m"] and verdict(tab).is_empty()
+}
+
+test "an act that's left out of tune runs out of time, and says why" {
+  set_time_limit(120s)
+  tab = open_hurried(:wrong_chain)
+  play(tab, [])
+  wait(24s)
+  expect verdict(tab) == ["Curtain!", "6 are still awake. Tune the watch to 2 bounces a swing."]
+  expect score(tab) == ["0 of 6 asleep", "0 s left"] and not tab.is_visible("On to Act II")
+  expect tab.count(css(".best")) == 0
+  tab.click("Wake them")
+  expect verdict(tab).is_empty() and score(tab)[1] == "90 s left"
+}
+
+test "a hard pull that's out of tune gets no applause, no best time and no star" {
+  set_time_limit(120s)
+  tab = open_hurried(:wrong_chain)
+  play(tab, [("Down", "120"), ("Aside", "150")])
+  wait(8s)
+  expect verdict(tab) == [
+    "No applause",
+    "All 6 were asleep in 26.9 s, but the watch was out of tune. Tune it to 2 bounces a swing.",
+  ]
+  expect score(tab) == ["6 of 6 asleep", "64 s left"] and not tab.is_visible("On to Act II")
+  expect tab.count(css(".best, nav svg")) == 0
+  tab.reload()
+  tab.click("Act I: The Wrong Chain")
+  expect tab.count(css(".best, nav svg")) == 0
+}
+
+test "applause and best times stop just where the meter stops saying In tune" {
+  set_time_limit(120s)
+  tab = open_hurried(:wrong_chain)
+  set_sliders(tab, [("Weight", "80"), ("Stiffness", "80")])
+  for (length, reading, headline, seconds, best) in [
+    ("310", "2.02", "An ovation!", "53.8", "53.8"),
+    ("311", "2.03", "No applause", "51.3", "53.8"),
+    ("291", "1.98", "An ovation!", "34.5", "34.5"),
+    ("290", "1.97", "No applause", "62.2", "34.5"),
+  ] {
+    play(tab, [("Chain length", length)])
+    wait(16s)
+    expect tab.texts(css(".meter b")) == [reading] and verdict(tab)[0] == headline
+    expect tab.has_text(css(".meter"), "In tune") == (headline == "An ovation!")
+    expect verdict(tab)[1].starts_with("All 6 were asleep in {seconds} s")
+    expect tab.texts(css(".best")) == ["Your best: {best} s"]
+  }
+}
+
+test "the critic's nap ends the act, and isn't counted or recorded" {
+  set_time_limit(120s)
+  tab = open_hurried(:critic)
+  in_tune = [("Weight", "80"), ("Chain length", "300"), ("Stiffness", "80")]
+  play(tab, in_tune[..] + [("Direction", "75"), ("Twist", "20")])
+  wait(15s)
+  expect verdict(tab)[0] == "The critic is snoring" and drowsy(tab)[0] == "The critic: asleep"
+  expect score(tab)[0] == "1 of 6 asleep" and tab.count(css(".best")) == 0
+  expect tab.count(css(".review button")) == 0
+}
+
+test "out of tune, the critic's nap is still the critic's nap" {
+  set_time_limit(120s)
+  tab = open_hurried(:critic)
+  play(tab, [("Down", "120"), ("Aside", "150"), ("Direction", "90"), ("Twist", "0")])
+  wait(5s)
+  expect verdict(tab)[0] == "The critic is snoring"
+}
+
+test "as Act V starts, it fills one line and no more" {
+  set_time_limit(120s)
+  tab = open_hurried(:six_points)
+  play(tab, [])
+  wait(1_250ms)
+  expect score(tab)[1..] == ["85 s left", "0 of 3 lines"]
+  wait(750ms)
+  expect score(tab)[1..] == ["82 s left", "1 of 3 lines"]
+  wait(21s)
+  expect score(tab)[1..] == ["0 s left", "1 of 3 lines"]
+  expect verdict(tab)
+    == ["Curtain!", "The star didn't close. Each step was 0°. Aim for a step of 60°."]
+}
+
+test "the watch swings on over a sleeping house until the star closes" {
+  set_time_limit(120s)
+  tab = open_hurried(:ten_points)
+  play(tab, [("Twist", "61")])
+  wait(7_750ms)
+  expect score(tab) == ["10 of 10 asleep", "59 s left", "4 of 5 lines"]
+  expect tab.is_visible("Catch the watch")
+  wait(1s)
+  expect score(tab) == ["10 of 10 asleep", "55 s left", "5 of 5 lines"]
+  wait(2s)
+  expect verdict(tab) == ["An ovation!", "A star of 10 points, and all asleep, in 40.7 s."]
+  expect score(tab)[2] == "Star closed" and tab.count(css(".review button")) == 0
+}
+
+test "a star that has closed waits for the house to sleep" {
+  set_time_limit(120s)
+  tab = open_hurried(:six_points)
+  play(tab, [("Twist", "48")])
+  wait(7s)
+  expect score(tab)[1..] == ["62 s left", "Star closed"] and verdict(tab).is_empty()
+  wait(3s)
+  expect verdict(tab) == ["An ovation!", "A star of 6 points, and all asleep, in 37.8 s."]
+}
 
 fn hint_for(line: Int) -> Text { "One more clean arm on the {line}° line closes the star." }
 

@@ -70,6 +70,8 @@ pub fn wait_for_verdict(tab: BrowserTab) {
   wait(1s)
 }
 
+pub fn score(tab: BrowserTab) -> List<Text> { tab.texts(css(".score p")) }
+
 pub fn verdict(tab: BrowserTab) -> List<Text> { tab.texts(css(".review h2, .review p")) }
 
 // Everyone who isn't wide awake.
