@@ -1,5 +1,5 @@
 import test_tabs { css, open_blank_tab, wait }
-import ./helpers { drowsy, open_theatre }
+import ./helpers { drowsy, open_theatre, pick_act, play, score }
 
 with test_tabs
 
@@ -21,6 +21,21 @@ test "the first arm of the star tells on the four who sit nearly square to it" {
   tab = open_theatre()
   wait(7s)
   expect drowsy(tab) == ["Bertie: 3 of 5", "Cleo: 3 of 5", "Greta: 3 of 5", "Hiro: 3 of 5"]
+}
+
+test "fast forward and the sound stay on through another act and Reset, but not a reload" {
+  tab = open_theatre()
+  switches = ["Fast forward", "Sound"]
+  for label in switches { tab.click(label) }
+  pick_act(tab, :eight_points)
+  tab.click("Reset")
+  expect switches.all(label => tab.attribute(label, "aria-pressed") == "true")
+  play(tab, [])
+  wait(5s)
+  expect score(tab)[1] == "70 s left"
+  tab.reload()
+  expect switches.all(label => tab.attribute(label, "aria-pressed") == "false")
+  expect tab.attribute("Overture", "aria-pressed") == "true"
 }
 
 test "the help opens and closes without stopping the show" {

@@ -217,6 +217,23 @@ test "a best wins in its own time, whatever was done with Air before it was set 
   expect figures(tab) == ["70 g", "27.0 cm", "7.7 N/m", "10.0 cm", "4.0 cm", "20°", "-45%"]
 }
 
+test "a best that an earlier version of the page saved still opens, and wins in its time" {
+  set_time_limit(120s)
+  tab = open_theatre()
+  tab.store(
+    :local,
+    "records",
+    `{"tenths":{"eight_points":543},"settings":{"eight_points":{"tuning":{"weight":80,"length":300,"stiffness":80},"pull":{"down":95,"aside":30,"bearing":10,"twist":34}}}}`,
+  )
+  tab.reload()
+  pick_act(tab, :eight_points)
+  expect tab.texts(css(".requests button:has(svg)")) == ["8 points"]
+  expect tab.count(css("nav svg")) == 0 and tab.texts(css(".best")) == ["Your best: 54.3 s"]
+  tab.click("Fast forward")
+  expect replay_best(tab, 14s) == ["An ovation!", "A star of 8 points, and all asleep, in 54.3 s."]
+  expect figures(tab)[5..] == ["10°", "34%"]
+}
+
 fn saved_heirloom(settings: Str) -> Text {
   `{"tenths":{"heirloom":400},"settings":{"heirloom":` + settings + "}}"
 }

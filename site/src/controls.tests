@@ -1,6 +1,9 @@
 import random
 import test_tabs { BrowserTab, css, wait }
-import ./helpers { drowsy, figures, open_hurried, open_theatre, open_touch_screen, pick_act, play, set_sliders }
+import ./helpers {
+  drowsy, figures, open_hurried, open_theatre, open_touch_screen, pick_act, play, set_sliders,
+  tuned,
+}
 import ./rules/acts { billed }
 
 with test_tabs
@@ -106,7 +109,7 @@ test "Air goes back to 0.8% with Reset, a reload or another act, and only the ov
 // Act I on a phone, 30 seconds into a try that wins at 35.9.
 fn open_with_four_asleep() -> BrowserTab {
   tab = open_hurried(:wrong_chain, touch_screen: (390, 664))
-  play(tab, [("Weight", "80"), ("Chain length", "300"), ("Stiffness", "80")])
+  play(tab, tuned)
   wait(7_500ms)
   tab.focus("Stiffness")
   expect tab.is_visible("4 of 6 asleep")

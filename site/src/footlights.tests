@@ -1,7 +1,8 @@
 // What the score, the hints and the verdicts say. layouts.tests has where they stand.
 import test_tabs { BrowserTab, css, wait }
 import ./helpers {
-  drowsy, figures, near_misses, open_hurried, open_theatre, play, score, set_sliders, verdict,
+  drowsy, figures, near_misses, open_hurried, open_theatre, play, score, set_sliders, tuned,
+  verdict, wait_for_verdict,
 }
 import ./rules/acts { Act }
 import ./rules/gauge { Heading }
@@ -21,6 +22,14 @@ test "the overture ends in an ovation, which leads to the first act" {
   tab.click("On to Act I")
   expect score(tab) == ["0 of 6 asleep", "90 s left"] and tab.is_focused("Let go")
   expect figures(tab)[..3] == ["60 g", "32.0 cm", "13.7 N/m"] and verdict(tab).is_empty()
+}
+
+test "a lifted watch can win" {
+  set_time_limit(120s)
+  tab = open_hurried(:wrong_chain)
+  play(tab, [("Chain length", "300"), ("Stiffness", "60"), ("Down", "-50")])
+  wait_for_verdict(tab)
+  expect verdict(tab) == ["An ovation!", "All 6 were asleep in 40.8 s."]
 }
 
 test "an act that's left out of tune runs out of time, and says why" {
@@ -73,12 +82,33 @@ test "applause and best times stop just where the meter stops saying In tune" {
 test "the critic's nap ends the act, and isn't counted or recorded" {
   set_time_limit(120s)
   tab = open_hurried(:critic)
-  in_tune = [("Weight", "80"), ("Chain length", "300"), ("Stiffness", "80")]
-  play(tab, in_tune[..] + [("Direction", "75"), ("Twist", "20")])
+  play(tab, tuned + [("Direction", "75"), ("Twist", "20")])
   wait(15s)
   expect verdict(tab)[0] == "The critic is snoring" and drowsy(tab)[0] == "The critic: asleep"
   expect score(tab)[0] == "1 of 6 asleep" and tab.count(css(".best")) == 0
   expect tab.count(css(".review button")) == 0
+}
+
+test "a star that never crosses the critic's view is an ovation" {
+  set_time_limit(120s)
+  tab = open_hurried(:critic)
+  play(tab, tuned + [("Direction", "75"), ("Twist", "14")])
+  wait_for_verdict(tab)
+  expect verdict(tab) == ["An ovation!", "All 6 were asleep in 62.5 s."]
+  expect tab.is_visible("On to Act IV") and tab.texts(css(".best")) == ["Your best: 62.5 s"]
+  expect tab.texts(css("[aria-label=Volunteers] li"))[0] == "The critic: 0 of 5"
+}
+
+test "the act is lost if the critic drops off on the same swing as the last volunteer" {
+  set_time_limit(120s)
+  tab = open_hurried(:critic)
+  play(tab, tuned + [("Direction", "75"), ("Twist", "30")])
+  wait_for_verdict(tab)
+  expect score(tab) == ["6 of 6 asleep", "29 s left"] and tab.stored(:local, "records") is none
+  expect verdict(tab) == [
+    "The critic is snoring",
+    "There goes the review. Try another direction, so the star reaches him last.",
+  ]
 }
 
 test "out of tune, the critic's nap is still the critic's nap" {
@@ -87,6 +117,28 @@ test "out of tune, the critic's nap is still the critic's nap" {
   play(tab, [("Down", "120"), ("Aside", "150"), ("Direction", "90"), ("Twist", "0")])
   wait(5s)
   expect verdict(tab)[0] == "The critic is snoring"
+}
+
+test "a watch that only bobs is told to swing wide, but not until it's in tune" {
+  set_time_limit(120s)
+  (act, setting, reading, advice) = each(
+    (
+      Act.six_points,
+      ("Chain length", "290"),
+      "1.97",
+      "The star didn't close. Tune the watch to 2 bounces a swing.",
+    ),
+    (
+      Act.overture,
+      ("Air", "50"),
+      "2.00",
+      "10 are still awake. It never swung wide. Pull it well down and a little aside.",
+    ),
+  )
+  tab = open_hurried(act)
+  play(tab, [setting, ("Aside", "0")])
+  wait_for_verdict(tab)
+  expect tab.texts(css(".meter b")) == [reading] and verdict(tab) == ["Curtain!", advice]
 }
 
 test "as Act V starts, it fills one line and no more" {

@@ -60,6 +60,8 @@ pub fn play(tab: BrowserTab, settings: [(Str, Str)]) {
   tab.click("Let go")
 }
 
+pub const tuned: List<(Str, Str)> = [("Weight", "80"), ("Chain length", "300"), ("Stiffness", "80")]
+
 // With 6 points, the arms' lines are 151°, 94°, 37°, 160°, 102°, 45°, 167° and so on, so the star
 // never quite closes.
 pub const near_misses: List<(Str, Str)> = [("Aside", "46"), ("Twist", "46")]

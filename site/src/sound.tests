@@ -1,5 +1,5 @@
 import test_tabs { css, wait }
-import ./helpers { open_hurried, open_theatre, play }
+import ./helpers { open_hurried, open_theatre, play, tuned }
 import ./rules/plays { played }
 import ./rules/pull { Pull }
 import ./rules/tuning { Tuning }
@@ -54,8 +54,7 @@ test "a lone sleeper gets a chord, and the critic gets none" with test_tabs, Spe
   set_time_limit(120s)
   tab = open_hurried(:critic)
   tab.click("Sound")
-  in_tune = [("Weight", "80"), ("Chain length", "300"), ("Stiffness", "80")]
-  play(tab, in_tune[..] + [("Direction", "75"), ("Twist", "20")])
+  play(tab, tuned + [("Direction", "75"), ("Twist", "20")])
   wait(15s)
   expect tab.is_visible("The critic is snoring") and tab.is_visible("1 of 6")
   expect heard().filter(frequency => frequency < 440.0) == lullaby_chord

@@ -88,6 +88,13 @@ test "when the steps were right, the curtain says how many arms weren't clean" {
     == "Curtain! The star didn't close. Steps ran from 29° to 30°. 3 arms weren't clean. Aim for a step of 30°."
 }
 
+test "the curtain counts one unclean arm, and leaves out the steps if none was taken" {
+  expect ending(:six_points, in_tune, Pull { down: 95, aside: 60, bearing: 0, twist: 44 })
+    == "Curtain! The star didn't close. Steps ran from 55° to 56°. 1 arm wasn't clean. Aim for a step of 60°."
+  expect ending(:six_points, in_tune, Pull { down: 40, aside: 5, bearing: 0, twist: 48 })
+    == "Curtain! The star didn't close. 2 arms weren't clean. Aim for a step of 60°."
+}
+
 test "a closed star that no turn would help is told to pull harder, and that wins" {
   tuning = Tuning { weight: 74, length: 245, stiffness: 91 }
   pull = Pull { down: 65, aside: 21, bearing: 0, twist: 34 }
