@@ -1,4 +1,5 @@
 // The page's layout.
+import ./best_times
 import ./bill
 import ./canvases
 import ./controls
@@ -12,7 +13,7 @@ import ./speaker { Speaker, WebAudio }
 with Speaker = WebAudio {}
 
 // Nothing but an ovation sets a best time.
-claim never uses Storage.set except [bill.record_ovation]
+claim never uses Storage.set except [best_times.record_ovation]
 
 view Page() {
   <main class="theatre dark" on.keydown.escape={dragging.cancel()}>

@@ -1,6 +1,6 @@
 // What's happening on stage, and the ways to change it.
 import vectors { Vec3 }
-import ./bill
+import ./best_times
 import ./picture/scene { Scene }
 import ./rules/acts { Act }
 import ./rules/audience { swings_to_sleep }
@@ -125,7 +125,7 @@ task keep_time {
 
 fn play(frame: FrameTime) {
   @performance.advance(@pace.ticks_in(frame, @is_hurried))
-  if @performance.verdict() == some(:ovation) { bill.record_ovation(@performance) }
+  if @performance.verdict() == some(:ovation) { best_times.record_ovation(@performance) }
 }
 
 // Once the verdict is in, the hypnotist stills the watch.
