@@ -1,9 +1,9 @@
 // What to try next, after an act has run out of time or the critic has dropped off.
+import ./arms { StepRange, step_range }
 import ./audience { Audience, runs_across, swings_to_sleep }
 import ./gauge { least_reach, turn }
 import ./performance { Performance }
 import ./request { Request }
-import ./star { StepRange, step_range }
 
 // A step of fewer degrees than this hardly goes round the room.
 const small_step = 10

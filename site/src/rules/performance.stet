@@ -1,11 +1,11 @@
 // One try at an act, from the moment that the watch is let go until the house gives its verdict.
 import vectors { Vec2 }
 import ./acts { Act }
+import ./arms
 import ./audience { Audience }
 import ./gauge { Gauge, Heading, Swing, followed }
 import ./pull { Pull }
 import ./request { ClosingHint, Star, has_closed }
-import ./star
 import ./tuning { Tuning }
 import ./watch { Air, Watch, ticked, ticks_per_second, usual_air }
 
@@ -112,14 +112,16 @@ pub fn Performance.sleepers(self) -> Int {
 }
 
 // The line of each finished arm, or none for one that has no counted swing.
-pub fn Performance.lines(self) -> List<Heading?> { star.arms(@gauge.tips).map(arm => arm.line()) }
+pub fn Performance.lines(self) -> List<Heading?> {
+  arms.finished(@gauge.tips).map(arm => arm.line())
+}
 
 // How far the star last stepped, in degrees counterclockwise.
-pub fn Performance.last_step(self) -> Int? { star.last_step(@lines()) }
+pub fn Performance.last_step(self) -> Int? { arms.last_step(@lines()) }
 
 // The line of each finished arm, or none for one that isn't clean.
 pub fn Performance.clean_lines(self) -> List<Heading?> {
-  star.arms(@gauge.tips).map(arm => arm.clean_line())
+  arms.finished(@gauge.tips).map(arm => arm.clean_line())
 }
 
 // How far the star that was asked for has got. It's none in an act that asks for no star.

@@ -6,9 +6,9 @@ fn swing(distance: Int, heading: Heading) -> Tip {
   Tip { ..half(distance), swing: Swing { heading, reach: distance } }
 }
 
-fn lines(tips: [Tip]) -> List<Heading?> { arms(tips).map(arm => arm.line()) }
+fn lines(tips: [Tip]) -> List<Heading?> { finished(tips).map(arm => arm.line()) }
 
-fn clean_lines(tips: [Tip]) -> List<Heading?> { arms(tips).map(arm => arm.clean_line()) }
+fn clean_lines(tips: [Tip]) -> List<Heading?> { finished(tips).map(arm => arm.clean_line()) }
 
 test "each arm takes the line of its widest swing, however far apart its swings are" {
   first = [swing(90, 30), swing(160, 10), swing(120, 170), half(20)]

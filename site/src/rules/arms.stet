@@ -1,4 +1,6 @@
-// Finds the arms of the star, by how far out each half swing goes.
+// Finds the arms of the trail, by how far out each half swing goes, and the steps between them.
+//
+// `lines` has one item for each finished arm in turn, which is none if it has no counted swing.
 import ./gauge { Heading, Swing, Tip, turn }
 
 // `last_tip` is how many meters from the middle the tip that finished it was.
@@ -22,14 +24,14 @@ pub fn Arm.clean_line(self) -> Heading? {
 
 // Each time that the bounce turns into a swing, the tips move out and then back in. That's one arm,
 // and its line is that of its widest swing, if it has any. This leaves out the unfinished arm.
-pub fn arms(tips: [Tip]) -> List<Arm> {
-  var finished = List<Arm>(), widest: Swing? = none
+pub fn finished(tips: [Tip]) -> List<Arm> {
+  var arms = List<Arm>(), widest: Swing? = none
   for i, tip in tips {
     // An arm's end only shows one half later, so a swing that's counted then is in the next arm.
     if i >= 2
         and tips[i - 2].distance > tips[i - 1].distance
         and tips[i - 1].distance < tip.distance {
-      finished.push(Arm { widest: widest.take(), last_tip: tips[i - 1].distance })
+      arms.push(Arm { widest: widest.take(), last_tip: tips[i - 1].distance })
     }
 
     swing = tip.swing else continue
@@ -37,7 +39,7 @@ pub fn arms(tips: [Tip]) -> List<Arm> {
     widest = swing
   }
 
-  finished
+  arms
 }
 
 // The turn between the latest two arms in a row that have lines, in degrees counterclockwise.
