@@ -230,11 +230,13 @@ fn gap(one: Int, other: Int) -> Int {
 }
 
 // If the arms just before `end` have filled every spoke, this is the first one's line.
-fn full_run(points: Int, lines: [Heading?], end: Int) -> Int? {
-  first = try try lines.get(end - points / 2)
+fn full_run(points: Int, clean_lines: [Heading?], end: Int) -> Int? {
+  first = try try clean_lines.get(end - points / 2)
   for spoke in 0..points / 2 {
     wanted = first + spoke * 360 / points
-    if not lines[end - points / 2..end].any(arm => arm is some(line) and gap(line, wanted) <= 5) {
+    if not clean_lines[end - points / 2..end].any(
+      arm => arm is some(line) and gap(line, wanted) <= 5
+    ) {
       return none
     }
   }
@@ -243,16 +245,16 @@ fn full_run(points: Int, lines: [Heading?], end: Int) -> Int? {
 }
 
 // README.md's rule for the hint, from the lines of the clean arms so far.
-fn plain_hints(points: Int, lines: [Heading?]) -> List<Text> {
+fn plain_hints(points: Int, clean_lines: [Heading?]) -> List<Text> {
   var miss = ""
-  for i, arm in lines {
+  for i, arm in clean_lines {
     miss = ""
-    (some(first), some(line)) = (full_run(points, lines, i), arm) else continue
+    (some(first), some(line)) = (full_run(points, clean_lines, i), arm) else continue
     if gap(first, line) <= 5 { return [] }
     miss = "Missed by {gap(first, line)}°. "
   }
 
-  first = full_run(points, lines, lines.size) else return []
+  first = full_run(points, clean_lines, clean_lines.size) else return []
   ["{miss}One more clean arm on the {first}° line closes the star."]
 }
 

@@ -3,7 +3,7 @@ import icons { Icon }
 import widgets/dialog
 import ./rules/audience { leeway, swings_to_sleep }
 import ./rules/gauge { least_reach }
-import ./rules/request { spoke_leeway }
+import ./rules/star { spoke_leeway }
 import ./rules/watch { usual_air }
 import ./wording
 

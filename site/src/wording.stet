@@ -4,7 +4,7 @@ import ./rules/advice { Advice, advice_after }
 import ./rules/arms { StepRange }
 import ./rules/gauge { Heading }
 import ./rules/performance { Performance, Verdict }
-import ./rules/request { ClosingHint, Request }
+import ./rules/star { ClosingHint, Request }
 import ./rules/tuning { Pitch }
 
 pub fn centimeters(millimeters: Int) -> Text { "{(F64(millimeters) / 10.0).to_fixed(1)} cm" }

@@ -5,7 +5,7 @@ import vectors { Vec2 }
 import ../rules/audience { runs_across, swings_to_sleep }
 import ../rules/gauge { Heading }
 import ../rules/pull { direction }
-import ../rules/request { Spoke }
+import ../rules/star { Spoke }
 import ./brush { Pen, arc, disc, gold, ivory, line, placed, ring }
 import ./camera { Plan }
 import ./cast

@@ -1,6 +1,6 @@
 // The evening's bill: who is on stage for each act, and what the hypnotist starts with.
 import ./pull { Bearing, Pull }
-import ./request { Request }
+import ./star { Request }
 import ./tuning { Tuning }
 
 // Act V has a row for each request, since each has its own volunteers and its own best time.

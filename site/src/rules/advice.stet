@@ -3,7 +3,7 @@ import ./arms { StepRange, step_range }
 import ./audience { Audience, runs_across, swings_to_sleep }
 import ./gauge { least_reach, turn }
 import ./performance { Performance }
-import ./request { Request }
+import ./star { Request }
 
 // A step of fewer degrees than this hardly goes round the room.
 const small_step = 10

@@ -5,7 +5,7 @@ import ./arms
 import ./audience { Audience }
 import ./gauge { Gauge, Heading, Swing, followed }
 import ./pull { Pull }
-import ./request { ClosingHint, Star, has_closed }
+import ./star { ClosingHint, Star, has_closed }
 import ./tuning { Tuning }
 import ./watch { Air, Watch, ticked, ticks_per_second, usual_air }
 

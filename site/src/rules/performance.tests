@@ -286,13 +286,15 @@ test "a star that only just closes waits for the last sleepers" {
 
 test "a later arm can begin the run that closes" {
   performance = played(:ten_points, in_tune, twisted(59))
-  lines = performance.clean_lines()
-  expect lines.size == 10 and performance.requested_star()?.spokes.first()?.line == lines[4]
+  clean_lines = performance.clean_lines()
+  expect clean_lines.size == 10
+  expect performance.requested_star()?.spokes.first()?.line == clean_lines[4]
 }
 
 test "6 cm aside, the fourth and sixth arms just miss being clean" {
-  lines = played(:six_points, in_tune, Pull { ..twisted(49), aside: 60 }).clean_lines()
-  expect lines[..7].map(line => line is not none) == [true, true, true, false, true, false, true]
+  clean_lines = played(:six_points, in_tune, Pull { ..twisted(49), aside: 60 }).clean_lines()
+  expect clean_lines[..7].map(line => line is not none)
+    == [true, true, true, false, true, false, true]
 }
 
 test "a star that closes on the last tick wins, and one that's still open doesn't" {

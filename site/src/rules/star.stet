@@ -1,6 +1,6 @@
 // The star that the house asks for, and how much of it the finished arms have drawn.
 //
-// `lines` always has one item for each arm in turn, which is none unless the arm is clean.
+// `clean_lines` has one item for each finished arm in turn, which is none unless the arm is clean.
 import ./gauge { Heading, turn }
 
 // An arm fills a spoke if it's within this many degrees of it.
@@ -48,15 +48,15 @@ spec fn makes_run(points: Int, arms: [Heading?]) -> Bool {
 }
 
 // The arms just before `last` are a run with one for each spoke, and it's back on their first line.
-spec fn closes_at(points: Int, lines: [Heading?], last: Int) -> Bool {
+spec fn closes_at(points: Int, clean_lines: [Heading?], last: Int) -> Bool {
   start = last - points / 2
-  0 <= start < last < lines.size
-    and makes_run(points, lines[start..last])
-    and is_on_spoke(points, lines[start], lines[last], 0)
+  0 <= start < last < clean_lines.size
+    and makes_run(points, clean_lines[start..last])
+    and is_on_spoke(points, clean_lines[start], clean_lines[last], 0)
 }
 
-pub spec fn has_closed(points: Int, lines: [Heading?]) -> Bool {
-  any last in 0..lines.size { closes_at(points, lines, last) }
+pub spec fn has_closed(points: Int, clean_lines: [Heading?]) -> Bool {
+  any last in 0..clean_lines.size { closes_at(points, clean_lines, last) }
 }
 
 // These are all of the run's spokes, and just those that it has an arm on are filled.
@@ -67,14 +67,14 @@ spec fn shows_run(points: Int, spokes: [Spoke], run: [Heading?]) -> Bool {
   }
 }
 
-pub fn Request.star(self, lines: [Heading?]) -> Star {
-  claim result.is_closed == has_closed(@points, lines)
+pub fn Request.star(self, clean_lines: [Heading?]) -> Star {
+  claim result.is_closed == has_closed(@points, clean_lines)
 
   // The first run to close is the one that's shown.
-  claim every last in 0..lines.size {
-    if closes_at(@points, lines, last)
-        and every earlier in 0..last { not closes_at(@points, lines, earlier) } {
-      shows_run(@points, result.spokes, lines[last - @points / 2..last])
+  claim every last in 0..clean_lines.size {
+    if closes_at(@points, clean_lines, last)
+        and every earlier in 0..last { not closes_at(@points, clean_lines, earlier) } {
+      shows_run(@points, result.spokes, clean_lines[last - @points / 2..last])
     }
   }
 
@@ -85,38 +85,40 @@ pub fn Request.star(self, lines: [Heading?]) -> Star {
 
   // Until then it's the longest run that ends with the latest arm, if there's one.
   claim if not result.is_closed {
-    every start in 0..lines.size {
-      if makes_run(@points, lines[start..])
-          and every earlier in 0..start { not makes_run(@points, lines[earlier..]) } {
-        shows_run(@points, result.spokes, lines[start..])
+    every start in 0..clean_lines.size {
+      if makes_run(@points, clean_lines[start..])
+          and every earlier in 0..start { not makes_run(@points, clean_lines[earlier..]) } {
+        shows_run(@points, result.spokes, clean_lines[start..])
       }
     }
   }
 
-  claim if not result.is_closed and lines.last() is not some(some(_)) { result.spokes.is_empty() }
+  claim if not result.is_closed and clean_lines.last() is not some(some(_)) {
+    result.spokes.is_empty()
+  }
 
   // The hint is for just an open star whose latest arms are a run, with one for each spoke.
   claim result.is_one_arm_short()
     == (not result.is_closed
-      and lines.size >= @points / 2
-      and makes_run(@points, lines[lines.size - @points / 2..]))
+      and clean_lines.size >= @points / 2
+      and makes_run(@points, clean_lines[clean_lines.size - @points / 2..]))
 
   count = @spoke_count
-  for last in count..lines.size {
-    run = lines[last - count..last]
-    if run[0] is some(first) and @spoke_under(first, lines[last]) == 0 and @is_run(run) {
+  for last in count..clean_lines.size {
+    run = clean_lines[last - count..last]
+    if run[0] is some(first) and @spoke_under(first, clean_lines[last]) == 0 and @is_run(run) {
       proof only_a_full_run_fills_every_spoke(self, run)
       return Star { spokes: @spokes_of(run), is_closed: true }
     }
   }
 
   // A run's later arms needn't be a run themselves, so each start is tried.
-  for start in 0..lines.size {
-    invariant if 0 <= lines.size - count < start {
-      not makes_run(@points, lines[lines.size - count..])
+  for start in 0..clean_lines.size {
+    invariant if 0 <= clean_lines.size - count < start {
+      not makes_run(@points, clean_lines[clean_lines.size - count..])
     }
 
-    run = lines[start..]
+    run = clean_lines[start..]
     if @is_run(run) {
       proof only_a_full_run_fills_every_spoke(self, run)
       return Star { spokes: @spokes_of(run), is_closed: false }
@@ -126,49 +128,49 @@ pub fn Request.star(self, lines: [Heading?]) -> Star {
   Star { spokes: [], is_closed: false }
 }
 
-pub fn Request.closing_hint(self, lines: [Heading?]) -> ClosingHint? {
-  claim (result is not none) == @star(lines).is_one_arm_short()
+pub fn Request.closing_hint(self, clean_lines: [Heading?]) -> ClosingHint? {
+  claim (result is not none) == @star(clean_lines).is_one_arm_short()
 
   // It names the run's first line, and an arm there does close the
   // star.
-  spec start = lines.size - @points / 2
+  spec start = clean_lines.size - @points / 2
   claim if result is some(hint) {
-    lines[start] == hint.line and has_closed(@points, lines + [some(hint.line)])
+    clean_lines[start] == hint.line and has_closed(@points, clean_lines + [some(hint.line)])
   }
 
   // It tells of a miss just when the latest arm came straight after a full run. That's the shorter
   // turn from that run's first line, and is never one that would have closed the star.
   claim if result is some(hint) {
     (hint.missed_by is not none)
-      == (start >= 1 and makes_run(@points, lines[start - 1..lines.size - 1]))
+      == (start >= 1 and makes_run(@points, clean_lines[start - 1..clean_lines.size - 1]))
   }
 
   claim if result?.missed_by is some(miss) {
-    (lines[start - 1], lines[lines.size - 1]) is (some(aim), some(line))
+    (clean_lines[start - 1], clean_lines[clean_lines.size - 1]) is (some(aim), some(line))
       and miss == min((line - aim).abs(), 180 - (line - aim).abs())
       and miss > 5
   }
 
-  if not @star(lines).is_one_arm_short() { return none }
-  line = lines[lines.size - @spoke_count] else panic("a run begins with a clean arm")
-  ClosingHint { line, missed_by: @latest_miss(lines) }
+  if not @star(clean_lines).is_one_arm_short() { return none }
+  line = clean_lines[clean_lines.size - @spoke_count] else panic("a run begins with a clean arm")
+  ClosingHint { line, missed_by: @latest_miss(clean_lines) }
 }
 
-fn Request.latest_miss(self, lines: [Heading?]) -> Int? {
-  last = lines.size - 1
+fn Request.latest_miss(self, clean_lines: [Heading?]) -> Int? {
+  last = clean_lines.size - 1
   if last < @spoke_count { return none }
-  run = lines[last - @spoke_count..last]
+  run = clean_lines[last - @spoke_count..last]
   if not @is_run(run) { return none }
-  turn(try run[0], try lines[last]).abs()
+  turn(try run[0], try clean_lines[last]).abs()
 }
 
-fn Request.is_run(self, lines: [Heading?]) -> Bool {
-  claim result == makes_run(@points, lines)
+fn Request.is_run(self, run: [Heading?]) -> Bool {
+  claim result == makes_run(@points, run)
 
-  some(some(first)) = lines.first() else return false
-  for i, line in lines {
+  some(some(first)) = run.first() else return false
+  for i, line in run {
     spoke = @spoke_under(first, line) else return false
-    if lines[..i].any(earlier => @spoke_under(first, earlier) == spoke) { return false }
+    if run[..i].any(earlier => @spoke_under(first, earlier) == spoke) { return false }
   }
 
   true
@@ -204,15 +206,20 @@ fn Request.spoke_under(self, first: Heading, arm: Heading?) -> Int? {
 }
 
 // The hint is true. Whenever it shows, a clean arm on the run's first line does close the star.
-pub proof fn one_more_arm_closes(request: Request, lines: [Heading?]) {
-  require request.star(lines).is_one_arm_short()
-  claim has_closed(request.points, lines + [lines[lines.size - request.spoke_count]])
+pub proof fn one_more_arm_closes(request: Request, clean_lines: [Heading?]) {
+  require request.star(clean_lines).is_one_arm_short()
+  claim has_closed(
+    request.points,
+    clean_lines + [clean_lines[clean_lines.size - request.spoke_count]],
+  )
 }
 
 // No later arms can open a star that has closed.
-pub proof fn a_star_stays_closed(request: Request, lines: [Heading?], count: Int) {
-  require 0 <= count <= lines.size
-  claim if has_closed(request.points, lines[..count]) { has_closed(request.points, lines) }
+pub proof fn a_star_stays_closed(request: Request, clean_lines: [Heading?], count: Int) {
+  require 0 <= count <= clean_lines.size
+  claim if has_closed(request.points, clean_lines[..count]) {
+    has_closed(request.points, clean_lines)
+  }
 }
 
 // No two of a run's arms are on the same spoke, so none is left over just when there's one for

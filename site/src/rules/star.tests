@@ -3,13 +3,13 @@ import random
 // An arm that isn't clean.
 const ragged = -1
 
-fn star_of(request: Request, lines: [Int]) -> Star {
-  request.star(lines.map(line => Heading.of(line)))
+fn star_of(request: Request, clean_lines: [Int]) -> Star {
+  request.star(clean_lines.map(line => Heading.of(line)))
 }
 
 // How many lines are filled, and whether the star is closed.
-fn score(request: Request, lines: [Int]) -> (Int, Bool) {
-  star = star_of(request, lines)
+fn score(request: Request, clean_lines: [Int]) -> (Int, Bool) {
+  star = star_of(request, clean_lines)
   (star.filled(), star.is_closed)
 }
 
@@ -42,8 +42,8 @@ test score {
   :six, [0, 65, 115]                   => (3, false)
 }
 
-fn hint_for(lines: [Int]) -> (Int, Int?)? {
-  hint = try Request.six.closing_hint(lines.map(line => Heading.of(line)))
+fn hint_for(clean_lines: [Int]) -> (Int, Int?)? {
+  hint = try Request.six.closing_hint(clean_lines.map(line => Heading.of(line)))
   (Int(hint.line), hint.missed_by)
 }
 
@@ -59,7 +59,7 @@ test hint_for {
   [10, 70, 130, ragged, 0, 60, 120] => some((0, none))
 }
 
-test "the spokes go by the run's first line, and not by the lines that fill them" {
+test "the spokes go by the run's first line, and not by the clean_lines that fill them" {
   spokes = star_of(:eight, [20, 170, 39]).spokes
   expect spokes.map(spoke => (Int(spoke.line), spoke.is_filled))
     == [(170, true), (35, true), (80, false), (125, false)]
@@ -72,9 +72,9 @@ test "a closed star keeps its spokes, through a scribble and another star" {
 
 // README.md's rules, an arm at a time. Each run that's still going is its first line, and the
 // numbers of the spokes that it has filled. This returns the spokes' lines, with the filled ones.
-fn plain_star(points: Int, lines: [Heading?]) -> (List<(Int, Bool)>, Bool) {
+fn plain_star(points: Int, clean_lines: [Heading?]) -> (List<(Int, Bool)>, Bool) {
   var runs = List<(Int, List<Int>)>()
-  for arm in lines {
+  for arm in clean_lines {
     line = arm else {
       runs.clear()
       continue
@@ -108,20 +108,20 @@ fn plain_spokes(points: Int, first: Int, filled: [Int]) -> List<(Int, Bool)> {
 // Lines at random hardly ever make a run, so these mostly step by a spoke, give or take a little.
 test "the star agrees with a plain model, after every arm" (seed: u32) {
   request = each(Request.all)
-  var rng = random.new(seed), lines = List<Heading?>(), line = rng.below(180)
+  var rng = random.new(seed), clean_lines = List<Heading?>(), line = rng.below(180)
   for _ in 0..30 {
     spokes = if rng.below(6) == 0 { rng.below(6) } else { 1 }
     line = (line + spokes * 360 / request.points + rng.below(9) - 4).floor_mod(180)
-    lines.push(if rng.below(12) == 0 { none } else { Heading(line) })
-    star = request.star(lines)
+    clean_lines.push(if rng.below(12) == 0 { none } else { Heading(line) })
+    star = request.star(clean_lines)
     expect (star.spokes.map(spoke => (Int(spoke.line), spoke.is_filled)), star.is_closed)
-      == plain_star(request.points, lines)
+      == plain_star(request.points, clean_lines)
 
     // The hint shows just when one more arm, on the first line, would close an open star.
-    would_close = plain_star(request.points, lines + [star.spokes.first()?.line]).1
+    would_close = plain_star(request.points, clean_lines + [star.spokes.first()?.line]).1
     expect star.is_one_arm_short() == (would_close and not star.is_closed)
 
     // The line that it names is the first of the spokes that are drawn.
-    if request.closing_hint(lines) is some(hint) { expect hint.line == star.spokes[0].line }
+    if request.closing_hint(clean_lines) is some(hint) { expect hint.line == star.spokes[0].line }
   }
 }
