@@ -20,11 +20,10 @@ pub data Spoke { line: Heading, is_filled: Bool }
 // the latest arm. With no such run, there are none.
 pub data Star { spokes: List<Spoke>, is_closed: Bool }
 
-pub fn Star.filled(self) -> Int { @spokes.count(spoke => spoke.is_filled) }
+pub fn Star.filled(self) -> Int {
+  claim (result == @spokes.size) == every spoke in @spokes { spoke.is_filled }
 
-// Every spoke is filled, and the star has yet to close.
-pub fn Star.is_one_arm_short(self) -> Bool {
-  not @is_closed and not @spokes.is_empty() and @spokes.all(spoke => spoke.is_filled)
+  @spokes.count(spoke => spoke.is_filled)
 }
 
 // The line on which one more clean arm closes the star, and how many degrees the latest arm was
@@ -45,6 +44,12 @@ spec fn makes_run(points: Int, arms: [Heading?]) -> Bool {
         and every earlier in 0..i { not is_on_spoke(points, arms[0], arms[earlier], spoke) }
     }
   }
+}
+
+// The latest arms are a run, with one for each spoke.
+spec fn ends_with_full_run(points: Int, clean_lines: [Heading?]) -> Bool {
+  start = clean_lines.size - points / 2
+  start >= 0 and makes_run(points, clean_lines[start..])
 }
 
 // The arms just before `last` are a run with one for each spoke, and it's back on their first line.
@@ -97,11 +102,10 @@ pub fn Request.star(self, clean_lines: [Heading?]) -> Star {
     result.spokes.is_empty()
   }
 
-  // The hint is for just an open star whose latest arms are a run, with one for each spoke.
-  claim result.is_one_arm_short()
-    == (not result.is_closed
-      and clean_lines.size >= @points / 2
-      and makes_run(@points, clean_lines[clean_lines.size - @points / 2..]))
+  // An open star shows every spoke filled just when its latest arms have filled them.
+  claim if not result.is_closed {
+    (result.filled() == @points / 2) == ends_with_full_run(@points, clean_lines)
+  }
 
   count = @spoke_count
   for last in count..clean_lines.size {
@@ -129,10 +133,11 @@ pub fn Request.star(self, clean_lines: [Heading?]) -> Star {
 }
 
 pub fn Request.closing_hint(self, clean_lines: [Heading?]) -> ClosingHint? {
-  claim (result is not none) == @star(clean_lines).is_one_arm_short()
+  // It's due just when every spoke is filled, and the star has yet to close.
+  claim (result is not none)
+    == (ends_with_full_run(@points, clean_lines) and not has_closed(@points, clean_lines))
 
-  // It names the run's first line, and an arm there does close the
-  // star.
+  // It names the run's first line, and a clean arm there does close the star.
   spec start = clean_lines.size - @points / 2
   claim if result is some(hint) {
     clean_lines[start] == hint.line and has_closed(@points, clean_lines + [some(hint.line)])
@@ -151,7 +156,8 @@ pub fn Request.closing_hint(self, clean_lines: [Heading?]) -> ClosingHint? {
       and miss > 5
   }
 
-  if not @star(clean_lines).is_one_arm_short() { return none }
+  star = @star(clean_lines)
+  if star.is_closed or star.filled() != @spoke_count { return none }
   line = clean_lines[clean_lines.size - @spoke_count] else panic("a run begins with a clean arm")
   ClosingHint { line, missed_by: @latest_miss(clean_lines) }
 }
@@ -203,15 +209,6 @@ fn Request.spoke_under(self, first: Heading, arm: Heading?) -> Int? {
   }
 
   none
-}
-
-// The hint is true. Whenever it shows, a clean arm on the run's first line does close the star.
-pub proof fn one_more_arm_closes(request: Request, clean_lines: [Heading?]) {
-  require request.star(clean_lines).is_one_arm_short()
-  claim has_closed(
-    request.points,
-    clean_lines + [clean_lines[clean_lines.size - request.spoke_count]],
-  )
 }
 
 // No later arms can open a star that has closed.

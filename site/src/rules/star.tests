@@ -119,9 +119,10 @@ test "the star agrees with a plain model, after every arm" (seed: u32) {
 
     // The hint shows just when one more arm, on the first line, would close an open star.
     would_close = plain_star(request.points, clean_lines + [star.spokes.first()?.line]).1
-    expect star.is_one_arm_short() == (would_close and not star.is_closed)
+    hint = request.closing_hint(clean_lines)
+    expect (hint is not none) == (would_close and not star.is_closed)
 
     // The line that it names is the first of the spokes that are drawn.
-    if request.closing_hint(clean_lines) is some(hint) { expect hint.line == star.spokes[0].line }
+    if hint is some(shown) { expect shown.line == star.spokes[0].line }
   }
 }
