@@ -118,17 +118,21 @@ table next_try(advice: Advice) -> Text {
   :turn_the_star                     => "Change Direction to turn it."
   :harder_pull                       => "Turning it won't do. Try a harder pull."
   :no_clean_arm                      => "No arm was clean. Pull it well down and only a little aside."
-  :step_for(request, steps, unclean) => "{steps_taken(steps)}{unclean_arms(unclean)}{aim_for(request)}"
+  :step_for(request, steps, unclean) => report_and_aim(request, steps, unclean)
 }
 
-fn steps_taken(steps: StepRange?) -> Text {
-  match steps {
-    none => ""
-    some(range) if range.least == range.greatest => "Each step was {range.least}°. "
-    some(range) => "Steps ran from {range.least}° to {range.greatest}°. "
+fn report_and_aim(request: Request, steps: StepRange?, unclean_arms: Int) -> Text {
+  var sentences = List<Text>()
+  if steps is some(range) { sentences.push(steps_taken(range)) }
+  if unclean_arms != 0 {
+    sentences.push("{unclean_arms.with_noun("arm wasn't", "arms weren't")} clean.")
   }
+
+  sentences.push(aim_for(request))
+  sentences.join(" ")
 }
 
-fn unclean_arms(count: Int) -> Text {
-  if count == 0 { "" } else { "{count.with_noun("arm wasn't", "arms weren't")} clean. " }
+fn steps_taken(range: StepRange) -> Text {
+  if range.least == range.greatest { return "Each step was {range.least}°." }
+  "Steps ran from {range.least}° to {range.greatest}°."
 }
