@@ -115,7 +115,7 @@ view Slider(
       max={high}
       value={setting}
       disabled={is_fixed}
-      on.input={if @finger.allows(value) { on.slide(value) }}
+      on.input={if @finger.sets_at_once() { on.slide(value) } else { @finger.put_off(value) }}
       on.touchstart={@finger.land(event.handle)}
       on.touchmove={@finger.move(event.handle)}
       on.pointercancel={@finger.lose()}

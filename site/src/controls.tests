@@ -185,7 +185,7 @@ test "no touch that scrolls the page changes a setting or stops the act, whereve
   }
 }
 
-test "nor does a second finger that lands on a slider while the first is scrolling" {
+test "a second finger on a slider changes nothing while the first is scrolling" {
   tab = open_touch_screen(390, 664)
   tab.focus("Twist")
   before = settings(tab)

@@ -7,9 +7,13 @@ const least_slide = 10.0
 
 // A browser moves a slider as soon as a finger lands on it, before it knows whether that finger
 // will scroll. So the setting waits in `tapped`, and only counts if the touch ends as a tap.
+//
+// A finger is `straying` once it has gone up or down, or if it landed on a page that was moving. It
+// can't tap any more, but it may still go on to slide.
 pub type Finger =
   | off
-  | undecided(landing: Vec2<F64>, may_tap: Bool, tapped: Int?)
+  | tapping(landing: Vec2<F64>, tapped: Int?)
+  | straying(landing: Vec2<F64>)
   | sliding
   | scrolling
 
@@ -26,15 +30,20 @@ pub fn is_scrolling(handle: EventHandle) -> Bool { browser.event_of(handle)?.can
 
 pub fn Finger.land(edit self, handle: EventHandle) {
   landing = place_of(touch_event(handle) else return) else return
-  if self is :off { self = :undecided(landing, not is_scrolling(handle), none) }
+  if self is not :off { return }
+  self = if is_scrolling(handle) { :straying(landing) } else { :tapping(landing, none) }
 }
 
 pub fn Finger.move(edit self, handle: EventHandle) {
-  :undecided(landing, _, _) = self else return
+  landing = match self {
+    :tapping(place, _) | :straying(place) => place
+    :off | :sliding | :scrolling => return
+  }
+
   travel = (place_of(touch_event(handle) else return) else return) - landing
   if travel.length() < least_slide { return }
   is_sideways = travel.x.abs() > travel.y.abs() and not is_scrolling(handle)
-  self = if is_sideways { :sliding } else { :undecided(landing, false, none) }
+  self = if is_sideways { :sliding } else { :straying(landing) }
 }
 
 // The browser has taken the touch over.
@@ -42,15 +51,17 @@ pub fn Finger.lose(edit self) {
   if self is not :off { self = :scrolling }
 }
 
-// The slider has moved to `setting`. This returns whether that counts yet.
-pub fn Finger.allows(edit self, setting: Int) -> Bool {
-  if self is :undecided(landing, may_tap, _) { self = :undecided(landing, may_tap, setting) }
-  self is :off | :sliding
+// Whether a move of the slider counts at once, as one by the mouse or the keys always does.
+pub fn Finger.sets_at_once(self) -> Bool { self is :off | :sliding }
+
+// Keeps a setting that doesn't count yet, in case the touch ends as a tap.
+pub fn Finger.put_off(edit self, setting: Int) {
+  if self is :tapping(landing, _) { self = :tapping(landing, setting) }
 }
 
 // This returns the setting that was tapped, if the touch was a tap.
 pub fn Finger.lift(edit self, handle: EventHandle) -> Int? {
   if touch_event(handle) is some(event) and not event.target_touches.is_empty() { return none }
-  :undecided(_, true, tapped) = replace(edit self, :off) else return none
+  :tapping(_, tapped) = replace(edit self, :off) else return none
   if is_scrolling(handle) { none } else { tapped }
 }
