@@ -1,8 +1,13 @@
 // The sliders for the watch, the pull and the air, and the meter that shows the tuning.
 import ./fingers { Finger }
-import ./rules/pull { Aside, Bearing, Down, Pull, Twist }
-import ./rules/tuning { ChainMillimeters, Grams, Stiffness, Tuning }
-import ./rules/watch { Air }
+import ./rules/ends { Ends }
+import ./rules/pull {
+  Aside, Bearing, Down, Pull, Twist, aside_ends, bearing_ends, down_ends, twist_ends,
+}
+import ./rules/tuning {
+  ChainMillimeters, Grams, Stiffness, Tuning, length_ends, stiffness_ends, weight_ends,
+}
+import ./rules/watch { Air, air_ends }
 import ./theatre
 import ./wording { centimeters }
 
@@ -20,8 +25,7 @@ pub view TuningControls() {
       label="Weight"
       shown="{@tuning.weight} g"
       setting={@tuning.weight}
-      low={50}
-      high={120}
+      ends={weight_ends}
       is_fixed={theatre.act.has_fixed_weight()}
       on.slide={theatre.tune(Tuning { ..@tuning, weight: Grams(value) })}
     />
@@ -29,16 +33,14 @@ pub view TuningControls() {
       label="Chain length"
       shown={centimeters(@tuning.length)}
       setting={@tuning.length}
-      low={240}
-      high={360}
+      ends={length_ends}
       on.slide={theatre.tune(Tuning { ..@tuning, length: ChainMillimeters(value) })}
     />
     <Slider
       label="Stiffness"
       shown="{@tuning.spring_rate().to_fixed(1)} N/m"
       setting={@tuning.stiffness}
-      low={50}
-      high={150}
+      ends={stiffness_ends}
       on.slide={theatre.tune(Tuning { ..@tuning, stiffness: Stiffness(value) })}
     />
   </fieldset>
@@ -53,32 +55,28 @@ pub view PullControls() {
       label="Down"
       shown={centimeters(@pull.down)}
       setting={@pull.down}
-      low={-60}
-      high={120}
+      ends={down_ends}
       on.slide={theatre.set_pull(Pull { ..@pull, down: Down(value) })}
     />
     <Slider
       label="Aside"
       shown={centimeters(@pull.aside)}
       setting={@pull.aside}
-      low={0}
-      high={150}
+      ends={aside_ends}
       on.slide={theatre.set_pull(Pull { ..@pull, aside: Aside(value) })}
     />
     <Slider
       label="Direction"
       shown="{@pull.bearing}°"
       setting={@pull.bearing}
-      low={0}
-      high={359}
+      ends={bearing_ends}
       on.slide={theatre.set_pull(Pull { ..@pull, bearing: Bearing(value) })}
     />
     <Slider
       label="Twist"
       shown="{@pull.twist}%"
       setting={@pull.twist}
-      low={-100}
-      high={100}
+      ends={twist_ends}
       on.slide={theatre.set_pull(Pull { ..@pull, twist: Twist(value) })}
     />
     if theatre.act.has_air_slider() {
@@ -86,8 +84,7 @@ pub view PullControls() {
         label="Air"
         shown={wording.percentage(theatre.air)}
         setting={theatre.air}
-        low={0}
-        high={50}
+        ends={air_ends}
         on.slide={theatre.set_air(Air(value))}
       />
     }
@@ -98,8 +95,7 @@ view Slider(
   label: Str,
   shown: Str,
   setting: Int,
-  low: Int,
-  high: Int,
+  ends: Ends,
   is_fixed: Bool = false,
   on.slide: Int,
 ) {
@@ -111,8 +107,8 @@ view Slider(
       type="range"
       aria-label={label}
       aria-valuetext={shown}
-      min={low}
-      max={high}
+      min={ends.low}
+      max={ends.high}
       value={setting}
       disabled={is_fixed}
       on.input={if @finger.sets_at_once() { on.slide(value) } else { @finger.put_off(value) }}

@@ -5,20 +5,25 @@
 import json { Json }
 import math { tau }
 import vectors { Vec2, Vec3, vec2, vec3 }
+import ./ends { Ends }
 import ./tuning { Tuning }
 
 // In millimeters. Less than zero lifts the watch.
-pub type Down = Int where -60 <= it <= 120
+pub type Down = Int where down_ends.low <= it <= down_ends.high
+pub const down_ends = Ends { low: -60, high: 120 }
 
 // In millimeters.
-pub type Aside = Int where 0 <= it <= 150
+pub type Aside = Int where aside_ends.low <= it <= aside_ends.high
+pub const aside_ends = Ends { low: 0, high: 150 }
 
 // In degrees, counterclockwise from the right of the stage as seen from above.
-pub type Bearing = Int where 0 <= it < 360
+pub type Bearing = Int where bearing_ends.low <= it <= bearing_ends.high
+pub const bearing_ends = Ends { low: 0, high: 359 }
 
 // A sideways flick of the wrist, as a percentage of the speed that would send the watch round in a
 // circle. Without one, the swing could never leave the line along which it was pulled.
-pub type Twist = Int where -100 <= it <= 100
+pub type Twist = Int where twist_ends.low <= it <= twist_ends.high
+pub const twist_ends = Ends { low: -100, high: 100 }
 
 pub data Pull { down: Down, aside: Aside, bearing: Bearing, twist: Twist }
 pub Pull is Json
@@ -39,10 +44,10 @@ pub fn Pull.velocity(self, tuning: Tuning) -> Vec3<F64> {
 
 // The nearest pull to that place that the hypnotist can manage.
 pub fn Pull.moved_to(self, place: Vec3<F64>) -> Pull {
-  aside = (place.xy().length() * 1000.0).round().to_int_clamped(0, 150)
+  aside = (place.xy().length() * 1000.0).round().to_int_clamped(aside_ends.low, aside_ends.high)
   degrees = place.y.atan2(place.x).to_degrees().round().to_int_clamped(-180, 180)
   Pull {
-    down: (-place.z * 1000.0).round().to_int_clamped(-60, 120),
+    down: (-place.z * 1000.0).round().to_int_clamped(down_ends.low, down_ends.high),
     aside,
     bearing: if aside == 0 { @bearing } else { degrees.floor_mod(360) },
     twist: @twist,

@@ -1,15 +1,20 @@
 // The watch's weight and its chain, which decide how fast it bounces and how fast it swings.
 import json { Json }
 import math { tau }
+import ./ends { Ends }
 
 // In meters a second, each second. The physics is in meters, kilograms and seconds throughout.
 pub const gravity = 9.81
 
-pub type Grams = Int where 50 <= it <= 120
-pub type ChainMillimeters = Int where 240 <= it <= 360
+pub type Grams = Int where weight_ends.low <= it <= weight_ends.high
+pub const weight_ends = Ends { low: 50, high: 120 }
+
+pub type ChainMillimeters = Int where length_ends.low <= it <= length_ends.high
+pub const length_ends = Ends { low: 240, high: 360 }
 
 // How many grams it takes to stretch the chain by ten centimeters.
-pub type Stiffness = Int where 50 <= it <= 150
+pub type Stiffness = Int where stiffness_ends.low <= it <= stiffness_ends.high
+pub const stiffness_ends = Ends { low: 50, high: 150 }
 
 pub data Tuning { weight: Grams, length: ChainMillimeters, stiffness: Stiffness }
 pub Tuning is Json

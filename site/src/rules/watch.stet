@@ -1,5 +1,6 @@
 // A watch that has been let go, and moves under gravity, its chain and a little air.
 import vectors { Vec3, vec3 }
+import ./ends { Ends }
 import ./pull { Pull }
 import ./tuning { Tuning, gravity }
 
@@ -8,7 +9,8 @@ const tick_seconds = 1.0 / F64(ticks_per_second)
 
 // How many thousandths of its speed the air takes from the watch each second. It takes about the
 // same share of the energy.
-pub type Air = Int where 0 <= it <= 50
+pub type Air = Int where air_ends.low <= it <= air_ends.high
+pub const air_ends = Ends { low: 0, high: 50 }
 pub const usual_air: Air = 8
 
 // The shares of its motion that a watch may give up to make good a rounding error, least first.
