@@ -32,8 +32,7 @@ pub table Act.request(self) -> Request? {
   else           => none
 }
 
-// The seats are evenly spaced, starting at the right of the stage. That leaves a gap behind the
-// watch and one in front of the star.
+// The seats are evenly spaced, counterclockwise from the right of the stage.
 pub fn Act.seats(self) -> List<Bearing> {
   List.filled_by(@seat_count, i => Bearing(360 * i / @seat_count))
 }
@@ -52,7 +51,11 @@ pub fn Act.has_fixed_weight(self) -> Bool { self == :heirloom }
 
 pub fn Act.has_air_slider(self) -> Bool { self == :overture }
 
-pub fn Act.next(self) -> Act? { billed.get(Int(self) + 1) }
+// The act that follows this one on the bill.
+pub fn Act.next(self) -> Act? {
+  place = try billed.find_where(act => act.number == @number)
+  billed.get(place + 1)
+}
 
 pub table Act.first_tuning(self) -> Tuning {
   :overture    => Tuning { weight: 80, length: 300, stiffness: 80 }
