@@ -76,14 +76,8 @@ test "a watch's first energy is the work done to pull and flick it" (tuning: Tun
   expect Watch(tuning, pull).energy().is_near(work, 1e-6)
 }
 
-test "the watch follows Newton's laws" (tuning: Tuning, pull: Pull) {
-  var watch = Watch(tuning, pull)
-  for _ in 0..ticks_per_second { watch.tick() }
-  expect (watch.position - plainly_after(tuning, pull, 0.008, 1)).length() < 0.005
-}
-
 test "the watch follows Newton's laws in any air" (tuning: Tuning, pull: Pull, any_air: Air) {
-  air = each(any_air, 0, 50)
+  air = each(any_air, 0, 8, 50)
   var watch = Watch(tuning, pull, air: air)
   for _ in 0..ticks_per_second { watch.tick() }
   expect (watch.position - plainly_after(tuning, pull, 0.001 * F64(air), 1)).length() < 0.005
@@ -96,8 +90,9 @@ test "each second, the air takes the share of a bounce's energy that it's set to
   expect left.is_near((-0.02 * F64(air)).exp(), 0.001)
 }
 
-// Saved bests replay only if the drag is the same to the last bit.
+// Saved bests replay only if the usual drag is the same to the last bit.
 expect F64(usual_air) / 1000.0 == 0.008
+expect Watch(in_tune, mostly_down).air == usual_air
 
 // The smallest pull, of one millimeter, has several times the energy that this lets off.
 test "a moving watch loses energy without the check in tick" (tuning: Tuning, pull: Pull) {
