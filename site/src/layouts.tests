@@ -1,5 +1,5 @@
-// These measure the page on screens of each shape. What's laid over the stage is measured against
-// where the camera puts what's on it.
+// These measure the page in each of style.css's layouts. What's laid over the stage is measured
+// against where the camera puts what's on it.
 import test_tabs { BoundingBox, BrowserTab, css, wait }
 import vectors { Vec2, vec2 }
 import ./helpers {
