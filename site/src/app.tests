@@ -1,5 +1,5 @@
 import test_tabs { css, open_blank_tab, wait }
-import ./helpers { drowsy, open_theatre, pick_act, play, score }
+import ./helpers { drowsy, figures, open_theatre, pick_act, play, score, tuned, verdict }
 
 with test_tabs
 
@@ -21,6 +21,17 @@ test "the first arm of the star tells on the four who sit nearly square to it" {
   tab = open_theatre()
   wait(7s)
   expect drowsy(tab) == ["Bertie: 3 of 5", "Cleo: 3 of 5", "Greta: 3 of 5", "Hiro: 3 of 5"]
+}
+
+test "README.md's example wins as it's shown" {
+  set_time_limit(120s)
+  tab = open_theatre()
+  pick_act(tab, :wrong_chain)
+  play(tab, tuned)
+  expect figures(tab)[..3] == ["80 g", "30.0 cm", "7.8 N/m"]
+  expect tab.is_visible("2.00 bounces a swing") and tab.has_text(css(".meter"), "In tune")
+  wait(37s)
+  expect verdict(tab) == ["An ovation!", "All 6 were asleep in 35.9 s."]
 }
 
 test "fast forward and the sound stay on through another act and Reset, but not a reload" {
