@@ -57,7 +57,7 @@ The range that's in tune is proved, and so is that each try starts with everyone
 - Time passes in *ticks*, 240 to a second, so the frame rate makes no difference to how a try ends. Fast forward plays four times as fast.
 - An act waits while its tab is hidden. A gap between frames counts as a quarter of a second at most, so below four frames a second the act slows down.
 
-It is proved that the watch moves once for each tick and in no other way, that the air never changes during a try, and that Acts I to V have the usual air. It is proved that a frame plays all of its time, up to that limit, and carries over what's short of a tick. That the page plays each frame once is only tested.
+It is proved that until the verdict the watch moves once for each tick and in no other way, that the air never changes during a try, and that Acts I to V have the usual air. It is proved that a frame plays all of its time, up to that limit, and carries over what's short of a tick. That the page plays each frame once is only tested.
 
 The rule on energy is checked on every tick. A move that would gain energy, through rounding, is trimmed by at most a hundred-millionth of the watch's speed and of its distance from rest. If no trim is enough, the watch stays as it was. Tests show that the usual air needs no trim, that a pulled watch doesn't stick, and that with no air it keeps 99.99% of its energy for 90 seconds. The formula for the energy is only tested.
 
@@ -119,7 +119,7 @@ The rules for clean arms, runs, closing and the hint are proved, and a miss is a
 
 ### The advice
 
-"No applause" says to tune the watch. In Act V, "Curtain!" first says whether the star closed. It and the critic's nap then give the first of this advice that applies:
+"No applause" says to tune the watch. The other two losses end with the first advice in this list that applies. In Act V, "Curtain!" first says whether the star closed.
 
 1. If the watch is out of tune, it says to tune it.
 2. If no swing counted and the whole trail is within 7 cm of the middle, it says that the watch "never swung wide", and to pull it down and aside.
